@@ -1,0 +1,56 @@
+// A keeper's copy of one site. It's on disk before any reply goes out, so it survives a restart.
+import ./book { Book }
+import ./gate { Gate, Term }
+import ./sites { Millis, Url }
+
+pub data Save { round: Int, changes: Book, wait: Millis }
+pub data Promise { book: Book, wait: Millis }
+
+// What an owner, or a crawler that wants to be one, asks of a keeper.
+pub type Ask = take_over | save(Save)
+pub type Reply = promised(Promise) | saved(round: Int) | refused(latest: Term)
+
+pub type Replica { pub readonly gate: Gate, pub readonly book: Book }
+
+pub fn Replica.new() -> Replica { Replica { gate: Gate.new(), book: Book.new() } }
+
+pub fn Replica.answer(edit self, term: Term, ask: Ask, now: Millis) -> Reply {
+  claim (result is :refused(_)) == term.is_before(old @gate.latest)
+
+  // A keeper never forgets a link or a visit.
+  claim every url: Url {
+    if (old @book).has(url) { @book.has(url) }
+  }
+
+  claim every url: Url {
+    if (old @book).is_done(url) { @book.is_done(url) }
+  }
+
+  // What it says that it saved, it has.
+  claim if result is :saved(round) {
+    ask is :save(save)
+      and round == save.round
+      and @gate.quiet_until >= now + save.wait
+      and every url: Url {
+        (@book.has(url) or not save.changes.has(url))
+          and (@book.is_done(url) or not save.changes.is_done(url))
+      }
+  }
+
+  // A new owner is given all of it.
+  claim if result is :promised(promise) {
+    promise.book == @book and now + promise.wait >= old @gate.quiet_until
+  }
+
+  match ask {
+    :take_over => {
+      wait = @gate.promise(term, now) else return :refused(@gate.latest)
+      :promised(Promise { book: @book, wait })
+    }
+    :save(save) => {
+      if not @gate.reserve(term, save.wait, now) { return :refused(@gate.latest) }
+      @book.merge(save.changes)
+      :saved(save.round)
+    }
+  }
+}
