@@ -1,0 +1,15 @@
+// What crawlers say to each other, and what they ask of the world around them.
+import ./book { Book }
+import ./gate { Term }
+import ./keeper { Ask, Reply }
+import ./sites { Millis, Url }
+
+pub type Message = ask(site: Int, term: Term, Ask) | reply(site: Int, term: Term, Reply)
+
+// What a new owner starts from.
+pub data Takeover { site: Int, term: Term, book: Book, wait: Millis }
+
+pub type Effect =
+  | send(to: Int, Message)
+  | fetch(Url, Term)     // This gets exactly one answer, within `request_timeout`.
+  | took_over(Takeover)  // This is only for the record.
