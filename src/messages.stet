@@ -4,7 +4,14 @@ import ./gate { Term }
 import ./keeper { Ask, Reply }
 import ./sites { Millis, Url }
 
-pub type Message = ask(site: Int, term: Term, Ask) | reply(site: Int, term: Term, Reply)
+// Links that were found on one site, and lead to another.
+pub data Batch { from_site: Int, to_site: Int, urls: List<Url> }
+
+pub type Message =
+  | ask(site: Int, term: Term, Ask)
+  | reply(site: Int, term: Term, Reply)
+  | links(Batch)
+  | acknowledged(Batch)  // Most keepers have these links, so the sender can stop.
 
 // What a new owner starts from.
 pub data Takeover { site: Int, term: Term, book: Book, wait: Millis }

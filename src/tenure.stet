@@ -6,7 +6,7 @@ import ./book { Book, Progress, Visit }
 import ./gate { Term }
 import ./keeper { Ask, Promise, Save }
 import ./mandate { Mandate }
-import ./messages { Effect, Takeover }
+import ./messages { Batch, Effect, Takeover }
 import ./sites { Answer, Content, Millis, Url }
 
 const resend_interval: Millis = 150
@@ -15,10 +15,15 @@ const resend_interval: Millis = 150
 // while, and that the site was given links in the meantime.
 const confirm_interval: Millis = 2000
 
-// What a round of saving takes to the keepers.
-data News { changes: Book = Book.new(), has_delay: Bool = false }
+// A batch of links that a crawler is waiting to have acknowledged.
+data Receipt { crawler: Int, batch: Batch }
 
-fn News.is_empty(self) -> Bool { @changes.entries.is_empty() and not @has_delay }
+// What a round of saving takes to the keepers, and the receipts that have to wait for it.
+data News { changes: Book = Book.new(), has_delay: Bool = false, receipts: List<Receipt> = [] }
+
+fn News.is_empty(self) -> Bool {
+  @changes.entries.is_empty() and not @has_delay and @receipts.is_empty()
+}
 
 pub type Tenure {
   site: Int,
@@ -26,6 +31,7 @@ pub type Tenure {
   mandate: Mandate,
   book: Book = Book.new(),
   queue: Deque<Url> = Deque(),  // The first one stays here until it has been visited.
+  outbox: Set<Url> = Set(),     // Links to other sites that haven't been acknowledged.
   unsaved: News = News {},
   saving: News? = none,
   asked_at: Millis,  // When the keepers were last sent anything.
@@ -51,7 +57,7 @@ pub fn Tenure.is_settled(self) -> Bool {
 }
 
 pub fn Tenure.is_idle(self) -> Bool {
-  @mandate.is_elected() and @queue.is_empty() and @is_settled()
+  @mandate.is_elected() and @queue.is_empty() and @outbox.is_empty() and @is_settled()
 }
 
 // An owner that `is_leaving` only finishes what it has begun.
@@ -110,9 +116,33 @@ pub fn Tenure.on_promise(
   out.push(:took_over(Takeover { site: @site, term: @term, book: @book, wait }))
 }
 
-pub fn Tenure.on_saved(edit self, keeper: Int, round: Int) {
+pub fn Tenure.on_saved(edit self, keeper: Int, round: Int, edit out: List<Effect>) {
   @mandate.count_save(keeper, round)
-  if @mandate.is_round_saved() { @saving = none }
+  if not @mandate.is_round_saved() { return }
+  saved = @saving.take() else return
+  for receipt in saved.receipts {
+    out.push(:send(receipt.crawler, :acknowledged(receipt.batch)))
+  }
+}
+
+// The links to send to other sites' owners, again and again until they're acknowledged.
+pub fn Tenure.links_to_pass(self) -> List<Batch> {
+  @outbox.keys()
+    .group_by(url => url.site)
+    .map((to_site, urls) => Batch { from_site: @site, to_site, urls })
+}
+
+// Even a link that's already known waits for the next round, since it may not have been saved.
+pub fn Tenure.on_links(edit self, crawler: Int, batch: Batch) {
+  if not @mandate.is_elected() { return }
+  for url in batch.urls { @learn(url) }
+  @unsaved.receipts.push_unique(Receipt { crawler, batch })
+}
+
+pub fn Tenure.on_acknowledged(edit self, batch: Batch) {
+  for url in batch.urls {
+    if @outbox.swap_remove(url) { @record(url, :passed) }
+  }
 }
 
 pub fn Tenure.on_answer(edit self, answer: Answer, now: Millis) {
@@ -145,7 +175,7 @@ fn Tenure.learn(edit self, url: Url) {
 }
 
 fn Tenure.enqueue(edit self, url: Url) {
-  if url.site == @site { @queue.push_back(url) }
+  if url.site == @site { @queue.push_back(url) } else { @outbox.add(url) }
 }
 
 fn Tenure.record(edit self, url: Url, progress: Progress) {

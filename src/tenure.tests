@@ -6,6 +6,7 @@ type Bench {
   reachable: List<Int> = [0, 1, 2],
   now: Millis = 0,
   fetched: List<(Int, Millis)> = [],  // Each request's path and time.
+  acknowledged: List<Batch> = [],
 }
 
 fn url(path: Int) -> Url { Url { site: 0, path } }
@@ -34,9 +35,10 @@ fn Bench.carry_out(edit self, edit tenure: Tenure, take effects: List<Effect>) {
         term, ask, @now,
       ) {
         :promised(promise) => tenure.on_promise(to, promise, @now, edit pending)
-        :saved(round) => tenure.on_saved(to, round)
+        :saved(round) => tenure.on_saved(to, round, edit pending)
         :refused(_) => {}
       }
+      :send(_, :acknowledged(batch)) => @acknowledged.push(batch)
       :fetch(fetched, _) => @fetched.push((fetched.path, @now))
       else => {}
     }
@@ -100,4 +102,52 @@ test "an owner that's cut off from most keepers stops, until it reaches them aga
   bench.reachable = [0, 2]
   bench.run(edit tenure, 200)
   expect bench.fetched.size == 2
+}
+
+test "a link is acknowledged only once most keepers have it, and then outlives its owner" {
+  batch = Batch { from_site: 1, to_site: 0, urls: [url(5)] }
+  var bench = Bench {}
+  var first = bench.start(:content(:missing))
+  bench.reachable = [0]
+  for _ in 0..2 {
+    first.on_links(4, batch)
+    bench.run(edit first, 200)
+  }
+
+  expect bench.acknowledged.is_empty()
+  bench.reachable = [0, 1]
+  bench.run(edit first, 200)
+  expect bench.acknowledged == [batch, batch]
+
+  bench.reachable = [1, 2]
+  var second = bench.take_over(2)
+  bench.run(edit second, 5000)
+  expect bench.fetched.map(request => request.0) == [0, 5]
+}
+
+test "a link that one keeper had from a failed owner is saved again before it's acknowledged" {
+  batch = Batch { from_site: 1, to_site: 0, urls: [url(5)] }
+  var bench = Bench {}
+  var first = bench.start(:content(:missing))
+  bench.reachable = [0]
+  first.on_links(4, batch)
+  bench.run(edit first, 10)
+
+  bench.reachable = [0, 1]
+  var second = bench.take_over(2)
+  second.on_links(4, batch)
+  bench.run(edit second, 10)
+  expect bench.acknowledged == [batch]
+  expect bench.replicas[1].book.has(url(5))
+}
+
+test "a new owner passes on the links that weren't acknowledged" {
+  to_one = Batch { from_site: 0, to_site: 1, urls: [Url { site: 1, path: 3 }] }
+  to_two = Batch { from_site: 0, to_site: 2, urls: [Url { site: 2, path: 4 }] }
+  var bench = Bench {}
+  var first = bench.start(:content(:page(to_one.urls + to_two.urls)))
+  expect first.links_to_pass() == [to_one, to_two]
+  first.on_acknowledged(to_one)
+  bench.run(edit first, 10)
+  expect bench.take_over(2).links_to_pass() == [to_two]
 }
