@@ -13,6 +13,6 @@
 1. A site never gets two requests closer together than its required pause, whoever sends them.
 2. A link that was acknowledged is never lost, however often its site changes owner.
 3. Each page is in the inventory once, however many links or redirects lead to it.
-4. A site that says "try again later" is left alone for that long by the crawler that owns it, and
-   by every later owner once the delay is saved.
+4. A site that says "try again later" is left alone for that long by the crawler that it told, and
+   by every other once the delay is saved.
 5. If most keepers stay up and in touch, the crawl ends, with every page that can be reached.

@@ -2,12 +2,14 @@
 import ./book { Book }
 import ./gate { Term }
 import ./keeper { Ask, Reply }
+import ./peers { Heartbeat }
 import ./sites { Millis, Url }
 
 // Links that were found on one site, and lead to another.
 pub data Batch { from_site: Int, to_site: Int, urls: List<Url> }
 
 pub type Message =
+  | heartbeat(Heartbeat)
   | ask(site: Int, term: Term, Ask)
   | reply(site: Int, term: Term, Reply)
   | links(Batch)

@@ -60,10 +60,10 @@ pub fn Tenure.is_idle(self) -> Bool {
   @mandate.is_elected() and @queue.is_empty() and @outbox.is_empty() and @is_settled()
 }
 
-// An owner that `is_leaving` only finishes what it has begun.
-pub fn Tenure.tick(edit self, is_leaving: Bool, now: Millis, edit out: List<Effect>) {
+// An owner that `holds_back` sends no request, but finishes what it has begun.
+pub fn Tenure.tick(edit self, holds_back: Bool, now: Millis, edit out: List<Effect>) {
   if @mandate.is_elected() {
-    has_work = not is_leaving and not @queue.is_empty()
+    has_work = not holds_back and not @queue.is_empty()
     if has_work and @mandate.begin_request(now) { out.push(:fetch(@queue[0], @term)) }
     if @saving is none {
       @save_if_needed(has_work and @mandate.needs_turn(now), now, edit out)

@@ -18,11 +18,11 @@ fn Bench.take_over(edit self, number: Int) -> Tenure {
   tenure
 }
 
-fn Bench.run(edit self, edit tenure: Tenure, length: Millis, is_leaving: Bool = false) {
+fn Bench.run(edit self, edit tenure: Tenure, length: Millis, holds_back: Bool = false) {
   for _ in 0..length / 10 {
     @now += 10
     var out = List<Effect>()
-    tenure.tick(is_leaving, @now, edit out)
+    tenure.tick(holds_back, @now, edit out)
     @carry_out(edit tenure, out)
   }
 }
@@ -86,7 +86,7 @@ test "an owner that's leaving saves its retry delay, and the next one sits it ou
   var bench = Bench {}
   var first = bench.start(:busy(8000))
   expect not first.is_settled()
-  bench.run(edit first, 10, is_leaving: true)
+  bench.run(edit first, 10, holds_back: true)
   expect first.is_settled()
   var second = bench.take_over(2)
   bench.run(edit second, 9000)

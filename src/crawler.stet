@@ -1,0 +1,141 @@
+// The rules that every node follows. A crawler is given ticks, messages and answers, with the time
+// on its own clock, and adds what it wants done to `out`. It knows nothing of the simulation.
+import ./gate { Term }
+import ./keeper { Replica, Reply }
+import ./messages { Effect, Message }
+import ./peers { Heartbeat, Peers }
+import ./sites { Answer, Count, Millis }
+import ./tenure { Tenure }
+
+const heartbeat_interval: Millis = 250
+
+// What every crawler is told in advance. Crawlers 0 to `keeper_count` - 1 are the keepers.
+pub data Setup { pauses: List<Millis>, keeper_count: Count }
+
+// What survives a crash.
+pub type Disk {
+  pub readonly replicas: List<Replica>,  // A keeper has one for each site, and others have none.
+  term_number: Int = 0,                  // The highest that this crawler has used or lost to.
+  retry_at: Map<Int, Millis> = Map(),    // What sites have told this crawler, in any term.
+}
+
+pub fn Disk.new(id: Int, setup: Setup) -> Disk {
+  replica_count = if id < setup.keeper_count { setup.pauses.size } else { 0 }
+  Disk { replicas: List.filled(replica_count, Replica.new()) }
+}
+
+pub type Crawler {
+  id: Int,
+  setup: Setup,
+  pub readonly disk: Disk,
+  peers: Peers,
+  tenures: Map<Int, Tenure> = Map(),  // These are by site.
+  started_at: Millis,
+  next_heartbeat: Millis,
+}
+
+pub fn Crawler.start(id: Int, setup: Setup, take disk: Disk, now: Millis) -> Crawler {
+  peers = Peers.new(id, setup.keeper_count, setup.pauses.size)
+  Crawler { id, setup, disk, peers, started_at: now, next_heartbeat: now }
+}
+
+pub fn Crawler.is_idle(self) -> Bool { @tenures.all((_, tenure) => tenure.is_idle()) }
+
+pub fn Crawler.tick(edit self, now: Millis, edit out: List<Effect>) {
+  if now >= @next_heartbeat {
+    @next_heartbeat = now + heartbeat_interval
+    @peers.drop_silent(now)
+
+    // Until it has listened for a while, a crawler would think that every site was its own.
+    if now - @started_at >= peers.silence_limit { @ask_for_free_sites(now, edit out) }
+    @send_heartbeats(edit out)
+    @pass_links(edit out)
+  }
+
+  for site, edit tenure in @tenures {
+    is_resting = @disk.retry_at.get(site) is some(time) and now < time
+    tenure.tick(is_resting or @peers.owners[site] != @id, now, edit out)
+  }
+
+  // The next heartbeat tells the rightful owner that a site has been let go.
+  @tenures.retain((site, tenure) => @peers.owners[site] == @id or not tenure.is_settled())
+}
+
+fn Crawler.ask_for_free_sites(edit self, now: Millis, edit out: List<Effect>) {
+  for site, owner in @peers.owners {
+    if owner != @id or @tenures.has(site) or @peers.is_held_by_another(site) { continue }
+    @disk.term_number += 1
+    term = Term { number: @disk.term_number, crawler: @id }
+    @tenures[site] =
+      Tenure.begin(site, term, @setup.pauses[site], @setup.keeper_count, now, edit out)
+  }
+}
+
+fn Crawler.send_heartbeats(self, edit out: List<Effect>) {
+  heartbeat = Heartbeat { known: @peers.known.keys(), held: @tenures.keys() }
+  for peer in @peers.known {
+    if peer != @id { out.push(:send(peer, :heartbeat(heartbeat))) }
+  }
+}
+
+fn Crawler.pass_links(self, edit out: List<Effect>) {
+  for _, tenure in @tenures {
+    for batch in tenure.links_to_pass() {
+      out.push(:send(@peers.owners[batch.to_site], :links(batch)))
+    }
+  }
+}
+
+// A message for a site that this crawler doesn't own is dropped, and its sender tries again.
+pub fn Crawler.receive(
+  edit self,
+  sender: Int,
+  message: Message,
+  now: Millis,
+  edit out: List<Effect>,
+) {
+  match message {
+    :heartbeat(heartbeat) => @peers.hear(sender, heartbeat, now)
+    :ask(site, term, ask) => {
+      reply = @disk.replicas[site].answer(term, ask, now)
+      out.push(:send(sender, :reply(site, term, reply)))
+    }
+    :reply(site, term, reply) => @on_reply(sender, site, term, reply, now, edit out)
+    :links(batch) => {
+      if @peers.owners[batch.to_site] != @id { return }
+      if edit @tenures.get(batch.to_site) is some(tenure) { tenure.on_links(sender, batch) }
+    }
+    :acknowledged(batch) => {
+      if edit @tenures.get(batch.from_site) is some(tenure) { tenure.on_acknowledged(batch) }
+    }
+  }
+}
+
+fn Crawler.on_reply(
+  edit self,
+  keeper: Int,
+  site: Int,
+  term: Term,
+  reply: Reply,
+  now: Millis,
+  edit out: List<Effect>,
+) {
+  edit tenure = @tenures.get(site) else return
+  if tenure.term != term { return }
+  match reply {
+    :promised(promise) => tenure.on_promise(keeper, promise, now, edit out)
+    :saved(round) => tenure.on_saved(keeper, round, edit out)
+    :refused(latest) => {
+      // If the site should still be this crawler's, it asks again with a later term.
+      @disk.term_number = max(@disk.term_number, latest.number)
+      _ = @tenures.swap_remove(site)
+    }
+  }
+}
+
+pub fn Crawler.on_answer(edit self, site: Int, term: Term, answer: Answer, now: Millis) {
+  if answer is :busy(retry_after) { @disk.retry_at[site] = now + retry_after }
+  if edit @tenures.get(site) is some(tenure) and tenure.term == term {
+    tenure.on_answer(answer, now)
+  }
+}
