@@ -105,7 +105,7 @@ pub fn Crawler.receive(
       if @peers.owners[batch.to_site] != @id { return }
       if edit @tenures.get(batch.to_site) is some(tenure) { tenure.on_links(sender, batch) }
     }
-    :acknowledged(batch) => {
+    :acknowledged(_, batch) => {
       if edit @tenures.get(batch.from_site) is some(tenure) { tenure.on_acknowledged(batch) }
     }
   }

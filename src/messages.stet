@@ -13,7 +13,7 @@ pub type Message =
   | ask(site: Int, term: Term, Ask)
   | reply(site: Int, term: Term, Reply)
   | links(Batch)
-  | acknowledged(Batch)  // Most keepers have these links, so the sender can stop.
+  | acknowledged(Term, Batch)  // Most keepers have these links, so the sender can stop.
 
 // What a new owner starts from.
 pub data Takeover { site: Int, term: Term, book: Book, wait: Millis }

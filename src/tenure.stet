@@ -121,7 +121,7 @@ pub fn Tenure.on_saved(edit self, keeper: Int, round: Int, edit out: List<Effect
   if not @mandate.is_round_saved() { return }
   saved = @saving.take() else return
   for receipt in saved.receipts {
-    out.push(:send(receipt.crawler, :acknowledged(receipt.batch)))
+    out.push(:send(receipt.crawler, :acknowledged(@term, receipt.batch)))
   }
 }
 

@@ -38,7 +38,7 @@ fn Bench.carry_out(edit self, edit tenure: Tenure, take effects: List<Effect>) {
         :saved(round) => tenure.on_saved(to, round, edit pending)
         :refused(_) => {}
       }
-      :send(_, :acknowledged(batch)) => @acknowledged.push(batch)
+      :send(_, :acknowledged(_, batch)) => @acknowledged.push(batch)
       :fetch(fetched, _) => @fetched.push((fetched.path, @now))
       else => {}
     }
