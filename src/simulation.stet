@@ -1,0 +1,257 @@
+// Runs the crawlers against the invented web, one event at a time. The seed decides everything.
+import random { Rng }
+import ./audit { Audit }
+import ./book { Book }
+import ./crawler { Crawler, Disk, Setup }
+import ./gate { Term }
+import ./inventory { Inventory }
+import ./mandate { request_timeout }
+import ./messages { Effect, Message, Takeover }
+import ./network { Faults, Network, Percent }
+import ./sites { Answer, Count, Millis, Url, Web }
+
+const tick_interval: Millis = 25
+const check_interval: Millis = 500
+
+// A run gives up after this long without progress.
+pub const patience: Millis = 600_000
+
+pub data Scenario {
+  seed: Int,
+  site_count: Count,
+  page_count: Count,
+  keeper_count: Count,
+  faults: Faults = Faults {},
+  busy: Percent = 0,  // How many requests a site answers with a retry delay.
+}
+
+// A request as its site saw it. `is_heard` says whether the answer got back in time.
+pub data Request { time: Millis, crawler: Int, url: Url, answer: Answer, is_heard: Bool }
+
+pub data Handover { time: Millis, crawler: Int, visited: Int, queued: Int, wait: Millis }
+pub data Timeline { requests: List<Request> = [], handovers: List<Handover> = [] }
+
+pub data Run {
+  web: Web,
+  timelines: List<Timeline>,  // There's one for each site.
+  inventory: Inventory,
+  audit: Audit,
+  ended_at: Millis,
+  is_finished: Bool,
+}
+
+// A request that's on its way, or whose answer is.
+data Fetch { url: Url, term: Term, deadline: Millis }
+
+type Event =
+  | tick(crawler: Int)
+  | delivery(from: Int, to: Int, Message)
+  | arrival(Fetch)
+  | answer(Fetch, Answer)
+  | check
+
+data Scheduled { time: Millis, order: Int, event: Event }
+
+fn is_sooner(a: Scheduled, b: Scheduled) -> Bool { (a.time, a.order) < (b.time, b.order) }
+
+// Every machine's clock runs at the true rate, but is set differently.
+data Machine { crawler: Crawler, clock_offset: Millis }
+
+type World {
+  scenario: Scenario,
+  web: Web,
+  setup: Setup,
+  network: Network,
+  rng: Rng,
+  audit: Audit,
+  timelines: List<Timeline>,
+  machines: List<Machine> = [],
+  agenda: Heap<Scheduled> = Heap(),
+  scheduled_count: Int = 0,
+  now: Millis = 0,
+  answered: Set<Url> = Set(),
+  progress_at: Millis = 0,
+}
+
+pub fn run(scenario: Scenario) -> Run {
+  var world = World.new(scenario)
+  for _ in 0..scenario.keeper_count { world.add_machine() }
+  world.schedule(check_interval, :check)
+  is_finished = world.run_to_end()
+
+  books = world.surviving_books()
+  found = inventory.compile(books)
+  world.audit.close(world.web, books, found, is_finished)
+  Run {
+    web: world.web,
+    timelines: world.timelines,
+    inventory: found,
+    audit: world.audit,
+    ended_at: world.now,
+    is_finished,
+  }
+}
+
+fn World.new(scenario: Scenario) -> World {
+  var rng = random.stream(scenario.seed, 0)
+  web = sites.invent(scenario.site_count, scenario.page_count, edit rng)
+  World {
+    scenario,
+    web,
+    setup: Setup { pauses: web.sites.map(site => site.pause), keeper_count: scenario.keeper_count },
+    network: Network.new(scenario.faults, random.stream(scenario.seed, 1)),
+    rng,
+    audit: Audit.new(web, scenario.keeper_count),
+    timelines: List.filled(scenario.site_count, Timeline {}),
+  }
+}
+
+// Returns whether the crawl finished.
+fn World.run_to_end(edit self) -> Bool {
+  loop {
+    next = @agenda.pop(is_sooner) else panic("a check is always scheduled")
+    @now = next.time
+    match next.event {
+      :tick(id) => {
+        @step(id, (edit crawler, clock, edit out) => crawler.tick(clock, edit out))
+        @schedule(tick_interval, :tick(id))
+      }
+      :delivery(from, to, message) => {
+        @step(
+          to,
+          (edit crawler, clock, edit out) => crawler.receive(from, message, clock, edit out),
+        )
+      }
+      :arrival(fetch) => @serve(fetch)
+      :answer(fetch, answer) => @deliver_answer(fetch, answer)
+      :check => {
+        if @is_finished() { return true }
+        if @now - @progress_at >= patience { return false }
+        @schedule(check_interval, :check)
+      }
+    }
+  }
+}
+
+fn World.schedule(edit self, delay: Millis, take event: Event) {
+  @scheduled_count += 1
+  @agenda.push(Scheduled { time: @now + delay, order: @scheduled_count, event }, is_sooner)
+}
+
+fn World.add_machine(edit self) {
+  id = @machines.size
+  clock_offset = @rng.below(3_600_000)
+  started = Crawler.start(id, @setup, Disk.new(id, @setup), @now + clock_offset)
+  @machines.push(Machine { crawler: started, clock_offset })
+  @schedule(@rng.below(tick_interval), :tick(id))
+}
+
+// Lets one crawler act, by its own clock, and carries out what it asks for.
+fn World.step(edit self, id: Int, act: fn(edit Crawler, Millis, edit List<Effect>)) {
+  var out = List<Effect>()
+  edit machine = @machines[id]
+  act(edit machine.crawler, @now + machine.clock_offset, edit out)
+  for effect in take out {
+    match take effect {
+      :send(to, message) => @send(id, to, message)
+      :fetch(url, term) => @begin_fetch(Fetch { url, term, deadline: @now + request_timeout })
+      :took_over(takeover) => @note_takeover(takeover)
+    }
+  }
+}
+
+fn World.send(edit self, from: Int, to: Int, take message: Message) {
+  @audit.on_message(from, message)
+  if message is :acknowledged(term, batch) {
+    for url in batch.urls { @audit.on_acknowledged(url, term, @count_copies(url)) }
+  }
+
+  // What a crawler says to itself doesn't cross the network.
+  delays: List<Millis> = if from == to { [0] } else { @network.message_delays() }
+  for delay in delays { @schedule(delay, :delivery(from, to, message)) }
+}
+
+fn World.count_copies(self, url: Url) -> Int {
+  @keepers().count(keeper => keeper.crawler.disk.replicas[url.site].book.has(url))
+}
+
+fn World.keepers(self) -> [Machine] { @machines[..@scenario.keeper_count] }
+
+fn World.begin_fetch(edit self, fetch: Fetch) {
+  if @network.web_delay() is some(delay) {
+    @schedule(delay, :arrival(fetch))
+  } else {
+    @time_out(fetch)
+  }
+}
+
+fn World.time_out(edit self, fetch: Fetch) {
+  @schedule(fetch.deadline - @now, :answer(fetch, :timed_out))
+}
+
+// A request reaches its site.
+fn World.serve(edit self, fetch: Fetch) {
+  site = fetch.url.site
+  answer: Answer = if @rng.below(100) < @scenario.busy {
+    :busy(@web.sites[site].pause + 1000 * @rng.between(1, 6))
+  } else {
+    :content(@web.content(fetch.url))
+  }
+
+  var is_heard = false
+  if @network.web_delay() is some(delay) and @now + delay < fetch.deadline {
+    is_heard = true
+    @schedule(delay, :answer(fetch, answer))
+  } else {
+    @time_out(fetch)
+  }
+
+  sender = fetch.term.crawler
+  @audit.on_request(site, sender, @now)
+  @timelines[site].requests.push(Request {
+    time: @now,
+    crawler: sender,
+    url: fetch.url,
+    answer,
+    is_heard,
+  })
+}
+
+fn World.deliver_answer(edit self, fetch: Fetch, answer: Answer) {
+  match answer {
+    :content(_) => if @answered.add(fetch.url) { @progress_at = @now }
+    :busy(retry_after) => @audit.on_delay(fetch.url.site, fetch.term, @now + retry_after)
+    :timed_out => {}
+  }
+
+  @step(fetch.term.crawler, (edit crawler, clock, edit _out) => {
+    crawler.on_answer(fetch.url.site, fetch.term, answer, clock)
+  })
+}
+
+fn World.note_takeover(edit self, takeover: Takeover) {
+  @audit.on_takeover(takeover)
+  @timelines[takeover.site].handovers.push(Handover {
+    time: @now,
+    crawler: takeover.term.crawler,
+    visited: takeover.book.entries.count((_, progress) => progress is :visited(_)),
+    queued: takeover.book.waiting().size,
+    wait: takeover.wait,
+  })
+}
+
+// Each site's book, as the keepers' disks have it between them.
+fn World.surviving_books(self) -> List<Book> {
+  var books = List.filled(@web.sites.size, Book.new())
+  for keeper in @keepers() {
+    for site, replica in keeper.crawler.disk.replicas { books[site].merge(replica.book) }
+  }
+
+  books
+}
+
+// This goes by what the crawlers know, and not by the web, so that the audit can find missed pages.
+fn World.is_finished(self) -> Bool {
+  @machines.all(machine => machine.crawler.is_idle())
+    and @surviving_books().all(book => not book.entries.is_empty() and book.waiting().is_empty())
+}
