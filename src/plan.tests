@@ -1,0 +1,45 @@
+type Few = Int where 1 <= it <= 7
+
+expect parse("join@8s") == Incident { time: 8000, action: :join }
+expect parse("crash:2@1.5s") == Incident { time: 1500, action: :crash(1) }
+expect parse("restart:c1@0s") == Incident { time: 0, action: :restart(0) }
+expect parse("split:1,4@1m") == Incident { time: 60_000, action: :split([0, 3]) }
+expect parse("heal@250ms") == Incident { time: 250, action: :heal }
+
+test "text that isn't an incident is refused" {
+  text = each(
+    "",
+    "join",
+    "join@",
+    "join@-1s",
+    "join:1@1s",
+    "crash@1s",
+    "crash:0@1s",
+    "split:@1s",
+    "split:1,@1s",
+    "crash:99999999999999999999@1s",
+  )
+  expect parse(text) is none
+}
+
+fn plan_of(text: Str) -> Plan {
+  Plan.of(2, text.words().map(word => parse(word) else panic("the test's incidents can be read")))
+}
+
+expect plan_of("crash:3@2s join@1s").incidents.map(incident => incident.time) == [1000, 2000]
+expect plan_of("crash:3@1s join@2s") fails Impossible { mistake: :no_such_crawler, .. }
+expect plan_of("split:1,3@1s") fails Impossible { mistake: :no_such_crawler, .. }
+expect plan_of("crash:1@1s crash:1@2s") fails Impossible { mistake: :already_down, .. }
+expect plan_of("restart:1@1s") fails Impossible { mistake: :not_down, .. }
+expect plan_of("split:1@1s heal@2s heal@3s") fails Impossible { mistake: :not_split, .. }
+
+test "an invented plan is possible, and leaves most keepers up and in touch" (
+  seed: u32,
+  keeper_count: Few,
+  count: u8,
+) {
+  var rng = random.new(seed)
+  plan = Plan.invent(keeper_count, Int(count), edit rng)
+  expect Plan.of(keeper_count, plan.incidents) == plan
+  expect not plan.is_split and 2 * plan.is_up[..keeper_count].count(is_up => is_up) > keeper_count
+}
