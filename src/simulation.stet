@@ -8,19 +8,20 @@ import ./inventory { Inventory }
 import ./mandate { request_timeout }
 import ./messages { Effect, Message, Takeover }
 import ./network { Faults, Network, Percent }
+import ./plan { Action, Incident, Plan }
 import ./sites { Answer, Count, Millis, Url, Web }
 
 const tick_interval: Millis = 25
 const check_interval: Millis = 500
 
-// A run gives up after this long without progress.
+// A run gives up after this long without progress, once its last incident is past.
 pub const patience: Millis = 600_000
 
 pub data Scenario {
   seed: Int,
   site_count: Count,
   page_count: Count,
-  keeper_count: Count,
+  plan: Plan,
   faults: Faults = Faults {},
   busy: Percent = 0,  // How many requests a site answers with a retry delay.
 }
@@ -33,6 +34,7 @@ pub data Timeline { requests: List<Request> = [], handovers: List<Handover> = []
 
 pub data Run {
   web: Web,
+  incidents: List<Incident>,  // Those that happened before the run ended.
   timelines: List<Timeline>,  // There's one for each site.
   inventory: Inventory,
   audit: Audit,
@@ -41,13 +43,16 @@ pub data Run {
 }
 
 // A request that's on its way, or whose answer is.
-data Fetch { url: Url, term: Term, deadline: Millis }
+data Fetch { url: Url, term: Term, sent_at: Millis }
+
+fn Fetch.deadline(self) -> Millis { @sent_at + request_timeout }
 
 type Event =
   | tick(crawler: Int)
   | delivery(from: Int, to: Int, Message)
   | arrival(Fetch)
   | answer(Fetch, Answer)
+  | incident(Action)
   | check
 
 data Scheduled { time: Millis, order: Int, event: Event }
@@ -55,7 +60,10 @@ data Scheduled { time: Millis, order: Int, event: Event }
 fn is_sooner(a: Scheduled, b: Scheduled) -> Bool { (a.time, a.order) < (b.time, b.order) }
 
 // Every machine's clock runs at the true rate, but is set differently.
-data Machine { crawler: Crawler, clock_offset: Millis }
+// While it's down, only its crawler's disk counts.
+data Machine { crawler: Crawler, clock_offset: Millis, up_since: Millis? }
+
+fn Machine.is_up(self) -> Bool { @up_since is not none }
 
 type World {
   scenario: Scenario,
@@ -66,16 +74,22 @@ type World {
   audit: Audit,
   timelines: List<Timeline>,
   machines: List<Machine> = [],
+  split_off: List<Int> = [],
+  incidents: List<Incident> = [],
   agenda: Heap<Scheduled> = Heap(),
   scheduled_count: Int = 0,
   now: Millis = 0,
   answered: Set<Url> = Set(),
-  progress_at: Millis = 0,
+  progress_at: Millis,
 }
 
 pub fn run(scenario: Scenario) -> Run {
   var world = World.new(scenario)
-  for _ in 0..scenario.keeper_count { world.add_machine() }
+  for _ in 0..scenario.plan.keeper_count { world.add_machine() }
+  for incident in scenario.plan.incidents {
+    world.schedule(incident.time, :incident(incident.action))
+  }
+
   world.schedule(check_interval, :check)
   is_finished = world.run_to_end()
 
@@ -84,6 +98,7 @@ pub fn run(scenario: Scenario) -> Run {
   world.audit.close(world.web, books, found, is_finished)
   Run {
     web: world.web,
+    incidents: world.incidents,
     timelines: world.timelines,
     inventory: found,
     audit: world.audit,
@@ -95,14 +110,16 @@ pub fn run(scenario: Scenario) -> Run {
 fn World.new(scenario: Scenario) -> World {
   var rng = random.stream(scenario.seed, 0)
   web = sites.invent(scenario.site_count, scenario.page_count, edit rng)
+  keeper_count = scenario.plan.keeper_count
   World {
     scenario,
     web,
-    setup: Setup { pauses: web.sites.map(site => site.pause), keeper_count: scenario.keeper_count },
+    setup: Setup { pauses: web.sites.map(site => site.pause), keeper_count },
     network: Network.new(scenario.faults, random.stream(scenario.seed, 1)),
     rng,
-    audit: Audit.new(web, scenario.keeper_count),
+    audit: Audit.new(web, keeper_count),
     timelines: List.filled(scenario.site_count, Timeline {}),
+    progress_at: scenario.plan.incidents.last()?.time else 0,
   }
 }
 
@@ -116,7 +133,7 @@ fn World.run_to_end(edit self) -> Bool {
         @step(id, (edit crawler, clock, edit out) => crawler.tick(clock, edit out))
         @schedule(tick_interval, :tick(id))
       }
-      :delivery(from, to, message) => {
+      :delivery(from, to, message) => if @split_off.has(from) == @split_off.has(to) {
         @step(
           to,
           (edit crawler, clock, edit out) => crawler.receive(from, message, clock, edit out),
@@ -124,6 +141,7 @@ fn World.run_to_end(edit self) -> Bool {
       }
       :arrival(fetch) => @serve(fetch)
       :answer(fetch, answer) => @deliver_answer(fetch, answer)
+      :incident(action) => @apply(action)
       :check => {
         if @is_finished() { return true }
         if @now - @progress_at >= patience { return false }
@@ -142,19 +160,35 @@ fn World.add_machine(edit self) {
   id = @machines.size
   clock_offset = @rng.below(3_600_000)
   started = Crawler.start(id, @setup, Disk.new(id, @setup), @now + clock_offset)
-  @machines.push(Machine { crawler: started, clock_offset })
+  @machines.push(Machine { crawler: started, clock_offset, up_since: @now })
   @schedule(@rng.below(tick_interval), :tick(id))
 }
 
-// Lets one crawler act, by its own clock, and carries out what it asks for.
+fn World.apply(edit self, action: Action) {
+  @incidents.push(Incident { time: @now, action })
+  match action {
+    :join => @add_machine()
+    :crash(id) => @machines[id].up_since = none
+    :restart(id) => {
+      edit machine = @machines[id]
+      machine.crawler = Crawler.start(id, @setup, machine.crawler.disk, @now + machine.clock_offset)
+      machine.up_since = @now
+    }
+    :split(side) => @split_off = side
+    :heal => @split_off = []
+  }
+}
+
+// Lets one crawler act, if it's up, by its own clock, and carries out what it asks for.
 fn World.step(edit self, id: Int, act: fn(edit Crawler, Millis, edit List<Effect>)) {
   var out = List<Effect>()
   edit machine = @machines[id]
+  if not machine.is_up() { return }
   act(edit machine.crawler, @now + machine.clock_offset, edit out)
   for effect in take out {
     match take effect {
       :send(to, message) => @send(id, to, message)
-      :fetch(url, term) => @begin_fetch(Fetch { url, term, deadline: @now + request_timeout })
+      :fetch(url, term) => @begin_fetch(Fetch { url, term, sent_at: @now })
       :took_over(takeover) => @note_takeover(takeover)
     }
   }
@@ -175,7 +209,7 @@ fn World.count_copies(self, url: Url) -> Int {
   @keepers().count(keeper => keeper.crawler.disk.replicas[url.site].book.has(url))
 }
 
-fn World.keepers(self) -> [Machine] { @machines[..@scenario.keeper_count] }
+fn World.keepers(self) -> [Machine] { @machines[..@setup.keeper_count] }
 
 fn World.begin_fetch(edit self, fetch: Fetch) {
   if @network.web_delay() is some(delay) {
@@ -186,7 +220,7 @@ fn World.begin_fetch(edit self, fetch: Fetch) {
 }
 
 fn World.time_out(edit self, fetch: Fetch) {
-  @schedule(fetch.deadline - @now, :answer(fetch, :timed_out))
+  @schedule(fetch.deadline() - @now, :answer(fetch, :timed_out))
 }
 
 // A request reaches its site.
@@ -199,7 +233,7 @@ fn World.serve(edit self, fetch: Fetch) {
   }
 
   var is_heard = false
-  if @network.web_delay() is some(delay) and @now + delay < fetch.deadline {
+  if @network.web_delay() is some(delay) and @now + delay < fetch.deadline() {
     is_heard = true
     @schedule(delay, :answer(fetch, answer))
   } else {
@@ -218,8 +252,12 @@ fn World.serve(edit self, fetch: Fetch) {
 }
 
 fn World.deliver_answer(edit self, fetch: Fetch, answer: Answer) {
+  // A crash breaks the connection.
+  up_since = @machines[fetch.term.crawler].up_since else return
+  if up_since > fetch.sent_at { return }
+
   match answer {
-    :content(_) => if @answered.add(fetch.url) { @progress_at = @now }
+    :content(_) => if @answered.add(fetch.url) { @progress_at = max(@progress_at, @now) }
     :busy(retry_after) => @audit.on_delay(fetch.url.site, fetch.term, @now + retry_after)
     :timed_out => {}
   }
@@ -240,18 +278,21 @@ fn World.note_takeover(edit self, takeover: Takeover) {
   })
 }
 
-// Each site's book, as the keepers' disks have it between them.
+// Each site's book, as the keepers that are up have it between them.
 fn World.surviving_books(self) -> List<Book> {
   var books = List.filled(@web.sites.size, Book.new())
   for keeper in @keepers() {
+    if not keeper.is_up() { continue }
     for site, replica in keeper.crawler.disk.replicas { books[site].merge(replica.book) }
   }
 
   books
 }
 
+// Most keepers have to be up, or their books could have gaps.
 // This goes by what the crawlers know, and not by the web, so that the audit can find missed pages.
 fn World.is_finished(self) -> Bool {
-  @machines.all(machine => machine.crawler.is_idle())
+  mandate.is_majority(@keepers().map(keeper => keeper.is_up()))
+    and @machines.all(machine => not machine.is_up() or machine.crawler.is_idle())
     and @surviving_books().all(book => not book.entries.is_empty() and book.waiting().is_empty())
 }
