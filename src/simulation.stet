@@ -34,6 +34,7 @@ pub data Timeline { requests: List<Request> = [], handovers: List<Handover> = []
 
 pub data Run {
   web: Web,
+  keeper_count: Count,
   incidents: List<Incident>,  // Those that happened before the run ended.
   timelines: List<Timeline>,  // There's one for each site.
   inventory: Inventory,
@@ -98,6 +99,7 @@ pub fn run(scenario: Scenario) -> Run {
   world.audit.close(world.web, books, found, is_finished)
   Run {
     web: world.web,
+    keeper_count: scenario.plan.keeper_count,
     incidents: world.incidents,
     timelines: world.timelines,
     inventory: found,

@@ -1,0 +1,184 @@
+// Writes a run up for a person to read.
+import unicode
+import ./audit { Breach }
+import ./plan { Action }
+import ./simulation { Handover, Request, Run }
+import ./sites { Millis, Url, site_name }
+
+pub fn crawler_name(id: Int) -> Text { "c{id + 1}" }
+
+pub fn seconds(time: Millis) -> Text { "{time / 1000}.{(time % 1000).zero_pad(3)}s" }
+
+fn section(title: Str, rows: [List<Text>], alignments: [unicode.Align]) -> Text {
+  var text = "{title}\n"
+  for line in unicode.format_table(rows, alignments).lines() { text.add("  {line}\n") }
+  text
+}
+
+// A brief report leaves out the inventory and the timelines.
+pub fn write(run: Run, is_brief: Bool) -> Text {
+  var parts = List<Text>()
+  if not is_brief {
+    parts.push(list_inventory(run))
+    for site in 0..run.timelines.size { parts.push(list_timeline(run, site)) }
+  }
+
+  if not run.incidents.is_empty() { parts.push(list_incidents(run)) }
+  parts.push(summarize_sites(run))
+  parts.push(verdict(run))
+  parts.join("\n")
+}
+
+fn list_inventory(run: Run) -> Text {
+  var rows = List<List<Text>>()
+  for page in run.inventory.pages {
+    also = if page.redirects.is_empty() { "" } else { "also from {names(page.redirects)}" }
+    rows.push([page.url.name(), page.link_count.with_noun("link", "links"), also])
+  }
+
+  var text = section("Inventory: {rows.size.with_noun("page", "pages")}", rows, [])
+  others: List<(Text, List<Url>)> = [
+    ("Dead links", run.inventory.dead),
+    ("Endless redirects", run.inventory.looping),
+    ("Not reached", run.inventory.unsettled),
+  ]
+  for (title, urls) in others {
+    if not urls.is_empty() {
+      text.add("\n" + section(title, urls.map(url => [url.name()]), []))
+    }
+  }
+
+  text
+}
+
+fn names(urls: [Url]) -> Text { urls.map(url => url.name()).join(", ") }
+
+fn list_timeline(run: Run, site: Int) -> Text {
+  timeline = run.timelines[site]
+  var rows = List<(Millis, List<Text>)>()
+  for handover in timeline.handovers {
+    rows.push(
+      (
+        handover.time,
+        [seconds(handover.time), "", crawler_name(handover.crawler), describe_handover(handover)],
+      )
+    )
+  }
+
+  for index, request in timeline.requests {
+    gap = if index == 0 {
+      ""
+    } else {
+      "+{seconds(request.time - timeline.requests[index - 1].time)}"
+    }
+
+    rows.push(
+      (
+        request.time,
+        [seconds(request.time), gap, crawler_name(request.crawler), describe_request(request)],
+      )
+    )
+  }
+
+  rows.sort_by(row => row.0)
+  title =
+    "Timeline of {site_name(site)}, which requires a pause of {seconds(run.web.sites[site].pause)}"
+  section(title, rows.map(row => row.1), [:right, :right])
+}
+
+fn describe_handover(handover: Handover) -> Text {
+  text = "takes over with {handover.visited} visited and {handover.queued} queued"
+  if handover.wait > 0 { "{text}, and must wait {seconds(handover.wait)}" } else { text }
+}
+
+fn describe_request(request: Request) -> Text {
+  answer: Text = match request.answer {
+    :content(:page(_)) => "200"
+    :content(:redirect(to)) => "301 to {to.name()}"
+    :content(:missing) => "404"
+    :busy(retry_after) => "429 retry after {seconds(retry_after)}"
+    :timed_out => panic("a site answers every request that reaches it")
+  }
+
+  "GET {request.url.path_name()} {answer}{if request.is_heard { "" } else { " (answer lost)" }}"
+}
+
+fn list_incidents(run: Run) -> Text {
+  var rows = List<List<Text>>(), crawler_count = run.keeper_count
+  for incident in run.incidents {
+    rows.push([seconds(incident.time), describe_action(incident.action, crawler_count)])
+    if incident.action is :join { crawler_count += 1 }
+  }
+
+  section("Incidents", rows, [:right])
+}
+
+fn describe_action(action: Action, crawler_count: Int) -> Text {
+  match action {
+    :join => "{crawler_name(crawler_count)} joins"
+    :crash(id) => "{crawler_name(id)} crashes"
+    :restart(id) => "{crawler_name(id)} restarts"
+    :split(side) => "the network cuts off {side.map(id => crawler_name(id)).join(", ")}"
+    :heal => "the network heals"
+  }
+}
+
+fn summarize_sites(run: Run) -> Text {
+  var rows: List<List<Text>> = [["site", "pages", "requests", "pause", "shortest gap", "owners"]]
+  for site, timeline in run.timelines {
+    requests = timeline.requests
+    gaps = List.filled_by(
+      max(requests.size - 1, 0),
+      index => requests[index + 1].time - requests[index].time,
+    )
+    rows.push([
+      site_name(site),
+      "{run.inventory.pages.count(page => page.url.site == site)}",
+      "{requests.size}",
+      seconds(run.web.sites[site].pause),
+      gaps.min().map(gap => seconds(gap)) else "-",
+      timeline.handovers.map(handover => crawler_name(handover.crawler)).join(" "),
+    ])
+  }
+
+  section("Sites", rows, [:left, :right, :right, :right, :right])
+}
+
+fn verdict(run: Run) -> Text {
+  var lines = List<Text>()
+  lines.push(
+    if run.is_finished {
+      "The crawl finished at {seconds(run.ended_at)}."
+    } else {
+      "The crawl got stuck, and was given up at {seconds(run.ended_at)}. The inventory may be incomplete."
+    }
+  )
+
+  for breach in run.audit.breaches { lines.push("BROKEN: {describe_breach(breach)}.") }
+  if run.audit.breaches.is_empty() {
+    links = run.audit.acknowledged_count().with_noun("acknowledged link", "acknowledged links")
+    lines.push("Every pause was kept, and no page is listed twice.")
+
+    // A stuck crawl may have lost too many keepers for this to hold.
+    if run.is_finished { lines.push("Of {links}, none was lost.") }
+  }
+
+  missed = run.audit.unsaved_delays_missed
+  if missed > 0 {
+    lines.push(
+      "{missed.with_noun("request", "requests")} came during a retry delay that the last owner hadn't managed to save."
+    )
+  }
+
+  lines.join("\n") + "\n"
+}
+
+fn describe_breach(breach: Breach) -> Text {
+  match breach {
+    :too_soon(site, time) => "{site_name(site)} got a request during its pause, at {seconds(time)}"
+    :ignored_delay(site, time) =>
+      "{site_name(site)} got a request during a retry delay, at {seconds(time)}"
+    :lost_link(url) => "the acknowledged link {url.name()} was lost"
+    :miscounted(url) => "{url.name()} isn't in the inventory as often as it should be"
+  }
+}

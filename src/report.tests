@@ -1,0 +1,87 @@
+import ./audit { Audit }
+import ./inventory { Inventory, Page }
+import ./plan { Incident }
+import ./simulation { Timeline }
+import ./sites { Site, Web }
+
+fn url(path: Int) -> Url { Url { site: 0, path } }
+
+fn sample() -> Run {
+  web = Web {
+    sites: [Site { pause: 500, contents: [:page([url(1), url(2)]), :redirect(url(0)), :missing] }],
+  }
+
+  requests: List<Request> = [
+    Request {
+      time: 1600,
+      crawler: 0,
+      url: url(0),
+      answer: :content(web.content(url(0))),
+      is_heard: true,
+    },
+    Request { time: 2150, crawler: 0, url: url(1), answer: :busy(8000), is_heard: true },
+    Request {
+      time: 10_200,
+      crawler: 1,
+      url: url(1),
+      answer: :content(:redirect(url(0))),
+      is_heard: true,
+    },
+    Request { time: 10_725, crawler: 1, url: url(2), answer: :content(:missing), is_heard: false },
+  ]
+  handovers: List<Handover> = [
+    Handover { time: 1500, crawler: 0, visited: 0, queued: 1, wait: 0 },
+    Handover { time: 4000, crawler: 1, visited: 1, queued: 2, wait: 6180 },
+  ]
+  pages: List<Page> = [Page { url: url(0), link_count: 2, redirects: [url(1)] }]
+  Run {
+    web,
+    keeper_count: 1,
+    incidents: [Incident { time: 2400, action: :join }],
+    timelines: [Timeline { requests, handovers }],
+    inventory: Inventory { pages, dead: [url(2)], looping: [], unsettled: [] },
+    audit: Audit.new(web, 1),
+    ended_at: 12_000,
+    is_finished: true,
+  }
+}
+
+test "a full report" {
+  expect write(sample(), false) == """
+    Inventory: 1 page
+      docs.example/  2 links  also from docs.example/guide-1
+
+    Dead links
+      docs.example/team-2
+
+    Timeline of docs.example, which requires a pause of 0.500s
+       1.500s           c1  takes over with 0 visited and 1 queued
+       1.600s           c1  GET / 200
+       2.150s  +0.550s  c1  GET /guide-1 429 retry after 8.000s
+       4.000s           c2  takes over with 1 visited and 2 queued, and must wait 6.180s
+      10.200s  +8.050s  c2  GET /guide-1 301 to docs.example/
+      10.725s  +0.525s  c2  GET /team-2 404 (answer lost)
+
+    Incidents
+      2.400s  c2 joins
+
+    Sites
+      site          pages  requests   pause  shortest gap  owners
+      docs.example      1         4  0.500s        0.525s  c1 c2
+
+    The crawl finished at 12.000s.
+    Every pause was kept, and no page is listed twice.
+    Of 0 acknowledged links, none was lost.
+
+    """
+}
+
+test "a breach takes the place of the all-clear" {
+  var run = sample()
+  for time in [100, 200] { run.audit.on_request(0, 0, time) }
+  expect verdict(run) == """
+    The crawl finished at 12.000s.
+    BROKEN: docs.example got a request during its pause, at 0.200s.
+
+    """
+}
