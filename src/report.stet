@@ -2,8 +2,10 @@
 import unicode
 import ./audit { Breach }
 import ./plan { Action }
-import ./simulation { Handover, Request, Run }
+import ./simulation { Handover, Request, Run, Timeline }
 import ./sites { Millis, Url, site_name }
+
+const chart_width = 72
 
 pub fn crawler_name(id: Int) -> Text { "c{id + 1}" }
 
@@ -24,6 +26,7 @@ pub fn write(run: Run, is_brief: Bool) -> Text {
   }
 
   if not run.incidents.is_empty() { parts.push(list_incidents(run)) }
+  parts.push(chart(run))
   parts.push(summarize_sites(run))
   parts.push(verdict(run))
   parts.join("\n")
@@ -121,6 +124,44 @@ fn describe_action(action: Action, crawler_count: Int) -> Text {
     :split(side) => "the network cuts off {side.map(id => crawler_name(id)).join(", ")}"
     :heal => "the network heals"
   }
+}
+
+// Draws a row for each crawler that owned a site, so that a handover shows as a step.
+fn chart(run: Run) -> Text {
+  column_length = (run.ended_at + 1).ceil_div(chart_width)
+  var rows = List<List<Text>>()
+  for site, timeline in run.timelines {
+    var label = site_name(site)
+    for owner in Set.of(timeline.handovers.map(handover => handover.crawler)) {
+      rows.push([
+        replace(edit label, ""),
+        crawler_name(owner),
+        draw_row(timeline, owner, column_length),
+      ])
+    }
+  }
+
+  section(
+    "Requests, at {seconds(column_length)} a column (> takeover, | request, ! retry delay)",
+    rows,
+    [],
+  )
+}
+
+// Where marks share a column, a retry delay hides a request, and a request hides a takeover.
+fn draw_row(timeline: Timeline, owner: Int, column_length: Millis) -> Text {
+  var marks: List<Text> = List.filled(chart_width, ".")
+  for handover in timeline.handovers {
+    if handover.crawler == owner { marks[handover.time / column_length] = ">" }
+  }
+
+  for request in timeline.requests {
+    edit mark = marks[request.time / column_length]
+    if request.crawler != owner or mark == "!" { continue }
+    mark = if request.answer is :busy(_) { "!" } else { "|" }
+  }
+
+  marks.join("")
 }
 
 fn summarize_sites(run: Run) -> Text {

@@ -1,7 +1,6 @@
 import ./audit { Audit }
 import ./inventory { Inventory, Page }
 import ./plan { Incident }
-import ./simulation { Timeline }
 import ./sites { Site, Web }
 
 fn url(path: Int) -> Url { Url { site: 0, path } }
@@ -64,6 +63,10 @@ test "a full report" {
 
     Incidents
       2.400s  c2 joins
+
+    Requests, at 0.167s a column (> takeover, | request, ! retry delay)
+      docs.example  c1  ........>|..!...........................................................
+                    c2  .......................>.....................................|..|.......
 
     Sites
       site          pages  requests   pause  shortest gap  owners
