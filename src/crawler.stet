@@ -39,8 +39,6 @@ pub fn Crawler.start(id: Int, setup: Setup, take disk: Disk, now: Millis) -> Cra
   Crawler { id, setup, disk, peers, started_at: now, next_heartbeat: now }
 }
 
-pub fn Crawler.is_idle(self) -> Bool { @tenures.all((_, tenure) => tenure.is_idle()) }
-
 pub fn Crawler.tick(edit self, now: Millis, edit out: List<Effect>) {
   if now >= @next_heartbeat {
     @next_heartbeat = now + heartbeat_interval

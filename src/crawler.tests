@@ -33,7 +33,7 @@ test "a restarted crawler uses a new term, and ignores an answer from the old on
   expect crawler.run_alone(1530, 5000) == [(3610, term(2))]
   crawler.on_answer(0, term(1), :content(:missing), 5000)
   expect crawler.run_alone(5000, 9000) == []
-  expect not crawler.is_idle()
+  expect not crawler.tenures[0].is_settled()
 }
 
 test "a crawler that's replaced during a request still obeys the retry delay that it's given" {

@@ -66,6 +66,8 @@ data Machine { crawler: Crawler, clock_offset: Millis, up_since: Millis? }
 
 fn Machine.is_up(self) -> Bool { @up_since is not none }
 
+fn Machine.book(self, site: Int) -> read Book { @crawler.disk.replicas[site].book }
+
 type World {
   scenario: Scenario,
   web: Web,
@@ -82,6 +84,7 @@ type World {
   now: Millis = 0,
   answered: Set<Url> = Set(),
   progress_at: Millis,
+  loose_ends: List<(Int, Url)> = [],  // Addresses that were waiting in a site's book.
 }
 
 pub fn run(scenario: Scenario) -> Run {
@@ -208,7 +211,7 @@ fn World.send(edit self, from: Int, to: Int, take message: Message) {
 }
 
 fn World.count_copies(self, url: Url) -> Int {
-  @keepers().count(keeper => keeper.crawler.disk.replicas[url.site].book.has(url))
+  @keepers().count(keeper => keeper.book(url.site).has(url))
 }
 
 fn World.keepers(self) -> [Machine] { @machines[..@setup.keeper_count] }
@@ -291,10 +294,24 @@ fn World.surviving_books(self) -> List<Book> {
   books
 }
 
-// Most keepers have to be up, or their books could have gaps.
-// This goes by what the crawlers know, and not by the web, so that the audit can find missed pages.
-fn World.is_finished(self) -> Bool {
-  mandate.is_majority(@keepers().map(keeper => keeper.is_up()))
-    and @machines.all(machine => not machine.is_up() or machine.crawler.is_idle())
-    and @surviving_books().all(book => not book.entries.is_empty() and book.waiting().is_empty())
+// This goes by the keepers' books, and not by the web, so that the audit can find missed pages.
+fn World.is_finished(edit self) -> Bool {
+  // A minority's books may have gaps.
+  if not mandate.is_majority(@keepers().map(keeper => keeper.is_up())) { return false }
+
+  // Merging the books is slow, so it waits until the work that it last found has been done.
+  while @loose_ends.last() is some((site, url)) {
+    if not @keepers().any(keeper => keeper.is_up() and keeper.book(site).is_done(url)) {
+      return false
+    }
+
+    _ = @loose_ends.pop()
+  }
+
+  for site, book in @surviving_books() {
+    if not book.has(sites.home(site)) { @loose_ends.push((site, sites.home(site))) }
+    for url in book.waiting() { @loose_ends.push((site, url)) }
+  }
+
+  @loose_ends.is_empty()
 }

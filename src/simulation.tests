@@ -133,3 +133,18 @@ test "no mix of incidents and faults breaks a rule" {
     busy: rng.below(30),
   }))
 }
+
+test "a crawl finishes though one crawler is cut off for good, with pages in its queue" {
+  expect_complete(run_with("split:1@6s", 1))
+}
+
+test "a crawl finishes though its many owners are never all at rest together" {
+  faults = Faults { loss: 20, late: 20 }
+  expect_complete(run(Scenario {
+    seed: 1,
+    site_count: 200,
+    page_count: 1,
+    plan: Plan.calm(3),
+    faults,
+  }))
+}

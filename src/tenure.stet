@@ -56,10 +56,6 @@ pub fn Tenure.is_settled(self) -> Bool {
   not @mandate.is_requesting and @saving is none and @unsaved.is_empty()
 }
 
-pub fn Tenure.is_idle(self) -> Bool {
-  @mandate.is_elected() and @queue.is_empty() and @outbox.is_empty() and @is_settled()
-}
-
 // An owner that `holds_back` sends no request, but finishes what it has begun.
 pub fn Tenure.tick(edit self, holds_back: Bool, now: Millis, edit out: List<Effect>) {
   if @mandate.is_elected() {

@@ -60,7 +60,7 @@ test "an owner visits each address once, a pause apart" {
   tenure.on_answer(:content(:redirect(url(0))), bench.now)
   bench.run(edit tenure, 5000)
   expect bench.fetched == [(0, 20), (1, 1020)]
-  expect tenure.is_idle()
+  expect tenure.is_settled() and tenure.queue.is_empty()
 }
 
 test "a request that timed out is sent again" {
