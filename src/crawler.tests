@@ -1,3 +1,7 @@
+import ./book { Book }
+import ./keeper { Save }
+import ./sites { Url }
+
 // One keeper, and one site with a pause of a second.
 const setup = Setup { pauses: [1000], keeper_count: 1 }
 
@@ -43,16 +47,47 @@ test "a crawler that's replaced during a request still obeys the retry delay tha
   expect crawler.run_alone(1530, 12_000) == [(9540, term(7))]
 }
 
-test "a crawler waits for a live peer to let go of a site" {
-  var crawler = Crawler.start(0, setup, Disk.new(0, setup), 0), out = List<Effect>()
-  rival = List.filled_by(20, index => index + 1).first_where(peer => {
+// Returns a peer that the site would go to, or else wouldn't, if it and crawler 0 were both up.
+fn find_rival(is_preferred: Bool) -> Int {
+  for peer in 1..20 {
     var view = Peers.new(0, 1, 1)
     view.hear(peer, Heartbeat { known: [], held: [] }, 0)
-    view.owners == [0]
-  }) else panic("the site prefers crawler 0 to somebody")
+    if (view.owners == [peer]) == is_preferred { return peer }
+  }
 
+  panic("crawler 0 is neither the site's first choice nor its last")
+}
+
+test "a crawler waits for a live peer to let go of a site" {
+  var crawler = Crawler.start(0, setup, Disk.new(0, setup), 0), out = List<Effect>()
+  rival = find_rival(is_preferred: false)
   crawler.receive(rival, :heartbeat(Heartbeat { known: [], held: [0] }), 1400, edit out)
   expect crawler.run_alone(1400, 2500) == []
   crawler.receive(rival, :heartbeat(Heartbeat { known: [], held: [] }), 2500, edit out)
   expect crawler.run_alone(2500, 2800).size == 1
+}
+
+test "a crawler lets go only once its request is answered and the retry delay is saved" {
+  var crawler = requesting(), out = List<Effect>()
+  crawler.receive(
+    find_rival(is_preferred: true),
+    :heartbeat(Heartbeat { known: [], held: [] }),
+    1530,
+    edit out,
+  )
+  expect crawler.run_alone(1530, 1900) == [] and crawler.tenures.has(0)
+  crawler.on_answer(0, term(1), :busy(8000), 1900)
+  expect crawler.run_alone(1900, 2000) == [] and not crawler.tenures.has(0)
+  expect crawler.disk.replicas[0].gate.quiet_until == 9900
+}
+
+test "an idle owner finds a link that was given to another owner behind its back" {
+  var crawler = requesting(), out = List<Effect>(), changes = Book.new()
+  crawler.on_answer(0, term(1), :content(:page([])), 1530)
+  expect crawler.run_alone(1530, 5000) == []
+
+  changes.note(Url { site: 0, path: 1 }, :waiting)
+  usurper = Term { number: 5, crawler: 1 }
+  crawler.receive(1, :ask(0, usurper, :save(Save { round: 1, changes, wait: 0 })), 5000, edit out)
+  expect crawler.run_alone(5000, 8000).map(request => request.1) == [term(6)]
 }
