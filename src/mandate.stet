@@ -8,8 +8,8 @@ import ./sites { Millis }
 // A request reaches its site within this time of being sent, or never.
 pub const request_timeout: Millis = 500
 
-// How long a reserved turn can be used for. A takeover may have to wait it out.
-const turn_length: Millis = 600
+// How long a reserved turn can be used for. It's short, since a takeover may have to wait it out.
+const usual_turn_length: Millis = 600
 
 // How long before the pause ends an owner asks for its next turn.
 const turn_lead: Millis = 250
@@ -24,6 +24,7 @@ pub type Mandate {
   pub readonly round: Int = 0,       // The number of the latest round of saving.
   pub readonly round_until: Millis,  // What that round asks the keepers to reserve.
   pub readonly saved_by: List<Bool>,
+  turn_length: Millis = usual_turn_length,
 }
 
 pub fn is_majority(votes: [Bool]) -> Bool { 2 * votes.count(vote => vote) > votes.size }
@@ -64,7 +65,10 @@ pub fn Mandate.begin_round(edit self, with_turn: Bool, now: Millis) {
   @saved_by = List.filled(@saved_by.size, false)
   @round_until = @not_before
   if with_turn {
-    @round_until = max(@round_until, now + turn_length + request_timeout + @pause)
+    @round_until = max(@round_until, now + @turn_length + request_timeout + @pause)
+
+    // On a slow network, this turn may be over before it's granted. Then the next one is longer.
+    @turn_length *= 2
   }
 }
 
@@ -80,6 +84,7 @@ pub fn Mandate.begin_request(edit self, now: Millis) -> Bool {
 
   if not @is_elected() or @is_requesting or now < @not_before or not @covers(now) { return false }
   @is_requesting = true
+  @turn_length = usual_turn_length
   true
 }
 

@@ -56,3 +56,13 @@ test "the longer of the pause and the retry delay runs from the answer" {
   expect not mandate.begin_request(next - 1)
   expect mandate.begin_request(next)
 }
+
+test "the turn after a missed one is twice as long, until a request is sent" {
+  var mandate = elected(0)
+  mandate.reserve_turn(0)
+  mandate.reserve_turn(1000)
+  expect mandate.needs_turn(2201) and mandate.begin_request(2200)
+  mandate.end_request(0, 2200)
+  mandate.reserve_turn(4000)
+  expect mandate.needs_turn(4601)
+}

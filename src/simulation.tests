@@ -148,3 +148,14 @@ test "a crawl finishes though its many owners are never all at rest together" {
     faults,
   }))
 }
+
+test "a crawl finishes though the keepers' replies take longer than a usual turn" {
+  faults = each(Faults { late: 100 }, Faults { loss: 45, late: 50 })
+  expect_complete(run(Scenario {
+    seed: 54,
+    site_count: 2,
+    page_count: 40,
+    plan: Plan.calm(5),
+    faults,
+  }))
+}
