@@ -16,3 +16,20 @@
 4. A site that says "try again later" is left alone for that long by the crawler that it told, and
    by every other once the delay is saved.
 5. If most keepers stay up and in touch, the crawl ends, with every page that can be reached.
+
+## Other rules
+- Every crawler knows the sites, their home pages and their pauses in advance.
+- A pause is counted from the answer, or from the timeout, so gaps are a little longer than required.
+- A page may be requested again if its answer was lost, or its owner failed before saving the visit.
+- A redirect takes a request of its own, and its target is queued like any link. Dead links and
+  endless redirects are listed apart from the pages.
+- A timeline has the requests that reached the site, at the time when they reached it.
+- A crawler listens for 1.5 s before it takes any site, and takes a peer for failed after 1.5 s of
+  silence. Sites are shared evenly, so a join or a crash can also move some between other crawlers.
+- A crashed crawler keeps its disk for a restart. The inventory comes from the keepers that are up
+  at the end.
+- A split cuts crawlers off from each other, and not from the sites. A new split replaces the last.
+- Invented incidents begin with a join and a crash. A heal and restarts are added after them if the
+  crawl couldn't otherwise finish.
+- A run ends when no address is left to visit, and later incidents don't happen. It's given up as
+  stuck after ten simulated minutes with no new address answered, once its last incident is past.
