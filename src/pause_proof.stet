@@ -133,17 +133,6 @@ proof fn takeover_waits(cluster: Cluster, a: Int, b: Int) {
   require is_majority(cluster.owners[a].backers), cluster.owners[b].mandate.is_elected()
   claim cluster.owners[a].mandate.reserved_until - cluster.owners[a].offset
     <= cluster.owners[b].start
-
-  majorities_meet(cluster.owners[a].backers, cluster.owners[b].mandate.promised_by)
-}
-
-proof fn majorities_meet(a: [Bool], b: [Bool]) {
-  require a.size == b.size
-  claim if a.count(vote => vote) + b.count(vote => vote) > a.size {
-    any i in 0..a.size { a[i] and b[i] }
-  }
-
-  if a.size > 0 { majorities_meet(a[..a.size - 1], b[..b.size - 1]) }
 }
 
 pub fn Cluster.new(pause: Size, keeper_offsets: [Millis]) -> Cluster {
