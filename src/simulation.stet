@@ -68,6 +68,8 @@ fn Machine.is_up(self) -> Bool { @up_since is not none }
 
 fn Machine.book(self, site: Int) -> read Book { @crawler.disk.replicas[site].book }
 
+type Outcome = finished | stuck
+
 type World {
   scenario: Scenario,
   web: Web,
@@ -85,38 +87,19 @@ type World {
   answered: Set<Url> = Set(),
   progress_at: Millis,
   loose_ends: List<(Int, Url)> = [],  // Addresses that were waiting in a site's book.
+  outcome: Outcome? = none,
 }
 
 pub fn run(scenario: Scenario) -> Run {
-  var world = World.new(scenario)
-  for _ in 0..scenario.plan.keeper_count { world.add_machine() }
-  for incident in scenario.plan.incidents {
-    world.schedule(incident.time, :incident(incident.action))
-  }
-
-  world.schedule(check_interval, :check)
-  is_finished = world.run_to_end()
-
-  books = world.surviving_books()
-  found = inventory.compile(books)
-  world.audit.close(world.web, books, found, is_finished)
-  Run {
-    web: world.web,
-    keeper_count: scenario.plan.keeper_count,
-    incidents: world.incidents,
-    timelines: world.timelines,
-    inventory: found,
-    audit: world.audit,
-    ended_at: world.now,
-    is_finished,
-  }
+  var world = World.start(scenario)
+  world.run_to_end()
 }
 
-fn World.new(scenario: Scenario) -> World {
+fn World.start(scenario: Scenario) -> World {
   var rng = random.stream(scenario.seed, 0)
   web = sites.invent(scenario.site_count, scenario.page_count, edit rng)
   keeper_count = scenario.plan.keeper_count
-  World {
+  var world = World {
     scenario,
     web,
     setup: Setup { pauses: web.sites.map(site => site.pause), keeper_count },
@@ -126,32 +109,58 @@ fn World.new(scenario: Scenario) -> World {
     timelines: List.filled(scenario.site_count, Timeline {}),
     progress_at: scenario.plan.incidents.last()?.time else 0,
   }
+
+  for _ in 0..keeper_count { world.add_machine() }
+  for incident in scenario.plan.incidents {
+    world.schedule(incident.time, :incident(incident.action))
+  }
+
+  world.schedule(check_interval, :check)
+  world
 }
 
-// Returns whether the crawl finished.
-fn World.run_to_end(edit self) -> Bool {
-  loop {
-    next = @agenda.pop(is_sooner) else panic("a check is always scheduled")
-    @now = next.time
-    match next.event {
-      :tick(id) => {
-        @step(id, (edit crawler, clock, edit out) => crawler.tick(clock, edit out))
-        @schedule(tick_interval, :tick(id))
+fn World.run_to_end(edit self) -> Run {
+  while @outcome is none { @advance() }
+
+  is_finished = @outcome is some(:finished)
+  books = @surviving_books()
+  found = inventory.compile(books)
+  @audit.close(@web, books, found, is_finished)
+  Run {
+    web: @web,
+    keeper_count: @setup.keeper_count,
+    incidents: @incidents,
+    timelines: @timelines,
+    inventory: found,
+    audit: @audit,
+    ended_at: @now,
+    is_finished,
+  }
+}
+
+// Handles the next event.
+fn World.advance(edit self) {
+  next = @agenda.pop(is_sooner) else panic("a check is always scheduled")
+  @now = next.time
+  match next.event {
+    :tick(id) => {
+      @step(id, (edit crawler, clock, edit out) => crawler.tick(clock, edit out))
+      @schedule(tick_interval, :tick(id))
+    }
+    :delivery(from, to, message) => if @split_off.has(from) == @split_off.has(to) {
+      @step(to, (edit crawler, clock, edit out) => crawler.receive(from, message, clock, edit out))
+    }
+    :arrival(fetch) => @serve(fetch)
+    :answer(fetch, answer) => @deliver_answer(fetch, answer)
+    :incident(action) => @apply(action)
+    :check => {
+      if @is_finished() {
+        @outcome = :finished
+      } else if @now - @progress_at >= patience {
+        @outcome = :stuck
       }
-      :delivery(from, to, message) => if @split_off.has(from) == @split_off.has(to) {
-        @step(
-          to,
-          (edit crawler, clock, edit out) => crawler.receive(from, message, clock, edit out),
-        )
-      }
-      :arrival(fetch) => @serve(fetch)
-      :answer(fetch, answer) => @deliver_answer(fetch, answer)
-      :incident(action) => @apply(action)
-      :check => {
-        if @is_finished() { return true }
-        if @now - @progress_at >= patience { return false }
-        @schedule(check_interval, :check)
-      }
+
+      @schedule(check_interval, :check)
     }
   }
 }

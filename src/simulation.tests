@@ -1,4 +1,6 @@
 import ./helpers { reachable }
+import ./keeper { Save }
+import ./messages { Batch }
 
 type Few = Int where 1 <= it <= 5
 type Rate = Int where 0 <= it <= 30
@@ -158,4 +160,101 @@ test "a crawl finishes though the keepers' replies take longer than a usual turn
     plan: Plan.calm(5),
     faults,
   }))
+}
+
+// Real crawlers break no rule, so they can't show that the audit is watching. The next tests have a
+// crawler misbehave, and expect the run's audit to name the breach.
+
+// One site and three keepers. None of them asks for the site by itself in the first 1.5 s.
+fn small_world(faults: Faults = Faults {}, busy: Percent = 0) -> World {
+  World.start(Scenario { seed: 1, site_count: 1, page_count: 3, plan: Plan.calm(3), faults, busy })
+}
+
+// Returns the events that came up.
+fn World.run_for(edit self, length: Millis) -> ignorable List<Scheduled> {
+  end = @now + length
+  var events = List<Scheduled>()
+  while @agenda.peek() is some(next) and next.time <= end {
+    events.push(next)
+    @advance()
+  }
+
+  @now = end
+  events
+}
+
+fn World.force(edit self, id: Int, effect: Effect) {
+  @step(id, (edit _crawler, _clock, edit out) => out.push(effect))
+}
+
+const rogue = Term { number: 1, crawler: 0 }
+const link = Url { site: 0, path: 1 }
+
+// Has `keepers` save the link for the rogue, with no wait.
+fn World.force_save(edit self, keepers: [Int], round: Int) {
+  var changes = Book.new()
+  changes.note(link, :waiting)
+  for keeper in keepers {
+    @force(0, :send(keeper, :ask(0, rogue, :save(Save { round, changes, wait: 0 }))))
+  }
+
+  @run_for(100)
+}
+
+fn World.force_acknowledgment(edit self) {
+  @force(0, :send(1, :acknowledged(rogue, Batch { from_site: 0, to_site: 0, urls: [link] })))
+}
+
+// Returns when the request reached the site.
+fn World.force_request(edit self, id: Int) -> ignorable Millis {
+  @force(id, :fetch(link, Term { number: 1, crawler: id }))
+  @run_for(100)
+  @timelines[0].requests.last()?.time else panic("the request arrives")
+}
+
+test "the audit sees a request during the pause" {
+  var world = small_world()
+  world.force_request(0)
+  time = world.force_request(1)
+  expect world.run_to_end().audit.breaches.has(:too_soon(0, time))
+}
+
+test "the audit sees a request during a retry delay, and knows whom the delay binds" {
+  (sender, saved_by, is_bound) = each((0, 0, true), (1, 1, false), (1, 2, true))
+  var world = small_world(busy: 100)
+  world.force_request(0)
+  world.force_save([0, 1].first_items(saved_by), 1)
+  world.run_for(800)
+  time = world.force_request(sender)
+  expect world.audit.breaches.has(:ignored_delay(0, time)) == is_bound
+  expect world.audit.unsaved_delays_missed == if is_bound { 0 } else { 1 }
+}
+
+test "the audit sees a link acknowledged before most keepers have it" {
+  copies = each(0..=3)
+  var world = small_world()
+  world.force_save([2, 1, 0].first_items(copies), 1)
+  world.force_acknowledgment()
+  expect world.audit.breaches == if copies < 2 { [:lost_link(link)] } else { [] }
+}
+
+test "the audit sees a new owner that lacks an acknowledged link" {
+  var world = small_world()
+  world.force_save([0, 1], 1)
+  world.force_acknowledgment()
+  term = Term { number: 2, crawler: 1 }
+  world.force(1, :took_over(Takeover { site: 0, term, book: Book.new(), wait: 0 }))
+  expect world.audit.breaches == [:lost_link(link)]
+}
+
+test "the audit sees a page that a finished crawl missed" {
+  var world = small_world()
+  unlinked = Url { site: 0, path: world.web.sites[0].contents.size }
+  world.web.sites[0].contents.push(:page([]))
+  crawl = world.run_to_end()
+  expect crawl.is_finished and crawl.audit.breaches == [:miscounted(unlinked)]
+}
+
+test "the audit of a real run has seen links acknowledged" {
+  expect run_with("", 1).audit.acknowledged_count() > 20
 }
