@@ -25,6 +25,35 @@ test "a brief report has the given incidents, in order of time" with scenarios {
   })
 }
 
+test "each option reaches the simulation, and by default there's some of every fault"
+    with scenarios {
+  given = Scenario {
+    seed: 9,
+    site_count: 2,
+    page_count: 5,
+    plan: Plan.calm(4),
+    faults: Faults { loss: 10, repeats: 20, late: 30 },
+    busy: 40,
+  }
+
+  var rng = random.new(1)
+  usual = Scenario {
+    seed: 1,
+    site_count: 6,
+    page_count: 12,
+    plan: Plan.invent(3, 4, edit rng),
+    faults: Faults { loss: 5, repeats: 5, late: 5 },
+    busy: 5,
+  }
+
+  with_tool(() => {
+    size = "--seed 9 --sites 2 --pages 5 --crawlers 4 --incidents 0"
+    expect run_command("{size} --loss 10 --repeats 20 --late 30 --busy 40").stdout
+      == report.write(simulation.run(given), false)
+    expect run_command("").stdout == report.write(simulation.run(usual), false)
+  })
+}
+
 test "a crawl that gets stuck exits with 1" with scenarios {
   with_tool(() => {
     result = run_command("crash:1@4s crash:2@4s")

@@ -43,3 +43,21 @@ test "an invented plan is possible, and leaves most keepers up and in touch" (
   expect Plan.of(keeper_count, plan.incidents) == plan
   expect not plan.is_split and 2 * plan.is_up[..keeper_count].count(is_up => is_up) > keeper_count
 }
+
+test "invented plans have every kind of incident, and sometimes take most keepers down" {
+  var rng = random.new(1)
+  actions = Plan.invent(3, 100, edit rng).incidents.map(incident => incident.action)
+  expect actions.count(action => action is :join) >= 5
+  expect actions.count(action => action is :crash(_)) >= 10
+  expect actions.count(action => action is :restart(_)) >= 10
+  expect actions.count(action => action is :split(_)) >= 5
+  expect actions.count(action => action is :heal) >= 5
+
+  var replay = Plan.calm(3), fewest_up = 3
+  for action in actions {
+    replay.add(0, action)
+    fewest_up = min(fewest_up, replay.is_up[..3].count(is_up => is_up))
+  }
+
+  expect fewest_up < 2
+}

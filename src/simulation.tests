@@ -1,6 +1,7 @@
 import ./helpers { reachable }
 import ./keeper { Save }
 import ./messages { Batch }
+import ./peers
 
 type Few = Int where 1 <= it <= 5
 type Rate = Int where 0 <= it <= 30
@@ -257,4 +258,128 @@ test "the audit sees a page that a finished crawl missed" {
 
 test "the audit of a real run has seen links acknowledged" {
   expect run_with("", 1).audit.acknowledged_count() > 20
+}
+
+// A kinder world would pass every test above. So these check that it's as harsh as it's said to be.
+
+// What a crawler's clock reads when it next acts, or none if it can't act.
+fn World.read_clock(edit self, id: Int) -> Millis? {
+  var reading: Millis? = none
+  @step(id, (edit _crawler, clock, edit _out) => reading = clock)
+  reading
+}
+
+test "clocks are set far apart, run at the true rate, and survive a restart" {
+  var world = small_world()
+  world.apply(:join)
+  var readings = List<Millis>()
+  for id in 0..4 {
+    readings.push(world.read_clock(id) else panic("every crawler is up"))
+  }
+
+  in_order = readings.sorted()
+  for index in 1..4 { expect in_order[index] - in_order[index - 1] > 10_000 }
+
+  world.apply(:crash(1))
+  world.run_for(700)
+  world.apply(:restart(1))
+  for id, reading in readings { expect world.read_clock(id) == reading + 700 }
+}
+
+// Has crawler 0 send `count` numbered saves to keeper `to`. Returns the numbers in the order that
+// they came, and how many replies then came back.
+fn World.exchange(edit self, to: Int, count: Int) -> (List<Int>, Int) {
+  probe = Term { number: 0, crawler: 0 }
+  for round in 0..count {
+    @force(0, :send(to, :ask(0, probe, :save(Save { round, changes: Book.new(), wait: 0 }))))
+  }
+
+  var rounds = List<Int>(), reply_count = 0
+  for scheduled in @run_for(6000) {
+    match scheduled.event {
+      :delivery(0, _, :ask(_, term, :save(save))) if term == probe => rounds.push(save.round)
+      :delivery(_, 0, :reply(_, term, _)) if term == probe => reply_count += 1
+      else => {}
+    }
+  }
+
+  (rounds, reply_count)
+}
+
+test "a message is delivered once, twice or never, as the faults say" {
+  (faults, copies) = each((Faults {}, 1), (Faults { repeats: 100 }, 2), (Faults { loss: 100 }, 0))
+  var world = small_world(faults)
+  (rounds, reply_count) = world.exchange(1, 1)
+  expect rounds.size == copies and reply_count == copies * copies
+}
+
+test "messages overtake each other, and a late one can outlast a peer's patience" {
+  var world = small_world(Faults { late: 100 })
+  expect not world.exchange(1, 20).0.is_sorted()
+  for _ in 0..20 { world.force(0, :send(1, :ask(0, rogue, :take_over))) }
+  world.run_for(peers.silence_limit)
+  expect world.run_for(1500).any(
+    scheduled => scheduled.event is :delivery(0, 1, :ask(_, term, :take_over)) and term == rogue
+  )
+}
+
+test "a split stops messages across it, and no others, until it heals" {
+  (cut_off, reply_count) = each((0, 0), (1, 0), (2, 1))
+  var world = small_world()
+  world.apply(:split([cut_off]))
+  expect world.exchange(1, 1).1 == reply_count
+  world.apply(:heal)
+  expect world.exchange(1, 1).1 == 1
+}
+
+test "a crashed crawler does nothing, and restarts with only its disk" {
+  var world = small_world()
+  world.run_for(2000)
+  world.apply(:crash(1))
+  crashed = world.machines[1].crawler
+  expect world.exchange(1, 1).1 == 0 and world.machines[1].crawler == crashed
+
+  world.apply(:restart(1))
+  clock = world.read_clock(1) else panic("it's up again")
+  expect world.machines[1].crawler == Crawler.start(1, world.setup, crashed.disk, clock)
+  expect crashed.disk != Disk.new(1, world.setup)
+}
+
+test "the inventory isn't read from the disk of a keeper that's down" {
+  var world = small_world()
+  world.force_save([1], 1)
+  expect world.surviving_books()[0].has(link)
+  world.apply(:crash(1))
+  expect not world.surviving_books()[0].has(link)
+}
+
+test "a crash breaks the connection of a request that's under way" {
+  is_restarted = each(false, true)
+  var world = small_world(busy: 100)
+  world.force(0, :fetch(link, rogue))
+  world.run_for(1)
+  world.apply(:crash(0))
+  if is_restarted { world.apply(:restart(0)) }
+  world.run_for(request_timeout)
+  expect world.timelines[0].requests.size == 1
+  expect world.machines[0].crawler.disk == Disk.new(0, world.setup)
+}
+
+// The last two expects are what the proofs assume of requests.
+test "requests and answers are lost and held up, but each ends once, within the timeout" {
+  var world = small_world(Faults { loss: 30, late: 50 }, busy: 30)
+  for _ in 0..1000 { world.force(0, :fetch(link, rogue)) }
+  answers = world.run_for(1000).filter(scheduled => scheduled.event is :answer(_, _))
+  requests = world.timelines[0].requests
+  heard_count = requests.count(request => request.is_heard)
+  expect 650 < requests.size < 750 and 350 < heard_count < 450
+  expect 170 < requests.count(request => request.answer is :busy(_)) < 250
+  expect requests.any(request => request.time > request_timeout - 20)
+  expect answers.count(scheduled => scheduled.event is not :answer(_, :timed_out)) == heard_count
+
+  expect requests.all(request => request.time < request_timeout)
+  expect answers.size == 1000 and answers.all(scheduled => match scheduled.event {
+    :answer(_, :timed_out) => scheduled.time == request_timeout
+    else => scheduled.time < request_timeout
+  })
 }
