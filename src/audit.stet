@@ -94,11 +94,14 @@ pub fn Audit.close(edit self, web: Web, books: [Book], inventory: Inventory, is_
     for path, content in web.sites[site].contents {
       url = Url { site, path }
       due = if content is :page(_) { 1 } else { 0 }
-      listed = listings.get(url) else 0
+      listed = listings.swap_remove(url) else 0
       if listed > due or (is_finished and listed < due) { @breaches.push(:miscounted(url)) }
       if is_finished and watch.acknowledged.has(url) and not books[site].is_done(url) {
         @breaches.push(:lost_link(url))
       }
     }
   }
+
+  // What's left isn't in the web at all.
+  for url, _ in listings { @breaches.push(:miscounted(url)) }
 }

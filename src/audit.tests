@@ -27,6 +27,7 @@ test "a retry delay binds others once most keepers have saved a later round" {
   audit.on_message(1, :ask(0, term(1), :save(Save { round: 7, changes: Book.new(), wait: 0 })))
   audit.on_delay(0, term(1), 5000)
   audit.on_message(0, :reply(0, term(1), :saved(7)))
+  audit.on_message(2, :reply(0, term(2), :saved(8)))
   audit.on_message(1, :reply(0, term(1), :saved(8)))
   audit.on_request(0, 2, 1000)
   audit.on_message(0, :reply(0, term(1), :saved(8)))
@@ -47,6 +48,13 @@ test "a link is lost if too few keepers have it, or a later owner lacks it" {
   expect audit.breaches == [:lost_link(home), :lost_link(dead)]
 }
 
+test "a link is owed to every owner after the earliest that acknowledged it" {
+  var audit = Audit.new(web, 1)
+  for number in [5, 1, 4] { audit.on_acknowledged(home, term(number), 1) }
+  audit.on_takeover(Takeover { site: 0, term: term(2), book: Book.new(), wait: 0 })
+  expect audit.breaches == [:lost_link(home)]
+}
+
 fn closing_breaches(listed: [Url], is_finished: Bool) -> List<Breach> {
   var audit = Audit.new(web, 1)
   pages = listed.map(url => Page { url, link_count: 0, redirects: [] })
@@ -64,6 +72,11 @@ expect closing_breaches([], false) == []
 expect closing_breaches([], true) == [:miscounted(home)]
 expect closing_breaches([home, home], false) == [:miscounted(home)]
 expect closing_breaches([home, dead], false) == [:miscounted(dead)]
+
+test "a listed address that the web doesn't have is miscounted" {
+  made_up = each(Url { site: 0, path: 2 }, Url { site: 1, path: 0 })
+  expect closing_breaches([home, made_up], each(false, true)) == [:miscounted(made_up)]
+}
 
 test "an acknowledged link that's never visited is lost" {
   var audit = Audit.new(web, 1), book = Book.new()

@@ -231,6 +231,20 @@ test "the audit sees a request during a retry delay, and knows whom the delay bi
   expect world.audit.unsaved_delays_missed == if is_bound { 0 } else { 1 }
 }
 
+test "the audit knows when a retry delay ends" {
+  is_early = each(true, false)
+  var world = small_world(busy: 100)
+  world.apply(:crash(2))
+  world.apply(:split([1]))
+  world.force(0, :fetch(link, rogue))
+  heard = world.run_for(100).first_where(scheduled => scheduled.event is :answer(_, _))
+  some(Scheduled { time, event: :answer(_, :busy(retry_after)), .. }) =
+    heard else panic("the site is busy")
+  world.run_for(time + retry_after - world.now - Int(is_early))
+  world.serve(Fetch { url: link, term: rogue, sent_at: world.now })
+  expect world.audit.breaches == if is_early { [:ignored_delay(0, world.now)] } else { [] }
+}
+
 test "the audit sees a link acknowledged before most keepers have it" {
   copies = each(0..=3)
   var world = small_world()
