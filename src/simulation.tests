@@ -26,6 +26,24 @@ fn expect_complete(run: Run) {
     + run.inventory.looping
   expect others.sorted_by(url => (url.site, url.path))
     == addresses.filter(url => run.web.content(url) is not :page(_))
+
+  expect run.inventory.dead.all(url => run.web.content(run.web.end_of(url)) is :missing)
+  expect run.inventory.looping.all(url => run.web.content(run.web.end_of(url)) is :redirect(_))
+  for page in run.inventory.pages {
+    expect page.redirects.all(url => run.web.end_of(url) == page.url)
+    expect page.link_count == run.web.content(page.url).leads_to().size
+  }
+}
+
+// Follows the web's own redirects, for longer than any chain that ends.
+fn Web.end_of(self, start: Url) -> Url {
+  var url = start
+  for _ in 0..@sites.sum(site => site.contents.size) {
+    :redirect(to) = @content(url) else break
+    url = to
+  }
+
+  url
 }
 
 test "without faults, each site has one owner and each address is requested once" (
