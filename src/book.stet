@@ -51,5 +51,7 @@ pub fn Book.merge(edit self, other: Book) {
 
 // The addresses that still need work, oldest first.
 pub fn Book.waiting(self) -> List<Url> {
+  claim every url: Url { result.has(url) == (@has(url) and not @is_done(url)) }
+
   @entries.filter_map((url, progress) => if progress is :waiting { url } else { none })
 }

@@ -36,6 +36,16 @@ pub type Tenure {
   saving: News? = none,
   asked_at: Millis,  // When the keepers were last sent anything.
 }
+  // A link that an owner has is never left out of its work, and it only requests its own site.
+  claim not @mandate.is_elected() or every url: Url {
+    not @book.has(url) or @book.is_done(url) or is_listed(url, @queue, @outbox)
+  }
+  claim every url in @queue { url.site == @site }
+  claim every url in @outbox { url.site != @site }
+
+spec fn is_listed(url: Url, queue: Deque<Url>, outbox: Set<Url>) -> Bool {
+  queue.items().has(url) or outbox.has(url)
+}
 
 // Begins by asking the keepers, who are crawlers 0 to `keeper_count` - 1, for the site.
 pub fn Tenure.begin(
@@ -106,7 +116,7 @@ pub fn Tenure.on_promise(
 
   // Some of this may have reached just one keeper, so none of it counts as saved yet.
   @unsaved.changes = @book
-  for url in @book.waiting() { @enqueue(url) }
+  enqueue(@book.waiting(), @site, edit @queue, edit @outbox)
   @learn(sites.home(@site))
   wait = @mandate.not_before - now
   out.push(:took_over(Takeover { site: @site, term: @term, book: @book, wait }))
@@ -123,6 +133,15 @@ pub fn Tenure.on_saved(edit self, keeper: Int, round: Int, edit out: List<Effect
 
 // The links to send to other sites' owners, again and again until they're acknowledged.
 pub fn Tenure.links_to_pass(self) -> List<Batch> {
+  // Each goes to the site that it's on, and none is left out.
+  claim every batch in result {
+    batch.from_site == @site and every url in batch.urls { url.site == batch.to_site }
+  }
+
+  claim every url in @outbox {
+    any batch in result { batch.urls.has(url) }
+  }
+
   @outbox.keys()
     .group_by(url => url.site)
     .map((to_site, urls) => Batch { from_site: @site, to_site, urls })
@@ -136,19 +155,44 @@ pub fn Tenure.on_links(edit self, crawler: Int, batch: Batch) {
 }
 
 pub fn Tenure.on_acknowledged(edit self, batch: Batch) {
-  for url in batch.urls {
-    if @outbox.swap_remove(url) { @record(url, :passed) }
+  // It gives up no other link.
+  claim every url: Url {
+    @book.is_done(url)
+      == ((old @book).is_done(url) or ((old @outbox).has(url) and batch.urls.has(url)))
+  }
+
+  for at, url in batch.urls {
+    invariant every other: Url {
+      is_passed = (old @outbox).has(other) and batch.urls[..at].has(other)
+      @book.is_done(other) == ((old @book).is_done(other) or is_passed)
+        and @outbox.has(other) == ((old @outbox).has(other) and not is_passed)
+    }
+
+    if not @outbox.has(url) { continue }
+    @record(url, :passed)
+    @outbox.swap_remove(url)
   }
 }
 
 pub fn Tenure.on_answer(edit self, answer: Answer, now: Millis) {
+  // Only the address that was requested counts as visited, and every link on it is kept.
+  claim every url: Url {
+    @book.is_done(url)
+      == ((old @book).is_done(url) or (answer is :content(_) and (old @queue).first() == url))
+  }
+
+  claim if answer is :content(content) {
+    every link in content.leads_to() { @book.has(link) }
+  }
+
   @mandate.end_request(if answer is :busy(retry_after) { retry_after } else { 0 }, now)
   match answer {
     :content(content) => {
-      url = @queue.pop_front() else panic("an answer follows a request for the first in the queue")
+      url = @queue.first() else panic("an answer follows a request for the first in the queue")
 
       // The visit and its links go in one round, so that no keeper has the one without the other.
       @record(url, :visited(visit_of(content)))
+      @queue.pop_front()
       for link in content.leads_to() { @learn(link) }
     }
     :busy(_) => @unsaved.has_delay = true
@@ -166,14 +210,26 @@ fn visit_of(content: Content) -> Visit {
 
 fn Tenure.learn(edit self, url: Url) {
   if @book.has(url) { return }
+  enqueue([url], @site, edit @queue, edit @outbox)
   @record(url, :waiting)
-  @enqueue(url)
 }
 
-fn Tenure.enqueue(edit self, url: Url) {
-  if url.site == @site { @queue.push_back(url) } else { @outbox.add(url) }
+fn enqueue(urls: [Url], site: Int, edit queue: Deque<Url>, edit outbox: Set<Url>) {
+  claim every url: Url {
+    queue.items().has(url) == ((old queue).items().has(url) or (urls.has(url) and url.site == site))
+  }
+
+  claim every url: Url {
+    outbox.has(url) == ((old outbox).has(url) or (urls.has(url) and url.site != site))
+  }
+
+  for url in urls {
+    if url.site == site { queue.push_back(url) } else { outbox.add(url) }
+  }
 }
 
 fn Tenure.record(edit self, url: Url, progress: Progress) {
+  proved require progress is not :waiting or is_listed(url, @queue, @outbox)
+
   if @book.note(url, progress) { @unsaved.changes.note(url, progress) }
 }
