@@ -29,10 +29,11 @@ pub type Crawler {
   setup: Setup,
   pub readonly disk: Disk,
   peers: Peers,
-  tenures: Map<Int, Tenure> = Map(),  // These are by site.
+  pub readonly tenures: Map<Int, Tenure> = Map(),  // These are by site.
   started_at: Millis,
   next_heartbeat: Millis,
 }
+  claim every site, tenure in @tenures { tenure.site == site }
 
 pub fn Crawler.start(id: Int, setup: Setup, take disk: Disk, now: Millis) -> Crawler {
   peers = Peers.new(id, setup.keeper_count, setup.pauses.size)

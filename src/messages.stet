@@ -22,3 +22,8 @@ pub type Effect =
   | send(to: Int, Message)
   | fetch(Url, Term)     // This gets exactly one answer, within `request_timeout`.
   | took_over(Takeover)  // This is only for the record.
+
+// Whether `after` is `before`, with more effects at its end.
+pub spec fn extends(before: [Effect], after: [Effect]) -> Bool {
+  before.size <= after.size and every at in 0..before.size { identical(after[at], before[at]) }
+}

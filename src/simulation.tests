@@ -365,16 +365,17 @@ test "a split stops messages across it, and no others, until it heals" {
 }
 
 test "a crashed crawler does nothing, and restarts with only its disk" {
-  var world = small_world()
+  var world = World.start(Scenario { seed: 1, site_count: 3, page_count: 20, plan: Plan.calm(3) })
   world.run_for(2000)
   world.apply(:crash(1))
   crashed = world.machines[1].crawler
-  expect world.exchange(1, 1).1 == 0 and world.machines[1].crawler == crashed
+  expect crashed.tenures.size == 1 and crashed.disk != Disk.new(1, world.setup)
+  world.run_for(100)
+  expect not world.run_for(6000).any(scheduled => scheduled.event is :delivery(1, _, _))
 
   world.apply(:restart(1))
-  clock = world.read_clock(1) else panic("it's up again")
-  expect world.machines[1].crawler == Crawler.start(1, world.setup, crashed.disk, clock)
-  expect crashed.disk != Disk.new(1, world.setup)
+  restarted = world.machines[1].crawler
+  expect restarted.disk == crashed.disk and restarted.tenures.is_empty()
 }
 
 test "the inventory isn't read from the disk of a keeper that's down" {

@@ -2,7 +2,12 @@
 //
 // A failed owner says no goodbye, so everything goes through the keepers: an owner saves as it
 // goes, one round at a time, and a new owner starts from the merged books of most keepers.
+//
+// The claims' vocabulary is in src/tenure_terms.stet.
+part tenure_terms
+
 import ./book { Book, Progress, Visit }
+import ./fact { Fact }
 import ./gate { Term }
 import ./keeper { Ask, Promise, Save }
 import ./mandate { Mandate }
@@ -26,26 +31,38 @@ fn News.is_empty(self) -> Bool {
 }
 
 pub type Tenure {
-  site: Int,
+  pub readonly site: Int,
   pub readonly term: Term,
-  mandate: Mandate,
+  pub readonly mandate: Mandate,
   book: Book = Book.new(),
   queue: Deque<Url> = Deque(),  // The first one stays here until it has been visited.
   outbox: Set<Url> = Set(),     // Links to other sites that haven't been acknowledged.
   unsaved: News = News {},
   saving: News? = none,
-  asked_at: Millis,  // When the keepers were last sent anything.
+  asked_at: Millis,                               // When the keepers were last sent anything.
+  saved: ProofOnly<List<Book>> = proof_only([]),  // The changes that most keepers said they saved.
 }
+  // Each link that an owner has is saved or on its way there, and so is each that it will
+  // acknowledge.
+  claim not @mandate.is_elected() or every url: Url {
+    not @book.has(url) or @unsaved.changes.has(url) or @is_saved_by_this_round(url)
+  }
+  claim every receipt in @unsaved.receipts {
+    receipt.batch.to_site == @site and every url in receipt.batch.urls { @book.has(url) }
+  }
+  claim if @saving is some(news) {
+    every receipt in news.receipts {
+      receipt.batch.to_site == @site
+        and every url in receipt.batch.urls { @is_saved_by_this_round(url) }
+    }
+  }
+
   // A link that an owner has is never left out of its work, and it only requests its own site.
   claim not @mandate.is_elected() or every url: Url {
     not @book.has(url) or @book.is_done(url) or is_listed(url, @queue, @outbox)
   }
   claim every url in @queue { url.site == @site }
   claim every url in @outbox { url.site != @site }
-
-spec fn is_listed(url: Url, queue: Deque<Url>, outbox: Set<Url>) -> Bool {
-  queue.items().has(url) or outbox.has(url)
-}
 
 // Begins by asking the keepers, who are crawlers 0 to `keeper_count` - 1, for the site.
 pub fn Tenure.begin(
@@ -56,6 +73,10 @@ pub fn Tenure.begin(
   now: Millis,
   edit out: List<Effect>,
 ) -> Tenure {
+  claim result.site == site and result.term == term and result.mandate.pause == pause
+  claim result.is_new(keeper_count)
+  claim result.accounts_for(old out, out, now, may_request: false)
+
   var tenure = Tenure { site, term, mandate: Mandate.new(pause, keeper_count, now), asked_at: now }
   tenure.ask_keepers(now, edit out)
   tenure
@@ -68,6 +89,14 @@ pub fn Tenure.is_settled(self) -> Bool {
 
 // An owner that `holds_back` sends no request, but finishes what it has begun.
 pub fn Tenure.tick(edit self, holds_back: Bool, now: Millis, edit out: List<Effect>) {
+  claim @follows(old self, :other)
+  claim @accounts_for(
+    old out,
+    out,
+    now,
+    may_request: not holds_back and not old @mandate.is_requesting,
+  )
+
   if @mandate.is_elected() {
     has_work = not holds_back and not @queue.is_empty()
     if has_work and @mandate.begin_request(now) { out.push(:fetch(@queue[0], @term)) }
@@ -81,6 +110,8 @@ pub fn Tenure.tick(edit self, holds_back: Bool, now: Millis, edit out: List<Effe
 }
 
 fn Tenure.save_if_needed(edit self, with_turn: Bool, now: Millis, edit out: List<Effect>) {
+  proved require @mandate.is_elected() and @saving is none
+
   if not with_turn and @unsaved.is_empty() and now - @asked_at < confirm_interval { return }
   @mandate.begin_round(with_turn, now)
   @saving = replace(edit @unsaved, News {})
@@ -89,6 +120,9 @@ fn Tenure.save_if_needed(edit self, with_turn: Bool, now: Millis, edit out: List
 
 // Sends the current question to each keeper that hasn't answered it.
 fn Tenure.ask_keepers(edit self, now: Millis, edit out: List<Effect>) {
+  claim identical(self, Tenure { ..old self, asked_at: now })
+  claim @accounts_for(old out, out, now, may_request: false)
+
   @asked_at = now
   (ask, has_answered) = if @saving is some(news) {
     save = Save { round: @mandate.round, changes: news.changes, wait: @mandate.round_until - now }
@@ -109,6 +143,9 @@ pub fn Tenure.on_promise(
   now: Millis,
   edit out: List<Effect>,
 ) {
+  claim @follows(old self, :promise(keeper, promise, now))
+  claim @accounts_for(old out, out, now, may_request: false)
+
   if @mandate.is_elected() { return }
   @mandate.count_promise(keeper, promise.wait, now)
   @book.merge(promise.book)
@@ -117,15 +154,19 @@ pub fn Tenure.on_promise(
   // Some of this may have reached just one keeper, so none of it counts as saved yet.
   @unsaved.changes = @book
   enqueue(@book.waiting(), @site, edit @queue, edit @outbox)
-  @learn(sites.home(@site))
+  @learn([sites.home(@site)])
   wait = @mandate.not_before - now
   out.push(:took_over(Takeover { site: @site, term: @term, book: @book, wait }))
 }
 
 pub fn Tenure.on_saved(edit self, keeper: Int, round: Int, edit out: List<Effect>) {
+  claim @follows(old self, :saved(keeper, round))
+  claim every now: Millis { @accounts_for(old out, out, now, may_request: false) }
+
   @mandate.count_save(keeper, round)
   if not @mandate.is_round_saved() { return }
   saved = @saving.take() else return
+  @saved = proof_only(@saved + [saved.changes])
   for receipt in saved.receipts {
     out.push(:send(receipt.crawler, :acknowledged(@term, receipt.batch)))
   }
@@ -149,12 +190,17 @@ pub fn Tenure.links_to_pass(self) -> List<Batch> {
 
 // Even a link that's already known waits for the next round, since it may not have been saved.
 pub fn Tenure.on_links(edit self, crawler: Int, batch: Batch) {
+  proved require batch.to_site == @site
+  claim @follows(old self, :other)
+
   if not @mandate.is_elected() { return }
-  for url in batch.urls { @learn(url) }
+  @learn(batch.urls)
   @unsaved.receipts.push_unique(Receipt { crawler, batch })
 }
 
 pub fn Tenure.on_acknowledged(edit self, batch: Batch) {
+  claim @follows(old self, :other)
+
   // It gives up no other link.
   claim every url: Url {
     @book.is_done(url)
@@ -175,6 +221,9 @@ pub fn Tenure.on_acknowledged(edit self, batch: Batch) {
 }
 
 pub fn Tenure.on_answer(edit self, answer: Answer, now: Millis) {
+  claim @follows(old self, :answer(now))
+  claim if answer is :busy(retry_after) { @knows(:quiet_until(now + retry_after)) }
+
   // Only the address that was requested counts as visited, and every link on it is kept.
   claim every url: Url {
     @book.is_done(url)
@@ -193,7 +242,7 @@ pub fn Tenure.on_answer(edit self, answer: Answer, now: Millis) {
       // The visit and its links go in one round, so that no keeper has the one without the other.
       @record(url, :visited(visit_of(content)))
       @queue.pop_front()
-      for link in content.leads_to() { @learn(link) }
+      @learn(content.leads_to())
     }
     :busy(_) => @unsaved.has_delay = true
     :timed_out => {}
@@ -208,10 +257,14 @@ fn visit_of(content: Content) -> Visit {
   }
 }
 
-fn Tenure.learn(edit self, url: Url) {
-  if @book.has(url) { return }
-  enqueue([url], @site, edit @queue, edit @outbox)
-  @record(url, :waiting)
+fn Tenure.learn(edit self, urls: [Url]) {
+  claim every url in urls { @book.has(url) }
+
+  for url in urls {
+    if @book.has(url) { continue }
+    enqueue([url], @site, edit @queue, edit @outbox)
+    @record(url, :waiting)
+  }
 }
 
 fn enqueue(urls: [Url], site: Int, edit queue: Deque<Url>, edit outbox: Set<Url>) {
