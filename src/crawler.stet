@@ -1,11 +1,15 @@
 // The rules that every node follows. A crawler is given ticks, messages and answers, with the time
 // on its own clock, and adds what it wants done to `out`. It knows nothing of the simulation.
+//
+// The claims' vocabulary is in src/crawler_terms.stet.
+part crawler_terms
+
 import ./gate { Term }
 import ./keeper { Replica, Reply }
-import ./messages { Effect, Message }
+import ./messages { Effect, Message, adds_only_chatter }
 import ./peers { Heartbeat, Peers }
 import ./sites { Answer, Count, Millis }
-import ./tenure { Tenure }
+import ./tenure { Cause, Tenure }
 
 const heartbeat_interval: Millis = 250
 
@@ -15,7 +19,7 @@ pub data Setup { pauses: List<Millis>, keeper_count: Count }
 // What survives a crash.
 pub type Disk {
   pub readonly replicas: List<Replica>,  // A keeper has one for each site, and others have none.
-  term_number: Int = 0,                  // The highest that this crawler has used or lost to.
+  pub readonly term_number: Int = 0,     // The highest that this crawler has used or lost to.
   retry_at: Map<Int, Millis> = Map(),    // What sites have told this crawler, in any term.
 }
 
@@ -24,44 +28,90 @@ pub fn Disk.new(id: Int, setup: Setup) -> Disk {
   Disk { replicas: List.filled(replica_count, Replica.new()) }
 }
 
+fn Disk.is_resting(self, site: Int, now: Millis) -> Bool {
+  @retry_at.get(site) is some(time) and now < time
+}
+
 pub type Crawler {
-  id: Int,
-  setup: Setup,
+  pub readonly id: Int,
+  pub readonly setup: Setup,
   pub readonly disk: Disk,
   peers: Peers,
   pub readonly tenures: Map<Int, Tenure> = Map(),  // These are by site.
   started_at: Millis,
   next_heartbeat: Millis,
 }
-  claim every site, tenure in @tenures { tenure.site == site }
+  claim every site, tenure in @tenures { is_own(tenure, site, @id, @setup, @disk.term_number) }
 
 pub fn Crawler.start(id: Int, setup: Setup, take disk: Disk, now: Millis) -> Crawler {
+  claim result.id == id and identical(result.setup, setup) and identical(result.disk, disk)
+  claim result.tenures.is_empty()
+
   peers = Peers.new(id, setup.keeper_count, setup.pauses.size)
   Crawler { id, setup, disk, peers, started_at: now, next_heartbeat: now }
 }
 
 pub fn Crawler.tick(edit self, now: Millis, edit out: List<Effect>) {
-  if now >= @next_heartbeat {
-    @next_heartbeat = now + heartbeat_interval
-    @peers.drop_silent(now)
+  claim @follows(old self, :tick, now) and @accounts_for(old self, :tick, old out, out, now)
 
-    // Until it has listened for a while, a crawler would think that every site was its own.
-    if now - @started_at >= peers.silence_limit { @ask_for_free_sites(now, edit out) }
-    @send_heartbeats(edit out)
-    @pass_links(edit out)
+  if now >= @next_heartbeat { @beat(now, edit out) }
+  prove @only_adds_tenures(old self) and adds_only_chatter(old out, out)
+  prove every site, tenure in @tenures {
+    (old @tenures).has(site) or not tenure.mandate.is_elected()
   }
 
-  for site, edit tenure in @tenures {
-    is_resting = @disk.retry_at.get(site) is some(time) and now < time
-    tenure.tick(is_resting or @peers.owners[site] != @id, now, edit out)
-  }
+  @tick_tenures(now, edit out)
+  prove @follows(old self, :tick, now)
+  prove @accounts_for(old self, :tick, old out, out, now)
+  prove every at in (old out).size..out.size { @is_busy_with(out[at]) }
 
   // The next heartbeat tells the rightful owner that a site has been let go.
   @tenures.retain((site, tenure) => @peers.owners[site] == @id or not tenure.is_settled())
 }
 
+fn Crawler.beat(edit self, now: Millis, edit out: List<Effect>) {
+  claim @only_adds_tenures(old self) and adds_only_chatter(old out, out)
+
+  @next_heartbeat = now + heartbeat_interval
+  @peers.drop_silent(now)
+
+  // Until it has listened for a while, a crawler would think that every site was its own.
+  if now - @started_at >= peers.silence_limit { @ask_for_free_sites(now, edit out) }
+  @send_heartbeats(edit out)
+  @pass_links(edit out)
+}
+
+fn Crawler.tick_tenures(edit self, now: Millis, edit out: List<Effect>) {
+  claim identical(self, Crawler { ..old self, tenures: @tenures })
+  claim every site, tenure in @tenures {
+    (old @tenures).get(site) is some(was) and tenure.follows(was, :other)
+  }
+
+  claim @accounts_for(old self, :tick, old out, out, now)
+  claim every at in (old out).size..out.size { @is_busy_with(out[at]) }
+
+  for site, edit tenure in @tenures {
+    invariant identical(self, Crawler { ..old self, tenures: @tenures })
+    invariant every other, owner in @tenures {
+      (old @tenures).get(other) is some(was)
+        and if _rest.has(other) { identical(owner, was) } else { owner.follows(was, :other) }
+    }
+
+    invariant @accounts_for(old self, :tick, old out, out, now)
+    invariant every at in (old out).size..out.size {
+      @is_busy_with(out[at]) and if site_of(out[at]) is some(other) { not _rest.has(other) }
+    }
+
+    tenure.tick(@disk.is_resting(site, now) or @peers.owners[site] != @id, now, edit out)
+  }
+}
+
 fn Crawler.ask_for_free_sites(edit self, now: Millis, edit out: List<Effect>) {
+  claim @only_adds_tenures(old self) and adds_only_chatter(old out, out)
+
   for site, owner in @peers.owners {
+    invariant @only_adds_tenures(old self) and adds_only_chatter(old out, out)
+
     if owner != @id or @tenures.has(site) or @peers.is_held_by_another(site) { continue }
     @disk.term_number += 1
     term = Term { number: @disk.term_number, crawler: @id }
@@ -71,6 +121,8 @@ fn Crawler.ask_for_free_sites(edit self, now: Millis, edit out: List<Effect>) {
 }
 
 fn Crawler.send_heartbeats(self, edit out: List<Effect>) {
+  claim adds_only_chatter(old out, out)
+
   heartbeat = Heartbeat { known: @peers.known.keys(), held: @tenures.keys() }
   for peer in @peers.known {
     if peer != @id { out.push(:send(peer, :heartbeat(heartbeat))) }
@@ -78,6 +130,8 @@ fn Crawler.send_heartbeats(self, edit out: List<Effect>) {
 }
 
 fn Crawler.pass_links(self, edit out: List<Effect>) {
+  claim adds_only_chatter(old out, out)
+
   for _, tenure in @tenures {
     for batch in tenure.links_to_pass() {
       out.push(:send(@peers.owners[batch.to_site], :links(batch)))
@@ -93,6 +147,9 @@ pub fn Crawler.receive(
   now: Millis,
   edit out: List<Effect>,
 ) {
+  claim @follows(old self, :message(sender, message), now)
+  claim @accounts_for(old self, :message(sender, message), old out, out, now)
+
   match message {
     :heartbeat(heartbeat) => @peers.hear(sender, heartbeat, now)
     :ask(site, term, ask) => {
@@ -119,6 +176,9 @@ fn Crawler.on_reply(
   now: Millis,
   edit out: List<Effect>,
 ) {
+  claim @follows(old self, :message(keeper, :reply(site, term, reply)), now)
+  claim @accounts_for(old self, :message(keeper, :reply(site, term, reply)), old out, out, now)
+
   edit tenure = @tenures.get(site) else return
   if tenure.term != term { return }
   match reply {
@@ -133,7 +193,12 @@ fn Crawler.on_reply(
 }
 
 pub fn Crawler.on_answer(edit self, site: Int, term: Term, answer: Answer, now: Millis) {
-  if answer is :busy(retry_after) { @disk.retry_at[site] = now + retry_after }
+  claim @follows(old self, :answer(site, term, answer), now)
+
+  if answer is :busy(retry_after) {
+    @disk.retry_at[site] = max(now + retry_after, @disk.retry_at.get(site) else now)
+  }
+
   if edit @tenures.get(site) is some(tenure) and tenure.term == term {
     tenure.on_answer(answer, now)
   }

@@ -1,5 +1,6 @@
 // A keeper's copy of one site. It's on disk before any reply goes out, so it survives a restart.
 import ./book { Book }
+import ./fact { Fact }
 import ./gate { Gate, Term }
 import ./sites { Millis, Url }
 
@@ -16,6 +17,7 @@ pub fn Replica.new() -> Replica { Replica { gate: Gate.new(), book: Book.new() }
 
 pub fn Replica.answer(edit self, term: Term, ask: Ask, now: Millis) -> Reply {
   claim (result is :refused(_)) == term.is_before(old @gate.latest)
+  claim @follows(old self) and @allows(old self, term, ask, result, now)
 
   // A keeper never forgets a link or a visit.
   claim every url: Url {
@@ -52,5 +54,37 @@ pub fn Replica.answer(edit self, term: Term, ask: Ask, now: Millis) -> Reply {
       @book.merge(save.changes)
       :saved(save.round)
     }
+  }
+}
+
+// The rest is what src/cluster.stet's proof knows of a keeper. Times are on the keeper's own clock.
+pub spec fn Replica.keeps(self, fact: Fact) -> Bool { fact.is_in(@book, @gate.quiet_until) }
+
+pub spec fn Replica.follows(self, before: Replica) -> Bool {
+  not @gate.latest.is_before(before.gate.latest) and every fact: Fact {
+    if before.keeps(fact) { @keeps(fact) }
+  }
+}
+
+// Whether a keeper that has come to this state from `before` may give this reply.
+pub spec fn Replica.allows(
+  self,
+  before: Replica,
+  term: Term,
+  ask: Ask,
+  reply: Reply,
+  now: Int,
+) -> Bool {
+  match reply {
+    :promised(promise) => not @gate.latest.is_before(term) and every fact: Fact {
+      if @keeps(fact) { fact.is_in(promise.book, now + promise.wait) }
+    }
+    :saved(round) => not term.is_before(before.gate.latest)
+      and ask is :save(save)
+      and round == save.round
+      and every fact: Fact {
+        if fact.is_in(save.changes, now + save.wait) { @keeps(fact) }
+      }
+    :refused(_) => true
   }
 }

@@ -27,3 +27,12 @@ pub type Effect =
 pub spec fn extends(before: [Effect], after: [Effect]) -> Bool {
   before.size <= after.size and every at in 0..before.size { identical(after[at], before[at]) }
 }
+
+// No rule depends on who sends these, or on what they say.
+pub spec fn Effect.is_chatter(self) -> Bool {
+  self is :send(_, :heartbeat(_) | :links(_) | :ask(_, _, :take_over))
+}
+
+pub spec fn adds_only_chatter(before: [Effect], after: [Effect]) -> Bool {
+  extends(before, after) and every at in before.size..after.size { after[at].is_chatter() }
+}

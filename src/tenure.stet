@@ -11,7 +11,7 @@ import ./fact { Fact }
 import ./gate { Term }
 import ./keeper { Ask, Promise, Save }
 import ./mandate { Mandate }
-import ./messages { Batch, Effect, Takeover }
+import ./messages { Batch, Effect, Takeover, adds_only_chatter }
 import ./sites { Answer, Content, Millis, Url }
 
 const resend_interval: Millis = 150
@@ -75,7 +75,7 @@ pub fn Tenure.begin(
 ) -> Tenure {
   claim result.site == site and result.term == term and result.mandate.pause == pause
   claim result.is_new(keeper_count)
-  claim result.accounts_for(old out, out, now, may_request: false)
+  claim adds_only_chatter(old out, out)
 
   var tenure = Tenure { site, term, mandate: Mandate.new(pause, keeper_count, now), asked_at: now }
   tenure.ask_keepers(now, edit out)
@@ -96,6 +96,8 @@ pub fn Tenure.tick(edit self, holds_back: Bool, now: Millis, edit out: List<Effe
     now,
     may_request: not holds_back and not old @mandate.is_requesting,
   )
+
+  claim if @is_settled() { adds_only_chatter(old out, out) }
 
   if @mandate.is_elected() {
     has_work = not holds_back and not @queue.is_empty()
@@ -121,6 +123,7 @@ fn Tenure.save_if_needed(edit self, with_turn: Bool, now: Millis, edit out: List
 // Sends the current question to each keeper that hasn't answered it.
 fn Tenure.ask_keepers(edit self, now: Millis, edit out: List<Effect>) {
   claim identical(self, Tenure { ..old self, asked_at: now })
+  claim if @saving is none { adds_only_chatter(old out, out) }
   claim @accounts_for(old out, out, now, may_request: false)
 
   @asked_at = now

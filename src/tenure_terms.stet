@@ -98,7 +98,6 @@ pub spec fn Tenure.allows(self, effect: Effect, now: Int) -> Bool {
     :send(_, :ask(_, _, :take_over)) => true
     :send(_, :ask(site, term, :save(save))) => site == @site
       and term == @term
-      and not @is_settled()
       and save.round == @mandate.round
       and every fact: Fact {
         if @is_saving(fact) { fact.is_in(save.changes, now + save.wait) }

@@ -1,0 +1,127 @@
+// What a Crawler's claims mean. These are all that src/cluster.stet's proof knows of a node.
+part of crawler
+
+spec fn is_own(tenure: Tenure, site: Int, id: Int, setup: Setup, term_number: Int) -> Bool {
+  tenure.site == site
+    and tenure.term.crawler == id
+    and tenure.term.number <= term_number
+    and setup.pauses.get(site) == tenure.mandate.pause
+    and tenure.mandate.promised_by.size == tenure.mandate.saved_by.size == setup.keeper_count
+}
+
+// What a crawler has just been given.
+pub spec type Input = tick | message(sender: Int, Message) | answer(site: Int, Term, Answer)
+
+// An owner hears only what's meant for its own site and term.
+pub spec fn Input.cause_for(self, tenure: Tenure, now: Int) -> Cause {
+  match self {
+    :message(sender, :reply(site, term, reply))
+      if site == tenure.site and term == tenure.term => match reply {
+        :promised(promise) => :promise(sender, promise, now)
+        :saved(round) => :saved(sender, round)
+        :refused(_) => :other
+      }
+    :answer(site, term, _) if site == tenure.site and term == tenure.term => :answer(now)
+    else => :other
+  }
+}
+
+// How one step may change a crawler. It may let go of any site at any time.
+pub spec fn Crawler.follows(self, before: Crawler, input: Input, now: Int) -> Bool {
+  @id == before.id
+    and identical(@setup, before.setup)
+    and @disk.follows(before.disk)
+    and (if input is :answer(site, _, :busy(retry_after)) {
+      @disk.rests_until(site, now + retry_after)
+    })
+    and every site, tenure in @tenures {
+      if before.tenures.get(site) is some(was) {
+        tenure.follows(was, input.cause_for(was, now))
+      } else {
+        // Its disk has the highest number that it has used, so no site sees a term twice.
+        tenure.is_new(@setup.keeper_count) and tenure.term.number > before.disk.term_number
+      }
+    }
+}
+
+spec fn Crawler.only_adds_tenures(self, before: Crawler) -> Bool {
+  @id == before.id
+    and identical(@setup, before.setup)
+    and identical(@disk, Disk { ..before.disk, term_number: @disk.term_number })
+    and @disk.term_number >= before.disk.term_number
+    and (every site, _ in before.tenures { @tenures.has(site) })
+    and every site, tenure in @tenures {
+      if before.tenures.get(site) is some(was) {
+        identical(tenure, was)
+      } else {
+        tenure.is_new(@setup.keeper_count) and tenure.term.number > before.disk.term_number
+      }
+    }
+}
+
+pub spec fn Disk.rests_until(self, site: Int, time: Int) -> Bool {
+  @retry_at.get(site) is some(end) and time <= end
+}
+
+pub spec fn Disk.follows(self, before: Disk) -> Bool {
+  @term_number >= before.term_number
+    and @replicas.size == before.replicas.size
+    and (every site, replica in @replicas { replica.follows(before.replicas[site]) })
+    and every site, end in before.retry_at { @rests_until(site, end) }
+}
+
+// The site of the owner that has this effect, if it isn't a keeper's reply or chatter.
+pub spec fn site_of(effect: Effect) -> Int? {
+  match effect {
+    :send(_, :ask(site, _, :save(_))) => site
+    :send(_, :acknowledged(_, batch)) => batch.to_site
+    :fetch(url, _) => url.site
+    :took_over(takeover) => takeover.site
+    else => none
+  }
+}
+
+// The owner that has this effect, if any, isn't about to let go.
+spec fn Crawler.is_busy_with(self, effect: Effect) -> Bool {
+  if site_of(effect) is some(site) {
+    @tenures.get(site) is some(tenure) and not tenure.is_settled()
+  }
+}
+
+// Whether a crawler that has come to this state from `before` may have this effect.
+pub spec fn Crawler.allows(self, before: Crawler, input: Input, effect: Effect, now: Int) -> Bool {
+  (if site_of(effect) is some(site) {
+    @tenures.get(site) is some(tenure) and tenure.allows(effect, now)
+  })
+    and match effect {
+      :send(_, :reply(site, term, reply)) => input is :message(_, :ask(asked_site, asker, ask))
+        and site == asked_site
+        and term == asker
+        and 0 <= site < @disk.replicas.size == before.disk.replicas.size
+        and @disk.replicas[site].allows(before.disk.replicas[site], term, ask, reply, now)
+      :fetch(url, _) => not @disk.rests_until(url.site, now + 1)
+        and before.tenures.get(url.site) is some(was)
+        and not was.mandate.is_requesting
+      else => true
+    }
+}
+
+// Whether it allows each of the effects that were added, and no two are requests to one site.
+pub spec fn Crawler.accounts_for(
+  self,
+  before: Crawler,
+  input: Input,
+  earlier: [Effect],
+  effects: [Effect],
+  now: Int,
+) -> Bool {
+  messages.extends(earlier, effects)
+    and (every at in earlier.size..effects.size { @allows(before, input, effects[at], now) })
+    and every at in earlier.size..effects.size {
+      every other in earlier.size..at {
+        if effects[at] is :fetch(url, _) and effects[other] is :fetch(other_url, _) {
+          url.site != other_url.site
+        }
+      }
+    }
+}
