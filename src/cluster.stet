@@ -1,0 +1,112 @@
+// The rules, proved of whole crawlers, in every history.
+//
+// The command doesn't use this module, but a Cluster runs the same Crawler, by the same four calls,
+// and adds no logic of its own. Each method is one thing that can happen. They can be called in any
+// order, and the type's claim holds throughout, so the theorems below cover every history:
+// - A message stays in the log for good, so it may arrive late, many times or never.
+// - A crawler that's down, cut off or yet to join just takes no steps. A restart keeps its disk.
+// - Each clock has its own offset, and runs at the true rate. Times here are true ones.
+// - A request reaches its site within `request_timeout`. One that's lost could only widen a gap.
+part cluster_invariants
+
+import ./crawler { Crawler, Disk, Input, Setup }
+import ./gate { Term }
+import ./mandate { request_timeout }
+import ./messages { Effect }
+import ./sites { Answer, Millis }
+import ./tenure { Tenure }
+
+pub type Delay = Millis where 0 <= it <= request_timeout
+
+data Node { crawler: Crawler, offset: Millis }
+
+// Something that a crawler did. If it's a request, it takes `delay` to reach its site.
+data Entry { node: Int, time: Millis, effect: Effect, delay: Delay }
+
+data State {
+  setup: Setup,
+  nodes: List<Node>,
+  log: List<Entry> = [],
+  answered: Set<Int> = Set(),  // The positions in the log of the requests that have ended.
+  now: Millis = 0,
+}
+
+pub type Cluster { state: State }
+  claim @state.is_orderly()
+
+// Two requests by one owner reach the site at least its pause apart.
+pub proof fn requests_stay_apart(cluster: Cluster, site: Int, a: Int, b: Int) {
+  require 0 <= a < b < cluster.state.log.size
+  require cluster.state.log[a].requests(site), cluster.state.log[b].requests(site)
+  require cluster.state.log[a].tenure() == cluster.state.log[b].tenure()
+  claim (cluster.state.log[a].arrival() - cluster.state.log[b].arrival()).abs()
+    >= cluster.state.pause(site)
+}
+
+spec fn Entry.requests(self, site: Int) -> Bool { @effect is :fetch(url, _) and url.site == site }
+
+spec fn Entry.arrival(self) -> Int { @time + @delay }
+
+spec fn State.pause(self, site: Int) -> Int {
+  if 0 <= site < @setup.pauses.size { @setup.pauses[site] } else { 0 }
+}
+
+// There's a crawler for each offset.
+pub fn Cluster.new(setup: Setup, offsets: [Millis]) -> Cluster {
+  require setup.pauses.all(pause => pause >= 0)
+
+  nodes = List.filled_by(offsets.size, id => {
+    Node {
+      crawler: Crawler.start(id, setup, Disk.new(id, setup), offsets[id]),
+      offset: offsets[id],
+    }
+  })
+
+  Cluster { state: State { setup, nodes } }
+}
+
+pub fn Cluster.wait(edit self, length: Size) { @state.now += length }
+
+pub fn Cluster.restart(edit self, id: Int) {
+  clock = @state.clock(id)
+  edit node = @state.nodes[id]
+  node.crawler = Crawler.start(id, @state.setup, node.crawler.disk, clock)
+  proof step_keeps_rules(old @state, @state, id, :tick)
+}
+
+pub fn Cluster.tick(edit self, id: Int, delay: Delay) {
+  var out = List<Effect>()
+  clock = @state.clock(id)
+  @state.nodes[id].crawler.tick(clock, edit out)
+  @state.record(id, out, delay)
+  proof step_keeps_rules(old @state, @state, id, :tick)
+}
+
+// The message at this position in the log arrives.
+pub fn Cluster.deliver(edit self, at: Int) {
+  entry = @state.log[at]
+  :send(id, message) = entry.effect else return
+  spec input = Input.message(entry.node, message)
+  var out = List<Effect>()
+  clock = @state.clock(id)
+  @state.nodes[id].crawler.receive(entry.node, message, clock, edit out)
+  @state.record(id, out, 0)
+  proof step_keeps_rules(old @state, @state, id, input)
+}
+
+// The request at this position is answered or times out. That happens once, after it has arrived.
+pub fn Cluster.answer(edit self, at: Int, answer: Answer) {
+  entry = @state.log[at]
+  :fetch(url, term) = entry.effect else return
+  if @state.now < entry.time + entry.delay or @state.answered.has(at) { return }
+  clock = @state.clock(entry.node)
+  @state.answered.add(at)
+  @state.nodes[entry.node].crawler.on_answer(url.site, term, answer, clock)
+  proof step_keeps_rules(old @state, @state, entry.node, :answer(url.site, term, answer))
+}
+
+fn State.clock(self, id: Int) -> Millis { @now + @nodes[id].offset }
+
+fn State.record(edit self, id: Int, effects: [Effect], delay: Delay) {
+  @log.append(effects.map(effect => Entry { node: id, time: @now, effect, delay }))
+}
