@@ -44,10 +44,9 @@ src/crawler.stet is the whole node, and src/simulation.stet is the world that it
 
 ## What's proved
 - **Requests to a site stay a pause apart, across any number of takeovers,** however messages are
-  lost, delayed or repeated. This is proved of the real code that votes and keeps time (Gate and
-  Mandate), as src/pause_proof.stet wires it together. It assumes that clocks run at the same rate,
-  that keepers' disks survive a restart, and that a request arrives within 500 ms or never. That the
-  crawler wires that code the same way, and never uses a term twice, is only tested.
+  lost, delayed or repeated. This is proved of the whole Crawler, as src/cluster.stet runs it. It
+  assumes that clocks run at the same rate, that disks survive a restart, and that a request arrives
+  within 500 ms or never.
 - **A keeper never forgets a link or a visit,** has whatever it says it saved, and gives a new owner
   all of it. Merging two copies loses nothing and makes nothing up. That an owner saves a link before
   acknowledging it, and merges enough copies when it takes over, is only tested.

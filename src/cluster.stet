@@ -7,9 +7,10 @@
 // - A crawler that's down, cut off or yet to join just takes no steps. A restart keeps its disk.
 // - Each clock has its own offset, and runs at the true rate. Times here are true ones.
 // - A request reaches its site within `request_timeout`. One that's lost could only widen a gap.
-part cluster_invariants
+part cluster_invariants, cluster_pledges
 
 import ./crawler { Crawler, Disk, Input, Setup }
+import ./fact { Fact }
 import ./gate { Term }
 import ./mandate { request_timeout }
 import ./messages { Effect }
@@ -32,15 +33,17 @@ data State {
 }
 
 pub type Cluster { state: State }
-  claim @state.is_orderly()
+  claim @state.is_sound()
 
-// Two requests by one owner reach the site at least its pause apart.
+// Any two requests reach a site at least its pause apart, whoever sent them.
 pub proof fn requests_stay_apart(cluster: Cluster, site: Int, a: Int, b: Int) {
   require 0 <= a < b < cluster.state.log.size
   require cluster.state.log[a].requests(site), cluster.state.log[b].requests(site)
-  require cluster.state.log[a].tenure() == cluster.state.log[b].tenure()
   claim (cluster.state.log[a].arrival() - cluster.state.log[b].arrival()).abs()
     >= cluster.state.pause(site)
+
+  takeover_waits(cluster.state, a, b)
+  takeover_waits(cluster.state, b, a)
 }
 
 spec fn Entry.requests(self, site: Int) -> Bool { @effect is :fetch(url, _) and url.site == site }

@@ -1,33 +1,35 @@
 // The theorems would say nothing if crawlers could do nothing in a Cluster, or if every gap were
 // far too long. So these tests show histories that only just meet them.
 
-// Three keepers, whose clocks are far apart. Each site has a pause of a second.
+const everyone: List<Int> = [0, 1, 2]
+
+// Three keepers, whose clocks are far apart. Each site has a pause of three seconds.
 fn three_keepers(site_count: Size) -> Cluster {
-  Cluster.new(Setup { pauses: List.filled(site_count, 1000), keeper_count: 3 }, [0, 70_000, 5])
+  Cluster.new(Setup { pauses: List.filled(site_count, 3000), keeper_count: 3 }, [0, 70_000, 5])
 }
 
-// Runs the crawlers in `up`, a millisecond at a time, with their messages to each other arriving at
-// once. It stops at the first request to site 0, which takes `delay`, and returns its position.
-fn Cluster.run_to_request(edit self, up: [Int], delay: Delay) -> Int {
+// Runs the crawlers in `up` a millisecond at a time, with their messages to each other arriving at
+// once, until one has an effect that `is_wanted`. Returns its position in the log.
+fn Cluster.run_to(edit self, up: [Int], delay: Delay, is_wanted: fn(Effect) -> Bool) -> Int {
   var next = @state.log.size
   for _ in 0..10_000 {
     for id in up { @tick(id, delay) }
-    var request: Int? = none
+    var found: Int? = none
     while next < @state.log.size {
-      match @state.log[next].effect {
-        :send(to, _) if up.has(to) => @deliver(next)
-        :fetch(url, _) if url.site == 0 => request = next
-        else => {}
-      }
-
+      if found is none and is_wanted(@state.log[next].effect) { found = next }
+      if @state.log[next].effect is :send(to, _) and up.has(to) { @deliver(next) }
       next += 1
     }
 
-    if request is some(at) { return at }
+    if found is some(at) { return at }
     @wait(1)
   }
 
-  panic("somebody requests the site")
+  panic("it happens within ten seconds")
+}
+
+fn Cluster.run_to_request(edit self, up: [Int], delay: Delay) -> Int {
+  @run_to(up, delay, effect => effect is :fetch(url, _) and url.site == 0)
 }
 
 fn Cluster.gap(self, earlier: Int, later: Int) -> Millis {
@@ -37,10 +39,26 @@ fn Cluster.gap(self, earlier: Int, later: Int) -> Millis {
 
 test "one owner can leave a gap of exactly the pause" {
   var cluster = three_keepers(1)
-  first = cluster.run_to_request([0, 1, 2], 200)
+  first = cluster.run_to_request(everyone, 200)
   cluster.wait(199)
   cluster.answer(first, :busy(9000))  // This is too early to happen.
   cluster.wait(1)
   cluster.answer(first, :timed_out)
-  expect cluster.gap(first, cluster.run_to_request([0, 1, 2], 0)) == 1000
+  expect cluster.gap(first, cluster.run_to_request(everyone, 0)) == 3000
+}
+
+test "a takeover or a restart can leave a gap of exactly the pause" {
+  is_restarted = each(false, true)
+  var cluster = three_keepers(1)
+
+  // The request is sent at the very end of its turn, and is as slow as can be.
+  _ = cluster.run_to(everyone, 0, effect => effect is :send(_, :reply(_, _, :saved(_))))
+  cluster.wait(600)
+  first = cluster.run_to_request(everyone, request_timeout)
+
+  owner = cluster.state.log[first].node
+  if is_restarted { cluster.restart(owner) }
+  second = cluster.run_to_request(everyone.filter(id => is_restarted or id != owner), 0)
+  expect cluster.gap(first, second) == 3000
+  expect (cluster.state.log[second].node == owner) == is_restarted
 }

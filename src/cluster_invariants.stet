@@ -1,6 +1,10 @@
 // What's true of a Cluster at all times, and why each step keeps it so.
 part of cluster
 
+spec fn State.is_sound(self) -> Bool {
+  @is_orderly() and every pledge: Pledge { @honors(pledge) }
+}
+
 // One crawler takes one step. This is all that the lemmas know of a Cluster's methods.
 spec fn State.follows(self, before: State, id: Int, input: Input) -> Bool {
   identical(@setup, before.setup)
@@ -143,6 +147,16 @@ spec fn State.is_in_turn(self, earlier: Int, later: Int) -> Bool {
 }
 
 proof fn step_keeps_rules(before: State, after: State, id: Int, input: Input) {
+  require before.is_sound(), after.follows(before, id, input)
+  claim after.is_sound()
+
+  stays_orderly(before, after, id, input)
+  prove every pledge: Pledge { after.honors(pledge) } by {
+    step_honors(before, after, id, input, pledge)
+  }
+}
+
+proof fn stays_orderly(before: State, after: State, id: Int, input: Input) {
   require before.is_orderly(), after.follows(before, id, input)
   claim after.is_orderly()
 
