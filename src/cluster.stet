@@ -14,7 +14,7 @@ import ./fact { Fact }
 import ./gate { Term }
 import ./mandate { request_timeout }
 import ./messages { Effect }
-import ./sites { Answer, Millis }
+import ./sites { Answer, Millis, Url }
 import ./tenure { Tenure }
 
 pub type Delay = Millis where 0 <= it <= request_timeout
@@ -44,6 +44,66 @@ pub proof fn requests_stay_apart(cluster: Cluster, site: Int, a: Int, b: Int) {
 
   takeover_waits(cluster.state, a, b)
   takeover_waits(cluster.state, b, a)
+}
+
+// From the moment that an owner acknowledges a link, it can't be lost.
+pub proof fn acknowledged_links_survive(cluster: Cluster, at: Int, term: Term, url: Url) {
+  require 0 <= at < cluster.state.log.size, cluster.state.log[at].acknowledges(term, url)
+
+  // Most keepers have it on disk.
+  claim is_most(cluster.state.copies(url))
+
+  // Every later owner of its site took over with it, and still has it.
+  claim every entry in cluster.state.log {
+    if entry.effect is :took_over(takeover)
+        and takeover.site == url.site
+        and term.is_before(takeover.term) {
+      takeover.book.has(url)
+    }
+  }
+
+  claim every node in cluster.state.nodes {
+    if node.crawler.tenures.get(url.site) is some(owner)
+        and term.is_before(owner.term)
+        and owner.mandate.is_elected() {
+      owner.knows(:link(url))
+    }
+  }
+
+  state = cluster.state
+  pledge = Pledge { site: url.site, term, fact: :link(url) }
+  prove state.honors(pledge)
+  prove state.is_accounted_for(at, pledge)
+  most_of_more(state.vouchers(pledge), state.copies(url))
+  not_both(state, pledge)
+  prove every other in 0..state.log.size {
+    state.is_accounted_for(other, pledge) and not state.log[other].defies(pledge)
+  }
+
+  prove every id in 0..state.nodes.size {
+    if state.nodes[id].crawler.tenures.get(url.site) is some(owner)
+        and term.is_before(owner.term)
+        and owner.mandate.is_elected() {
+      owner.knows(:link(url))
+    }
+  } by {
+    if state.nodes[id].crawler.tenures.get(url.site) is some(owner) {
+      elected_in_ignorance(state, owner.term, pledge)
+    }
+  }
+}
+
+spec fn Entry.acknowledges(self, term: Term, url: Url) -> Bool {
+  @effect is :send(_, :acknowledged(owner, batch)) and owner == term and batch.urls.has(url)
+}
+
+// For each keeper, whether its disk has the link.
+spec fn State.copies(self, url: Url) -> [Bool] {
+  range_list(0, @setup.keeper_count).map(keeper => {
+    keeper < @nodes.size
+      and @nodes[keeper].crawler.disk.replicas.get(url.site) is some(replica)
+      and replica.book.has(url)
+  })
 }
 
 spec fn Entry.requests(self, site: Int) -> Bool { @effect is :fetch(url, _) and url.site == site }

@@ -62,3 +62,23 @@ test "a takeover or a restart can leave a gap of exactly the pause" {
   expect cluster.gap(first, second) == 3000
   expect (cluster.state.log[second].node == owner) == is_restarted
 }
+
+test "a link can be acknowledged with only two copies, and outlive the owner that had one" {
+  var cluster = three_keepers(3)
+  link = Url { site: 0, path: 7 }
+  request = cluster.run_to(everyone, 0, effect => effect is :fetch(url, _) and url.site == 1)
+  sender = cluster.state.log[request].node
+  _ = cluster.run_to(everyone, 0, effect => effect is :send(_, :heartbeat(_)))
+  owner = cluster.state.nodes.find_where(node => node.crawler.tenures.has(0))
+    else panic("the site has an owner")
+  absent = 3 - sender - owner
+
+  cluster.answer(request, :content(:page([link])))
+  _ = cluster.run_to([sender, owner], 0, effect => effect is :send(_, :acknowledged(_, _)))
+  expect cluster.state.nodes.map(node => node.crawler.disk.replicas[0].book.has(link))
+    == everyone.map(id => id != absent)
+
+  takeover =
+    cluster.run_to([sender, absent], 0, effect => effect is :took_over(it) and it.site == 0)
+  expect cluster.state.log[takeover].effect is :took_over(it) and it.book.has(link)
+}

@@ -56,19 +56,32 @@ spec fn is_most(votes: [Bool]) -> Bool { 2 * votes.count(vote => vote) > votes.s
 
 // The pledge's owner does something that would break a rule if the pledge weren't kept.
 spec fn State.stakes(self, entry: Entry, pledge: Pledge) -> Bool {
-  entry.tenure() == (pledge.site, pledge.term)
-    and entry.requests(pledge.site)
-    and pledge.fact is :quiet_until(time)
-    and time <= entry.arrival() + @pause(pledge.site)
+  match pledge.fact {
+    :quiet_until(time) => entry.requests(pledge.site)
+      and entry.tenure() == (pledge.site, pledge.term)
+      and time <= entry.arrival() + @pause(pledge.site)
+    :link(url) => url.site == pledge.site and entry.acknowledges(pledge.term, url)
+  }
 }
 
 // A later owner does something that shows that it doesn't know the fact.
 spec fn Entry.defies(self, pledge: Pledge) -> Bool {
-  @effect is :fetch(url, term)
-    and url.site == pledge.site
+  @owner() is some((site, term))
+    and site == pledge.site
     and pledge.term.is_before(term)
-    and pledge.fact is :quiet_until(time)
-    and @time < time
+    and match pledge.fact {
+      :quiet_until(time) => @requests(site) and @time < time
+      :link(url) => @effect is :took_over(takeover) and not takeover.book.has(url)
+    }
+}
+
+// The site and the term of a request or a takeover, which only an elected owner makes.
+spec fn Entry.owner(self) -> (Int, Term)? {
+  match @effect {
+    :fetch(url, term) => (url.site, term)
+    :took_over(takeover) => (takeover.site, takeover.term)
+    else => none
+  }
 }
 
 spec fn State.honors(self, pledge: Pledge) -> Bool {
@@ -146,6 +159,22 @@ proof fn takeover_waits(state: State, a: Int, b: Int) {
 // Any two majorities share a keeper.
 proof fn not_both(state: State, pledge: Pledge) {
   claim not (is_most(state.vouchers(pledge)) and is_most(state.withholders(pledge)))
+}
+
+proof fn elected_in_ignorance(state: State, term: Term, pledge: Pledge) {
+  require state.is_set_up(), state.is_informed(term, pledge)
+  claim if state.owner(pledge.site, term) is some(owner)
+      and owner.mandate.is_elected()
+      and pledge.term.is_before(term)
+      and not owner.knows(state.fact_at(term.crawler, pledge)) {
+    is_most(state.withholders(pledge))
+  }
+
+  if state.owner(pledge.site, term) is some(owner)
+      and pledge.term.is_before(term)
+      and not owner.knows(state.fact_at(term.crawler, pledge)) {
+    most_of_more(owner.mandate.promised_by, state.withholders(pledge))
+  }
 }
 
 proof fn most_of_more(few: [Bool], more: [Bool]) {
@@ -253,11 +282,5 @@ proof fn stays_accounted_for(
   claim after.is_accounted_for(at, pledge)
 
   keepers_stand_by(before, after, id, input, pledge)
-  if at >= before.log.size
-      and after.log[at].effect is :fetch(url, term)
-      and after.owner(url.site, term) is some(owner)
-      and after.log[at].defies(pledge) {
-    prove after.is_informed(term, pledge)
-    most_of_more(owner.mandate.promised_by, after.withholders(pledge))
-  }
+  if after.log[at].owner() is some((_, term)) { elected_in_ignorance(after, term, pledge) }
 }

@@ -7,6 +7,7 @@ import ./sites { Millis, Url }
 
 // Links that were found on one site, and lead to another.
 pub data Batch { from_site: Int, to_site: Int, urls: List<Url> }
+  where every url in urls { url.site == to_site }
 
 pub type Message =
   | heartbeat(Heartbeat)

@@ -177,11 +177,7 @@ pub fn Tenure.on_saved(edit self, keeper: Int, round: Int, edit out: List<Effect
 
 // The links to send to other sites' owners, again and again until they're acknowledged.
 pub fn Tenure.links_to_pass(self) -> List<Batch> {
-  // Each goes to the site that it's on, and none is left out.
-  claim every batch in result {
-    batch.from_site == @site and every url in batch.urls { url.site == batch.to_site }
-  }
-
+  claim every batch in result { batch.from_site == @site }
   claim every url in @outbox {
     any batch in result { batch.urls.has(url) }
   }
