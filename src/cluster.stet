@@ -35,6 +35,13 @@ data State {
 pub type Cluster { state: State }
   claim @state.is_sound()
 
+  // A pledge that most keepers vouch for stays that way.
+  claim every method {
+    every pledge: Pledge {
+      if is_most((old @state).vouchers(pledge)) { is_most(@state.vouchers(pledge)) }
+    }
+  }
+
 // Any two requests reach a site at least its pause apart, whoever sent them.
 pub proof fn requests_stay_apart(cluster: Cluster, site: Int, a: Int, b: Int) {
   require 0 <= a < b < cluster.state.log.size
@@ -90,6 +97,37 @@ pub proof fn acknowledged_links_survive(cluster: Cluster, at: Int, term: Term, u
     if state.nodes[id].crawler.tenures.get(url.site) is some(owner) {
       elected_in_ignorance(state, owner.term, pledge)
     }
+  }
+}
+
+// When an owner has heard most keepers save a wait, such as a retry delay, they vouch for it.
+pub proof fn saved_waits_are_vouched_for(cluster: Cluster, site: Int, term: Term, until: Int) {
+  require cluster.state.owner(site, term) is some(owner)
+    and owner.mandate.is_round_saved()
+    and owner.is_saving(:quiet_until(until + cluster.state.nodes[term.crawler].offset))
+  claim is_most(cluster.state.vouchers(Pledge { site, term, fact: :quiet_until(until) }))
+
+  pledge = Pledge { site, term, fact: :quiet_until(until) }
+  prove cluster.state.honors(pledge)
+  if cluster.state.owner(site, term) is some(owner) {
+    most_of_more(owner.mandate.saved_by, cluster.state.vouchers(pledge))
+  }
+}
+
+// No later owner sends a request during a wait that most keepers vouch for.
+pub proof fn saved_waits_bind(cluster: Cluster, site: Int, term: Term, until: Int) {
+  require is_most(cluster.state.vouchers(Pledge { site, term, fact: :quiet_until(until) }))
+  claim every entry in cluster.state.log {
+    if entry.effect is :fetch(url, later) and url.site == site and term.is_before(later) {
+      entry.time >= until
+    }
+  }
+
+  pledge = Pledge { site, term, fact: :quiet_until(until) }
+  prove cluster.state.honors(pledge)
+  not_both(cluster.state, pledge)
+  prove every at in 0..cluster.state.log.size {
+    cluster.state.is_accounted_for(at, pledge) and not cluster.state.log[at].defies(pledge)
   }
 }
 

@@ -82,3 +82,12 @@ test "a link can be acknowledged with only two copies, and outlive the owner tha
     cluster.run_to([sender, absent], 0, effect => effect is :took_over(it) and it.site == 0)
   expect cluster.state.log[takeover].effect is :took_over(it) and it.book.has(link)
 }
+
+test "a saved retry delay holds the next owner back, and no longer than it has to" {
+  var cluster = three_keepers(1)
+  first = cluster.run_to_request(everyone, 0)
+  cluster.answer(first, :busy(8000))
+  _ = cluster.run_to(everyone, 0, effect => effect is :send(_, :reply(_, _, :saved(_))))
+  others = everyone.filter(id => id != cluster.state.log[first].node)
+  expect cluster.gap(first, cluster.run_to_request(others, 0)) == 8000
+}

@@ -149,6 +149,11 @@ spec fn State.is_in_turn(self, earlier: Int, later: Int) -> Bool {
 proof fn step_keeps_rules(before: State, after: State, id: Int, input: Input) {
   require before.is_sound(), after.follows(before, id, input)
   claim after.is_sound()
+  claim every pledge: Pledge {
+    if is_most(before.vouchers(pledge)) { is_most(after.vouchers(pledge)) }
+  } by {
+    keepers_stand_by(before, after, id, input, pledge)
+  }
 
   stays_orderly(before, after, id, input)
   prove every pledge: Pledge { after.honors(pledge) } by {

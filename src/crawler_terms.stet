@@ -21,7 +21,8 @@ pub spec fn Input.cause_for(self, tenure: Tenure, now: Int) -> Cause {
         :saved(round) => :saved(sender, round)
         :refused(_) => :other
       }
-    :answer(site, term, _) if site == tenure.site and term == tenure.term => :answer(now)
+    :answer(site, term, answer) if site == tenure.site and term == tenure.term =>
+      :answer(answer, now)
     else => :other
   }
 }

@@ -220,8 +220,7 @@ pub fn Tenure.on_acknowledged(edit self, batch: Batch) {
 }
 
 pub fn Tenure.on_answer(edit self, answer: Answer, now: Millis) {
-  claim @follows(old self, :answer(now))
-  claim if answer is :busy(retry_after) { @knows(:quiet_until(now + retry_after)) }
+  claim @follows(old self, :answer(answer, now))
 
   // Only the address that was requested counts as visited, and every link on it is kept.
   claim every url: Url {

@@ -41,7 +41,7 @@ pub spec fn Tenure.is_new(self, keeper_count: Int) -> Bool {
 pub spec type Cause =
   | promise(keeper: Int, Promise, now: Int)
   | saved(keeper: Int, round: Int)
-  | answer(now: Int)
+  | answer(Answer, now: Int)
   | other
 
 // How one step may change an owner.
@@ -54,8 +54,9 @@ pub spec fn Tenure.follows(self, before: Tenure, cause: Cause) -> Bool {
     })
     and @counts_promises(before, cause)
     and @counts_saves(before, cause)
+    and @saves_its_wait(before, cause)
     and if before.mandate.is_requesting and not @mandate.is_requesting {
-      cause is :answer(now) and @knows(:quiet_until(now + @mandate.pause))
+      cause is :answer(_, now) and @knows(:quiet_until(now + @mandate.pause))
     }
 }
 
@@ -89,6 +90,18 @@ spec fn Tenure.counts_saves(self, before: Tenure, cause: Cause) -> Bool {
         and if @relies_on(fact) and not before.relies_on(fact) {
           is_same_round and @mandate.is_round_saved() and before.is_saving(fact)
         }
+    }
+}
+
+// A retry delay becomes part of the owner's wait, and each round saves the whole wait.
+spec fn Tenure.saves_its_wait(self, before: Tenure, cause: Cause) -> Bool {
+  (if cause is :answer(:busy(retry_after), now) {
+    @knows(:quiet_until(now + retry_after)) and not @is_settled()
+  })
+    and if @mandate.round == before.mandate.round {
+      @mandate.round_until == before.mandate.round_until
+    } else {
+      @is_saving(:quiet_until(before.mandate.not_before))
     }
 }
 
