@@ -1,5 +1,6 @@
 import ./book { Book }
 import ./keeper { Save }
+import ./messages { Batch }
 import ./sites { Url }
 
 // One keeper, and one site with a pause of a second.
@@ -90,4 +91,23 @@ test "an idle owner finds a link that was given to another owner behind its back
   usurper = Term { number: 5, crawler: 1 }
   crawler.receive(1, :ask(0, usurper, :save(Save { round: 1, changes, wait: 0 })), 5000, edit out)
   expect crawler.run_alone(5000, 8000).map(request => request.1) == [term(6)]
+}
+
+test "a crawler that should let go sends no more requests, even in a turn that it has reserved" {
+  var crawler = Crawler.start(0, setup, Disk.new(0, setup), 0), out = List<Effect>()
+  expect crawler.run_alone(0, 1520) == [] and crawler.tenures[0].mandate.reserved_until > 3000
+  heartbeat = Heartbeat { known: [], held: [] }
+  crawler.receive(find_rival(is_preferred: true), :heartbeat(heartbeat), 1520, edit out)
+  expect crawler.run_alone(1520, 1600) == [] and crawler.tenures.is_empty()
+}
+
+test "a crawler that should let go takes no more links, which could keep it busy for good" {
+  is_leaving = each(false, true)
+  var crawler = requesting(), out = List<Effect>()
+  rival = find_rival(is_preferred: is_leaving)
+  link = Url { site: 0, path: 1 }
+  crawler.receive(rival, :heartbeat(Heartbeat { known: [], held: [] }), 1530, edit out)
+  crawler.receive(rival, :links(Batch { from_site: 1, to_site: 0, urls: [link] }), 1530, edit out)
+  _ = crawler.run_alone(1530, 1600)
+  expect crawler.disk.replicas[0].book.has(link) != is_leaving
 }

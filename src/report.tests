@@ -1,4 +1,5 @@
 import ./audit { Audit }
+import ./gate { Term }
 import ./inventory { Inventory, Page }
 import ./plan { Incident }
 import ./sites { Site, Web }
@@ -85,6 +86,37 @@ test "a breach takes the place of the all-clear" {
   expect verdict(run) == """
     The crawl finished at 12.000s.
     BROKEN: docs.example got a request during its pause, at 0.200s.
+
+    """
+}
+
+test "every breach is named, and so are requests during a delay that wasn't saved" {
+  var run = sample()
+  term = Term { number: 1, crawler: 0 }
+  run.audit.on_delay(0, term, 9000)
+  run.audit.on_request(0, 0, 1000)
+  run.audit.on_request(0, 1, 2000)
+  run.audit.on_acknowledged(url(2), term, 0)
+  run.audit.close(
+    run.web,
+    [],
+    Inventory { ..run.inventory, pages: run.inventory.pages + run.inventory.pages },
+    false,
+  )
+  expect verdict(run) == """
+    The crawl finished at 12.000s.
+    BROKEN: docs.example got a request during a retry delay, at 1.000s.
+    BROKEN: the acknowledged link docs.example/team-2 was lost.
+    BROKEN: docs.example/ isn't in the inventory as often as it should be.
+    1 request came during a retry delay that the last owner hadn't managed to save.
+
+    """
+}
+
+test "a stuck crawl isn't said to have lost no link" {
+  expect verdict(Run { ..sample(), is_finished: false }) == """
+    The crawl got stuck, and was given up at 12.000s. The inventory may be incomplete.
+    Every pause was kept, and no page is listed twice.
 
     """
 }

@@ -416,3 +416,38 @@ test "requests and answers are lost and held up, but each ends once, within the 
     else => scheduled.time < request_timeout
   })
 }
+
+// The proofs take the pauses from the Setup, and the audit takes them from the web.
+test "crawlers are told each site's own pause" {
+  world = World.start(Scenario { seed: 1, site_count: 40, page_count: 1, plan: Plan.calm(3) })
+  expect world.setup == Setup { pauses: world.web.sites.map(site => site.pause), keeper_count: 3 }
+  expect world.machines.all(machine => machine.crawler.setup == world.setup)
+  expect Set.of(world.setup.pauses).size >= 5
+}
+
+test "a timeline says what each new owner took over, and how long it had to wait" {
+  crawl = run_with("join@5s join@9s join@13s", 1, busy: 30)
+  expect crawl.timelines.any(timeline => timeline.handovers.any(handover => handover.queued > 1))
+  expect crawl.timelines.any(timeline => timeline.handovers.any(handover => handover.wait > 2000))
+  for timeline in crawl.timelines {
+    expect timeline.handovers[0].queued == 1 and timeline.handovers[0].wait == 0
+    for handover in timeline.handovers {
+      next = timeline.requests.first_where(request => request.time > handover.time) else continue
+      expect next.time >= handover.time + handover.wait
+    }
+  }
+}
+
+test "a crawl that keeps making progress isn't given up" {
+  crawl = run(Scenario { seed: 1, site_count: 1, page_count: 600, plan: Plan.calm(1), busy: 30 })
+  expect crawl.is_finished and crawl.ended_at > patience
+}
+
+test "a crawl isn't called finished on the word of half of the keepers" {
+  var world = World.start(Scenario { seed: 1, site_count: 1, page_count: 3, plan: Plan.calm(4) })
+  expect world.run_to_end().is_finished
+  world.apply(:crash(0))
+  expect world.is_finished()
+  world.apply(:crash(1))
+  expect not world.is_finished()
+}

@@ -9,13 +9,18 @@ test "every invented address can be reached" (seed: u32, site_count: Few, page_c
   expect web.sites.all(site => site.contents.count(content => content is :page(_)) == page_count)
 }
 
-test "a web has redirects between sites, chains of them and dead addresses" {
+test "a web has redirects between sites, chains and loops of them, and dead addresses" {
   var rng = random.new(1)
   web = invent(4, 50, edit rng)
   contents = web.sites[0].contents
   expect contents.any(content => content is :redirect(to) and to.site != 0)
   expect contents.any(content => content is :redirect(to) and web.content(to) is :redirect(_))
   expect contents.has(:missing)
+  expect contents.any(
+    content => content is :redirect(to)
+      and web.content(to) is :redirect(back)
+      and web.content(back) == content
+  )
 }
 
 test "different addresses have different names" {
