@@ -79,13 +79,8 @@ pub proof fn acknowledged_links_survive(cluster: Cluster, at: Int, term: Term, u
 
   state = cluster.state
   pledge = Pledge { site: url.site, term, fact: :link(url) }
-  prove state.honors(pledge)
-  prove state.is_accounted_for(at, pledge)
   most_of_more(state.vouchers(pledge), state.copies(url))
   not_both(state, pledge)
-  prove every other in 0..state.log.size {
-    state.is_accounted_for(other, pledge) and not state.log[other].defies(pledge)
-  }
 
   prove every id in 0..state.nodes.size {
     if state.nodes[id].crawler.tenures.get(url.site) is some(owner)
@@ -108,7 +103,6 @@ pub proof fn saved_waits_are_vouched_for(cluster: Cluster, site: Int, term: Term
   claim is_most(cluster.state.vouchers(Pledge { site, term, fact: :quiet_until(until) }))
 
   pledge = Pledge { site, term, fact: :quiet_until(until) }
-  prove cluster.state.honors(pledge)
   if cluster.state.owner(site, term) is some(owner) {
     most_of_more(owner.mandate.saved_by, cluster.state.vouchers(pledge))
   }
@@ -125,10 +119,7 @@ pub proof fn saved_waits_bind(cluster: Cluster, site: Int, term: Term, until: In
 
   pledge = Pledge { site, term, fact: :quiet_until(until) }
   prove cluster.state.honors(pledge)
-  not_both(cluster.state, pledge)
-  prove every at in 0..cluster.state.log.size {
-    cluster.state.is_accounted_for(at, pledge) and not cluster.state.log[at].defies(pledge)
-  }
+  not_both(cluster.state, pledge)  // Such a request would mean that most keepers had withheld it.
 }
 
 spec fn Entry.acknowledges(self, term: Term, url: Url) -> Bool {
@@ -172,6 +163,8 @@ pub fn Cluster.restart(edit self, id: Int) {
   clock = @state.clock(id)
   edit node = @state.nodes[id]
   node.crawler = Crawler.start(id, @state.setup, node.crawler.disk, clock)
+
+  // To the proof, this is a tick that lets go of every site.
   proof step_keeps_rules(old @state, @state, id, :tick)
 }
 

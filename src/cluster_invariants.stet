@@ -165,7 +165,6 @@ proof fn stays_orderly(before: State, after: State, id: Int, input: Input) {
   require before.is_orderly(), after.follows(before, id, input)
   claim after.is_orderly()
 
-  prove after.is_set_up()
   prove every at in 0..after.log.size { after.is_plausible(at) } by {
     stays_plausible(before, after, id, input, at)
   }

@@ -151,7 +151,6 @@ proof fn takeover_waits(state: State, a: Int, b: Int) {
     }
 
     prove state.honors(pledge)
-    prove state.is_accounted_for(a, pledge) and state.is_accounted_for(b, pledge)
     not_both(state, pledge)
   }
 }
@@ -190,7 +189,6 @@ proof fn step_honors(before: State, after: State, id: Int, input: Input, pledge:
   require before.is_orderly(), after.follows(before, id, input), before.honors(pledge)
   claim after.honors(pledge)
 
-  keepers_stand_by(before, after, id, input, pledge)
   stays_backed(before, after, id, input, pledge)
   prove every term: Term { after.is_informed(term, pledge) } by {
     stays_informed(before, after, id, input, pledge, term)
@@ -211,9 +209,7 @@ proof fn keepers_stand_by(before: State, after: State, id: Int, input: Input, pl
     if before.vouches(keeper, pledge) { after.vouches(keeper, pledge) }
   }
 
-  claim if is_most(before.vouchers(pledge)) { is_most(after.vouchers(pledge)) } by {
-    most_of_more(before.vouchers(pledge), after.vouchers(pledge))
-  }
+  claim if is_most(before.vouchers(pledge)) { is_most(after.vouchers(pledge)) }
 
   claim if is_most(before.withholders(pledge)) { is_most(after.withholders(pledge)) } by {
     most_of_more(before.withholders(pledge), after.withholders(pledge))

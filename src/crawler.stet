@@ -110,8 +110,6 @@ fn Crawler.ask_for_free_sites(edit self, now: Millis, edit out: List<Effect>) {
   claim @only_adds_tenures(old self) and adds_only_chatter(old out, out)
 
   for site, owner in @peers.owners {
-    invariant @only_adds_tenures(old self) and adds_only_chatter(old out, out)
-
     if owner != @id or @tenures.has(site) or @peers.is_held_by_another(site) { continue }
     @disk.term_number += 1
     term = Term { number: @disk.term_number, crawler: @id }
