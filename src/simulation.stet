@@ -138,8 +138,8 @@ fn World.run_to_end(edit self) -> Run {
   }
 }
 
-// Handles the next event.
-fn World.advance(edit self) {
+// Handles the next event. Without `inline`, a large run takes about a quarter longer.
+inline fn World.advance(edit self) {
   next = @agenda.pop(is_sooner) else panic("a check is always scheduled")
   @now = next.time
   match next.event {
