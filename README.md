@@ -43,19 +43,39 @@ also its *keepers*, and each has a copy of every site's lists on disk.
 src/crawler.stet is the whole node, and src/simulation.stet is the world that it runs in.
 
 ## What's proved
-- **Requests to a site stay a pause apart, across any number of takeovers,** however messages are
-  lost, delayed or repeated. This is proved of the whole Crawler, as src/cluster.stet runs it. It
-  assumes that clocks run at the same rate, that disks survive a restart, and that a request arrives
-  within 500 ms or never.
-- **A keeper never forgets a link or a visit,** has whatever it says it saved, and gives a new owner
-  all of it. Merging two copies loses nothing and makes nothing up. That an owner saves a link before
-  acknowledging it, and merges enough copies when it takes over, is only tested.
-- **The inventory lists each visited page once,** and nothing else. Gathering the visits from the
-  sites' lists, following redirects and printing are only tested.
+src/cluster.stet runs the same Crawler as the command does, and proves the first three rules for any
+number of crawlers and sites, through any joins, crashes, restarts and splits, however messages are
+lost, delayed or repeated. A *later* owner is one whose term the keepers rank higher.
+
+- **Requests to a site stay at least its pause apart,** whoever sends them.
+- **An acknowledged link is never lost.** From then on most keepers have it on disk, and every later
+  owner takes over with it and keeps it. An owner has each of its links queued until its lists say
+  that the link was visited or passed on.
+- **A saved retry delay binds every later owner,** from when the owner that was told has heard most
+  keepers save it. Each step of a Crawler is also proved to put a delay on its own disk, to keep it
+  there, and to send the site nothing until it's over.
+- **Each page is in the inventory once.** `compile` lists each address that the lists it's given have
+  as a visited page exactly once, and no other as a page. Every other address in them appears once,
+  where its chain of redirects really ends: under its page, or as dead, endless or not reached.
+
+### Where the proofs stop
+- They assume that clocks run at the same rate, that a disk is written before any message leaves and
+  survives a restart, and that messages aren't forged. A request has to arrive within 500 ms or never,
+  and to be answered or time out at most once, not before it arrives. That the simulation is such a
+  world, and tells the crawlers each site's true pause, is only tested.
+- They say what never happens, so a crawler that did nothing would meet them. That a crawl finishes,
+  that each link is in the end acknowledged and visited, and that a delay gets saved, are only tested.
+  So is the absence of panics and endless loops.
+- Recording what a site's answer said, gathering the lists from the keepers that are up, and printing
+  the report are only tested.
 
 ## What's checked on every run, and tested
 An audit (src/audit.stet) watches each run from outside. It checks every gap between requests, every
 retry delay, that each acknowledged link is on most keepers' disks and reaches every later owner, and
 that a finished inventory has exactly the invented pages. The tests run it over hundreds of mixes of
-joins, crashes, splits and network faults, and expect each crawl to finish. Retry delays across a
-takeover, and that a crawl finishes, aren't proved.
+joins, crashes, splits and network faults, and expect each crawl to finish.
+
+Other tests keep those honest. They make a crawler misbehave in a real run, and expect the audit to
+name each kind of breach. They check that clocks disagree, that messages are lost, repeated and
+reordered, and that crashes and splits take effect. And they show histories that the proofs cover in
+which a gap is exactly the pause, and a link has just enough copies.

@@ -7,6 +7,8 @@
 // - A crawler that's down, cut off or yet to join just takes no steps. A restart keeps its disk.
 // - Each clock has its own offset, and runs at the true rate. Times here are true ones.
 // - A request reaches its site within `request_timeout`. One that's lost could only widen a gap.
+//
+// The two parts have the argument. Read cluster_pledges.stet for why a takeover is safe.
 part cluster_invariants, cluster_pledges
 
 import ./crawler { Crawler, Disk, Input, Setup }
@@ -168,6 +170,7 @@ pub fn Cluster.restart(edit self, id: Int) {
   proof step_keeps_rules(old @state, @state, id, :tick)
 }
 
+// A tick sends a site at most one request, so one `delay` is enough to cover every history.
 pub fn Cluster.tick(edit self, id: Int, delay: Delay) {
   var out = List<Effect>()
   clock = @state.clock(id)
