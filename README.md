@@ -54,26 +54,27 @@ lost, delayed or repeated. A *later* owner is one whose term the keepers rank hi
 - **A saved retry delay binds every later owner,** from when the owner that was told has heard most
   keepers save it. Each step of a Crawler is also proved to put a delay on its own disk, to keep it
   there, and to send the site nothing until it's over.
-- **Each page is in the inventory once.** `compile` lists each address that the lists it's given have
-  as a visited page exactly once, and no other as a page. Every other address in them appears once,
-  where its chain of redirects really ends: under its page, or as dead, endless or not reached.
+- **Each page is in the inventory once.** `compile` takes one recorded visit for each visited
+  address in the sites' lists, and lists it once if it gave a page. Every other address in them
+  appears once, where its chain of redirects really ends: under its page, or as dead, endless or not
+  reached.
 
 ### Where the proofs stop
 - They assume that clocks run at the same rate, that a disk is written before any message leaves and
-  survives a restart, and that messages aren't forged. A request has to arrive within 500 ms or never,
-  and to be answered or time out at most once, not before it arrives. That the simulation is such a
-  world, and tells the crawlers each site's true pause, is only tested.
+  survives a restart, and that messages aren't forged. A request has to arrive within 500 ms or
+  never, and to be answered or time out at most once, not before it arrives. That the simulation is
+  such a world, and tells the crawlers each site's true pause, is only tested.
 - They say what never happens, so a crawler that did nothing would meet them. That a crawl finishes,
-  that each link is in the end acknowledged and visited, and that a delay gets saved, are only tested.
-  So is the absence of panics and endless loops.
-- Recording what a site's answer said, gathering the lists from the keepers that are up, and printing
-  the report are only tested.
+  that each link is in the end acknowledged and visited, and that a delay gets saved, are only
+  tested. So is the absence of panics and endless loops.
+- Recording what a site's answer said, gathering the lists from the keepers that are up, and
+  printing the report are only tested.
 
 ## What's checked on every run, and tested
 An audit (src/audit.stet) watches each run from outside. It checks every gap between requests, every
-retry delay, that each acknowledged link is on most keepers' disks and reaches every later owner, and
-that a finished inventory has exactly the invented pages. The tests run it over hundreds of mixes of
-joins, crashes, splits and network faults, and expect each crawl to finish.
+retry delay, that each acknowledged link is on most keepers' disks and reaches every later owner,
+and that a finished inventory has exactly the invented pages. The tests run it over hundreds of
+mixes of joins, crashes, splits and network faults, and expect each crawl to finish.
 
 Other tests keep those honest. They make a crawler misbehave in a real run, and expect the audit to
 name each kind of breach. They check that clocks disagree, that messages are lost, repeated and
