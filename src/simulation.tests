@@ -398,6 +398,14 @@ test "a crash breaks the connection of a request that's under way" {
   expect world.machines[0].crawler.disk == Disk.new(0, world.setup)
 }
 
+test "a timeline shows an answer as lost if its crawler crashed before it came" {
+  var world = small_world(busy: 100)
+  world.force(0, :fetch(link, rogue))
+  world.apply(:crash(0))
+  world.run_for(request_timeout)
+  expect world.timelines[0].requests.map(request => request.is_heard) == [false]
+}
+
 // The last two expects are what the proofs assume of requests.
 test "requests and answers are lost and held up, but each ends once, within the timeout" {
   var world = small_world(Faults { loss: 30, late: 50 }, busy: 30)
