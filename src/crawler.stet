@@ -19,8 +19,8 @@ pub data Setup { pauses: List<Millis>, keeper_count: Count }
 // What survives a crash.
 pub type Disk {
   pub readonly replicas: List<Replica>,  // A keeper has one for each site, and others have none.
-  pub readonly term_number: Int = 0,     // The highest that this crawler has used or lost to.
-  retry_at: Map<Int, Millis> = Map(),    // What sites have told this crawler, in any term.
+  pub readonly term_number: Int = 0,  // The highest that this crawler has used or lost to.
+  pub readonly retry_at: Map<Int, Millis> = Map(),  // What sites have told it, in any term.
 }
 
 pub fn Disk.new(id: Int, setup: Setup) -> Disk {

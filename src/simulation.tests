@@ -406,6 +406,39 @@ test "a timeline shows an answer as lost if its crawler crashed before it came" 
   expect world.timelines[0].requests.map(request => request.is_heard) == [false]
 }
 
+// Each site gets one request, and is busy. So a crawler's disk shows which answers it really got.
+test "a timeline says that an answer was heard just when its crawler got it" (
+  seed: u32,
+  loss: Rate,
+  late: Rate,
+) {
+  var rng = random.new(seed)
+  var world = World.start(Scenario {
+    seed,
+    site_count: 30,
+    page_count: 1,
+    plan: Plan.calm(1),
+    faults: Faults { loss, late },
+    busy: 100,
+  })
+
+  for site in 0..30 {
+    world.force(0, :fetch(sites.home(site), rogue))
+    world.run_for(rng.below(30))
+    if not world.machines[0].is_up() {
+      world.apply(:restart(0))
+    } else if rng.chance(0.2) {
+      world.apply(:crash(0))
+    }
+  }
+
+  world.run_for(rng.below(request_timeout))
+  disk = world.machines[0].crawler.disk
+  for site, timeline in world.timelines {
+    expect timeline.requests.any(request => request.is_heard) == disk.retry_at.has(site)
+  }
+}
+
 // The last two expects are what the proofs assume of requests.
 test "requests and answers are lost and held up, but each ends once, within the timeout" {
   var world = small_world(Faults { loss: 30, late: 50 }, busy: 30)
