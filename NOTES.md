@@ -23,7 +23,8 @@
 - A page may be requested again if its answer was lost, or its owner failed before saving the visit.
 - A redirect takes a request of its own, and its target is queued like any link. Dead links and
   endless redirects are listed apart from the pages.
-- A timeline has the requests that reached the site, at the time when they reached it.
+- A timeline has the requests that reached the site, at the time when they reached it. An answer is
+  shown as lost unless its crawler got it, even if a crash or the end of the run was the cause.
 - A crawler listens for 1.5 s before it takes any site, and takes a peer for failed after 1.5 s of
   silence. Sites are shared evenly, so a join or a crash can also move some between other crawlers.
 - A crashed crawler keeps its disk for a restart. The inventory comes from the keepers that are up

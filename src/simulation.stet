@@ -26,7 +26,7 @@ pub data Scenario {
   busy: Percent = 0,  // How many requests a site answers with a retry delay.
 }
 
-// A request as its site saw it. `is_heard` says whether the answer got back in time.
+// A request as its site saw it. `is_heard` says whether its crawler got the answer.
 pub data Request { time: Millis, crawler: Int, url: Url, answer: Answer, is_heard: Bool }
 
 pub data Handover { time: Millis, crawler: Int, visited: Int, queued: Int, wait: Millis }
@@ -44,7 +44,12 @@ pub data Run {
 }
 
 // A request that's on its way, or whose answer is.
-data Fetch { url: Url, term: Term, sent_at: Millis }
+data Fetch {
+  url: Url,
+  term: Term,
+  sent_at: Millis,
+  position: Int? = none,  // Where it is among its site's requests, once it has arrived.
+}
 
 fn Fetch.deadline(self) -> Millis { @sent_at + request_timeout }
 
@@ -246,10 +251,8 @@ fn World.serve(edit self, fetch: Fetch) {
     :content(@web.content(fetch.url))
   }
 
-  var is_heard = false
   if @network.web_delay() is some(delay) and @now + delay < fetch.deadline() {
-    is_heard = true
-    @schedule(delay, :answer(fetch, answer))
+    @schedule(delay, :answer(Fetch { ..fetch, position: @timelines[site].requests.size }, answer))
   } else {
     @time_out(fetch)
   }
@@ -261,7 +264,7 @@ fn World.serve(edit self, fetch: Fetch) {
     crawler: sender,
     url: fetch.url,
     answer,
-    is_heard,
+    is_heard: false,
   })
 }
 
@@ -269,6 +272,11 @@ fn World.deliver_answer(edit self, fetch: Fetch, answer: Answer) {
   // A crash breaks the connection.
   up_since = @machines[fetch.term.crawler].up_since else return
   if up_since > fetch.sent_at { return }
+
+  if answer is not :timed_out {
+    position = fetch.position else panic("only a request that arrived is answered")
+    @timelines[fetch.url.site].requests[position].is_heard = true
+  }
 
   match answer {
     :content(_) => if @answered.add(fetch.url) { @progress_at = max(@progress_at, @now) }
