@@ -48,6 +48,14 @@ test "a crawler that's replaced during a request still obeys the retry delay tha
   expect crawler.run_alone(1530, 12_000) == [(9540, term(7))]
 }
 
+test "a crawler that restarts before it has saved a retry delay saves it in its next term" {
+  var crawler = requesting()
+  crawler.on_answer(0, term(1), :busy(8000), 1530)
+  crawler = Crawler.start(0, setup, crawler.disk, 1530)
+  expect crawler.run_alone(1530, 4000) == []
+  expect crawler.disk.replicas[0].gate.quiet_until == 9530
+}
+
 // Returns a peer that the site would go to, or else wouldn't, if it and crawler 0 were both up.
 fn find_rival(is_preferred: Bool) -> Int {
   for peer in 1..20 {

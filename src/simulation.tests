@@ -112,6 +112,12 @@ test "joins move sites without a repeated request or a missed retry delay" {
   expect owners.size == 6
 }
 
+test "an owner that's replaced as a split heals still hands its retry delay on" {
+  crawl = run_with("split:1@4s heal@8600ms", 0, busy: 30)
+  expect_complete(crawl)
+  expect crawl.audit.unsaved_delays_missed == 0
+}
+
 test "a crash costs each site at most the request that was under way" {
   crawl = run_with("crash:2@6s", each(0..10))
   expect_complete(crawl)
