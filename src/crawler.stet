@@ -54,6 +54,11 @@ pub fn Crawler.start(id: Int, setup: Setup, take disk: Disk, now: Millis) -> Cra
 pub fn Crawler.tick(edit self, now: Millis, edit out: List<Effect>) {
   claim @follows(old self, :tick, now) and @accounts_for(old self, :tick, old out, out, now)
 
+  // A retry delay is part of the owner's wait, which each round saves, whichever term heard it.
+  claim every site, tenure in @tenures {
+    if @disk.retry_at.get(site) is some(end) { tenure.knows(:quiet_until(end)) }
+  }
+
   if now >= @next_heartbeat { @beat(now, edit out) }
   prove @only_adds_tenures(old self) and adds_only_chatter(old out, out)
   prove every site, tenure in @tenures {

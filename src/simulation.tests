@@ -298,6 +298,53 @@ test "the audit of a real run has seen links acknowledged" {
   expect run_with("", 1).audit.acknowledged_count() > 20
 }
 
+// Runs until a crawler has just been given a retry delay, and returns that request.
+fn World.run_to_delay(edit self) -> Fetch {
+  loop {
+    next = copy (@agenda.peek() else panic("a check is always scheduled"))
+    @advance()
+    if next.event is :answer(fetch, :busy(_)) { return fetch }
+  }
+}
+
+// The audit excuses every delay that wasn't saved. This excuses a request only if some crawler was
+// down or cut off in the second before it.
+test "however an owner's term ends, its retry delay binds the crawlers that it's in touch with" {
+  seed = each(0..100)
+  var rng = random.new(seed), outages = List<(Millis, Millis)>()
+  plan = Plan.calm(rng.between(1, 5))
+  var world = World.start(Scenario { seed, site_count: 3, page_count: 1, plan, busy: 100 })
+  for _ in 0..5 {
+    fetch = world.run_to_delay()
+    owner = fetch.term.crawler
+    world.run_for(rng.below(30))
+    if rng.chance(0.5) { world.apply(:join) }
+    if rng.chance(0.3) {
+      usurper = Term { ..fetch.term, number: fetch.term.number + 1 }
+      world.force(owner, :send(owner, :reply(fetch.url.site, fetch.term, :refused(usurper))))
+    } else {
+      (start, is_crash) = (world.now, rng.chance(0.5))
+      world.apply(if is_crash { :crash(owner) } else { :split([owner]) })
+      world.run_for(rng.below(2500))
+      world.apply(if is_crash { :restart(owner) } else { :heal })
+      outages.push((start, world.now))
+    }
+
+    world.run_for(rng.below(6000))
+  }
+
+  for timeline in world.timelines {
+    var quiet_until = 0
+    for request in timeline.requests {
+      expect request.time >= quiet_until
+        or outages.any(((start, end)) => start <= request.time <= end + 1000)
+      if request.is_heard and request.answer is :busy(retry_after) {
+        quiet_until = max(quiet_until, request.time + retry_after)
+      }
+    }
+  }
+}
+
 // A kinder world would pass every test above. So these check that it's as harsh as it's said to be.
 
 // What a crawler's clock reads when it next acts, or none if it can't act.
