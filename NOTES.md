@@ -13,13 +13,14 @@
 1. A site never gets two requests closer together than its required pause, whoever sends them.
 2. A link that was acknowledged is never lost, however often its site changes owner.
 3. Each page is in the inventory once, however many links or redirects lead to it.
-4. A site that says "try again later" is left alone for that long by the crawler that it told, and
-   by every other once the delay is saved.
+4. A site that says "try again later" is left alone for that long by the crawler that it told, by
+   each running crawler that has had a later heartbeat from that one, and by all once it's saved.
 5. If most keepers stay up and in touch, the crawl ends, with every page that can be reached.
 
 ## Other rules
 - Every crawler knows the sites, their home pages and their pauses in advance.
 - A pause is counted from the answer, or from the timeout, so gaps are a little longer than required.
+  A retry delay is counted from the answer too, and a slow message lengthens it for a new owner.
 - A page may be requested again if its answer was lost, or its owner failed before saving the visit.
 - A redirect takes a request of its own, and its target is queued like any link. Dead links and
   endless redirects are listed apart from the pages.

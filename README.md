@@ -16,13 +16,13 @@ rules. The same options always give the same run.
 
 The second one's chart shows docs.example moving to the newcomer, and blog.example after the crash:
 
-    Requests, at 0.632s a column (> takeover, | request, ! retry delay)
-      docs.example  c3  ..|...|.................................................................
-                    c4  ...........>..|..|...|..|...|..|..|...|......|..|..|...|..|..|..|...|..|
-      shop.example  c1  ..|..!....|..|.|..|.|..|.|..|..|.|.|..|.|..!.........|..|..|............
-      blog.example  c2  ..>..|.....|..|..|.|..|.................................................
-                    c4  ..........................|..|.!.......|.|..|.|..|..|..|.|..|...........
-      help.example  c3  ..>..||.|.||.|.|.||..|.|!.......|.|...|.|.|.||.!.........|.|............
+    Requests, at 0.744s a column (> takeover, | request, ! retry delay)
+      docs.example  c3  ..|..|..................................................................
+                    c4  ..........>.|..|.|......|.!......|..|..|.|..|...|.|..|......|.|..|..|..|
+      shop.example  c1  ..|.!....|.|.|.|.|.|.!.......|.|....|.|.|.|.!........|.|.|.|............
+      blog.example  c2  ..>.|....|..|.|.|.......................................................
+                    c4  ....................>|.|.|.|.|.|.|.|..!.......|..|.|.|..................
+      help.example  c3  ..>.||.||.||.||.||.||.||.||.||.|.......................|................
 
 It exits with 0 if the crawl finished, 1 if it got stuck, 2 for a wrong command line, and 3 if a rule
 was broken.
@@ -39,6 +39,8 @@ also its *keepers*, and each has a copy of every site's lists on disk.
    are over. So the next owner waits for it, even if this one dies or is cut off (src/mandate.stet).
 4. A link to another site is sent to that site's owner until it's acknowledged, which happens only
    when most keepers have it.
+5. A retry delay is saved as part of the wait. In case its owner is replaced first, the crawler that
+   was told also repeats it in its heartbeats, and whoever owns the site then obeys and saves it.
 
 src/crawler.stet is the whole node, and src/simulation.stet is the world that it runs in.
 

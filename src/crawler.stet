@@ -28,8 +28,13 @@ pub fn Disk.new(id: Int, setup: Setup) -> Disk {
   Disk { replicas: List.filled(replica_count, Replica.new()) }
 }
 
-fn Disk.is_resting(self, site: Int, now: Millis) -> Bool {
-  @retry_at.get(site) is some(time) and now < time
+fn Disk.delays_left(self, now: Millis) -> Map<Int, Millis> {
+  var delays = Map<Int, Millis>()
+  for site, end in @retry_at {
+    if now < end { delays[site] = end - now }
+  }
+
+  delays
 }
 
 pub type Crawler {
@@ -55,9 +60,7 @@ pub fn Crawler.tick(edit self, now: Millis, edit out: List<Effect>) {
   claim @follows(old self, :tick, now) and @accounts_for(old self, :tick, old out, out, now)
 
   // A retry delay is part of the owner's wait, which each round saves, whichever term heard it.
-  claim every site, tenure in @tenures {
-    if @disk.retry_at.get(site) is some(end) { tenure.knows(:quiet_until(end)) }
-  }
+  claim every site, tenure in @tenures { @shares_delays(site, tenure) }
 
   if now >= @next_heartbeat { @beat(now, edit out) }
   prove @only_adds_tenures(old self) and adds_only_chatter(old out, out)
@@ -82,7 +85,7 @@ fn Crawler.beat(edit self, now: Millis, edit out: List<Effect>) {
 
   // Until it has listened for a while, a crawler would think that every site was its own.
   if now - @started_at >= peers.silence_limit { @ask_for_free_sites(now, edit out) }
-  @send_heartbeats(edit out)
+  @send_heartbeats(now, edit out)
   @pass_links(edit out)
 }
 
@@ -92,6 +95,7 @@ fn Crawler.tick_tenures(edit self, now: Millis, edit out: List<Effect>) {
     (old @tenures).get(site) is some(was) and tenure.follows(was, :other)
   }
 
+  claim every site, tenure in @tenures { @shares_delays(site, tenure) }
   claim @accounts_for(old self, :tick, old out, out, now)
   claim every at in (old out).size..out.size { @is_busy_with(out[at]) }
 
@@ -102,12 +106,15 @@ fn Crawler.tick_tenures(edit self, now: Millis, edit out: List<Effect>) {
         and if _rest.has(other) { identical(owner, was) } else { owner.follows(was, :other) }
     }
 
+    invariant every other, owner in @tenures { _rest.has(other) or @shares_delays(other, owner) }
     invariant @accounts_for(old self, :tick, old out, out, now)
     invariant every at in (old out).size..out.size {
       @is_busy_with(out[at]) and if site_of(out[at]) is some(other) { not _rest.has(other) }
     }
 
-    tenure.tick(@disk.is_resting(site, now) or @peers.owners[site] != @id, now, edit out)
+    if @disk.retry_at.get(site) is some(end) { tenure.adopt_delay(end) }
+    if @peers.retry_at.get(site) is some(end) { tenure.adopt_delay(end) }
+    tenure.tick(@peers.owners[site] != @id, now, edit out)
   }
 }
 
@@ -123,10 +130,17 @@ fn Crawler.ask_for_free_sites(edit self, now: Millis, edit out: List<Effect>) {
   }
 }
 
-fn Crawler.send_heartbeats(self, edit out: List<Effect>) {
+// An owner that has been replaced can't save a retry delay, so heartbeats carry them too. They
+// don't repeat other crawlers' delays, which would grow with each trip and never end.
+fn Crawler.send_heartbeats(self, now: Millis, edit out: List<Effect>) {
   claim adds_only_chatter(old out, out)
 
-  heartbeat = Heartbeat { known: @peers.known.keys(), held: @tenures.keys() }
+  heartbeat = Heartbeat {
+    known: @peers.known.keys(),
+    held: @tenures.keys(),
+    delays: @disk.delays_left(now),
+  }
+
   for peer in @peers.known {
     if peer != @id { out.push(:send(peer, :heartbeat(heartbeat))) }
   }

@@ -45,7 +45,7 @@ test "a crawler that's replaced during a request still obeys the retry delay tha
   var crawler = requesting(), out = List<Effect>()
   crawler.receive(0, :reply(0, term(1), :refused(Term { number: 6, crawler: 1 })), 1530, edit out)
   crawler.on_answer(0, term(1), :busy(8000), 1530)
-  expect crawler.run_alone(1530, 12_000) == [(9540, term(7))]
+  expect crawler.run_alone(1530, 12_000) == [(9530, term(7))]
 }
 
 test "a crawler that restarts before it has saved a retry delay saves it in its next term" {
@@ -74,6 +74,17 @@ test "a crawler waits for a live peer to let go of a site" {
   expect crawler.run_alone(1400, 2500) == []
   crawler.receive(rival, :heartbeat(Heartbeat { known: [], held: [] }), 2500, edit out)
   expect crawler.run_alone(2500, 2800).size == 1
+}
+
+test "a peer's retry delay is obeyed and saved, though the peer then falls silent" {
+  var crawler = Crawler.start(0, setup, Disk.new(0, setup), 0), out = List<Effect>()
+  for delay in [8000, 200] {
+    heartbeat = Heartbeat { known: [], held: [], delays: Map.of_pairs([(0, delay)]) }
+    crawler.receive(1, :heartbeat(heartbeat), 100, edit out)
+  }
+
+  expect crawler.run_alone(100, 2000) == [] and crawler.disk.replicas[0].gate.quiet_until == 8100
+  expect crawler.run_alone(2000, 9000) == [(8100, term(1))]
 }
 
 test "a crawler lets go only once its request is answered and the retry delay is saved" {

@@ -64,6 +64,12 @@ pub spec fn Disk.rests_until(self, site: Int, time: Int) -> Bool {
   @retry_at.get(site) is some(end) and time <= end
 }
 
+// The owner knows of each retry delay that its crawler was given, or has heard of from a peer.
+spec fn Crawler.shares_delays(self, site: Int, owner: Tenure) -> Bool {
+  (if @disk.retry_at.get(site) is some(end) { owner.knows(:quiet_until(end)) })
+    and if @peers.retry_at.get(site) is some(end) { owner.knows(:quiet_until(end)) }
+}
+
 pub spec fn Disk.follows(self, before: Disk) -> Bool {
   @term_number >= before.term_number
     and @replicas.size == before.replicas.size

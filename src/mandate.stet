@@ -46,8 +46,10 @@ pub fn Mandate.is_round_saved(self) -> Bool { is_majority(@saved_by) }
 
 pub fn Mandate.count_promise(edit self, keeper: Int, wait: Millis, now: Millis) {
   @promised_by[keeper] = true
-  @not_before = max(@not_before, now + wait)
+  @wait_until(now + wait)
 }
+
+pub fn Mandate.wait_until(edit self, time: Millis) { @not_before = max(@not_before, time) }
 
 // Whether a request that's sent at `time` would be over, with its pause, within the reservation.
 fn Mandate.covers(self, time: Millis) -> Bool { time + request_timeout + @pause <= @reserved_until }
@@ -93,5 +95,5 @@ pub fn Mandate.end_request(edit self, retry_after: Millis, now: Millis) {
   claim @not_before >= now + @pause and @not_before >= now + retry_after
 
   @is_requesting = false
-  @not_before = max(@not_before, now + max(@pause, retry_after))
+  @wait_until(now + max(@pause, retry_after))
 }

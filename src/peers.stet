@@ -1,4 +1,5 @@
-// One crawler's opinion of who is alive, and of who should own each site.
+// One crawler's opinion of who is alive and who should own each site, and the retry delays that
+// others have told it of.
 //
 // Opinions may be wrong and may differ. That can waste time, but only the keepers' votes make an
 // owner, so no rule depends on them.
@@ -11,7 +12,8 @@ pub const silence_limit: Millis = 1500
 pub data Heartbeat {
   // The crawlers that the sender has heard of, so that newcomers meet each other.
   known: List<Int>,
-  held: List<Int>,  // The sites that it owns or is asking for.
+  held: List<Int>,                   // The sites that it owns or is asking for.
+  delays: Map<Int, Millis> = Map(),  // What's left of each retry delay that a site gave it.
 }
 
 data Contact { heard_at: Millis, held: List<Int> }
@@ -19,8 +21,9 @@ data Contact { heard_at: Millis, held: List<Int> }
 pub type Peers {
   own_id: Int,
   pub readonly known: Set<Int>,
-  contacts: Map<Int, Contact> = Map(),  // The others that seem to be alive.
-  pub readonly owners: List<Int>,       // For each site, who should own it.
+  contacts: Map<Int, Contact> = Map(),              // The others that seem to be alive.
+  pub readonly owners: List<Int>,                   // For each site, who should own it.
+  pub readonly retry_at: Map<Int, Millis> = Map(),  // When the others' retry delays end, by site.
 }
 
 // At first a crawler knows only of the keepers.
@@ -32,6 +35,10 @@ pub fn Peers.new(own_id: Int, keeper_count: Size, site_count: Size) -> Peers {
 
 pub fn Peers.hear(edit self, sender: Int, heartbeat: Heartbeat, now: Millis) {
   @known.extend(heartbeat.known)
+  for site, delay in heartbeat.delays {
+    @retry_at[site] = max(now + delay, @retry_at.get(site) else now)
+  }
+
   is_new = not @contacts.has(sender)
   @contacts[sender] = Contact { heard_at: now, held: heartbeat.held }
   if is_new { @reassign() }

@@ -113,7 +113,7 @@ test "joins move sites without a repeated request or a missed retry delay" {
 }
 
 test "an owner that's replaced as a split heals still hands its retry delay on" {
-  crawl = run_with("split:1@4s heal@8600ms", 0, busy: 30)
+  crawl = run_with("split:{each(1..=3)}@4s heal@8600ms", 0, busy: 30)
   expect_complete(crawl)
   expect crawl.audit.unsaved_delays_missed == 0
 }

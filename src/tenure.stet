@@ -87,6 +87,15 @@ pub fn Tenure.is_settled(self) -> Bool {
   not @mandate.is_requesting and @saving is none and @unsaved.is_empty()
 }
 
+// Takes on a retry delay that was given in another term, and may never have been saved.
+pub fn Tenure.adopt_delay(edit self, end: Millis) {
+  claim @follows(old self, :other) and @knows(:quiet_until(end))
+
+  if end <= @mandate.not_before { return }
+  @mandate.wait_until(end)
+  @unsaved.has_delay = true
+}
+
 // An owner that `holds_back` sends no request, but finishes what it has begun.
 pub fn Tenure.tick(edit self, holds_back: Bool, now: Millis, edit out: List<Effect>) {
   claim @follows(old self, :other)
