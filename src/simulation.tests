@@ -532,6 +532,16 @@ test "a timeline says what each new owner took over, and how long it had to wait
   }
 }
 
+test "a takeover's queue doesn't count links that are on their way to other sites" {
+  var world = small_world(), book = Book.new()
+  book.note(sites.home(0), :visited(:page(2)))
+  book.note(link, :waiting)
+  book.note(sites.home(1), :waiting)
+  world.force(0, :took_over(Takeover { site: 0, term: rogue, book, wait: 0 }))
+  expect world.timelines[0].handovers
+    == [Handover { time: 0, crawler: 0, visited: 1, queued: 1, wait: 0 }]
+}
+
 test "a crawl that keeps making progress isn't given up" {
   crawl = run(Scenario { seed: 1, site_count: 1, page_count: 600, plan: Plan.calm(1), busy: 30 })
   expect crawl.is_finished and crawl.ended_at > patience
