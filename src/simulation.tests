@@ -15,6 +15,12 @@ fn expect_complete(run: Run) {
       expect timeline.requests[index].time - timeline.requests[index - 1].time
         >= run.web.sites[site].pause
     }
+
+    // Whatever a new owner is said to have visited or queued is on the timeline somewhere.
+    requested = Set.of(timeline.requests.map(request => request.url))
+    for handover in timeline.handovers {
+      expect handover.visited + handover.queued <= requested.size
+    }
   }
 
   addresses = reachable(run.web).keys().sorted_by(url => (url.site, url.path))
