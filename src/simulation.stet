@@ -295,7 +295,7 @@ fn World.note_takeover(edit self, takeover: Takeover) {
     time: @now,
     crawler: takeover.term.crawler,
     visited: takeover.book.entries.count((_, progress) => progress is :visited(_)),
-    queued: takeover.book.waiting().size,
+    queued: takeover.book.waiting().count(url => url.site == takeover.site),
     wait: takeover.wait,
   })
 }
