@@ -38,6 +38,12 @@ pub fn Audit.acknowledged_count(self) -> Int { @watches.sum(watch => watch.ackno
 
 // A request has reached a site.
 pub fn Audit.on_request(edit self, site: Int, crawler: Int, now: Millis) {
+  // A request during any number of retry delays is reported once, and no other is.
+  claim @breaches.count_of(:ignored_delay(site, now)) + @unsaved_delays_missed
+    == (old @breaches).count_of(:ignored_delay(site, now))
+      + old @unsaved_delays_missed
+      + Int((old @watches)[site].delays.any(delay => now < delay.until))
+
   edit watch = @watches[site]
   if watch.last_request is some(last) and now - last < watch.pause {
     @breaches.push(:too_soon(site, now))
