@@ -51,12 +51,13 @@ pub fn Audit.on_request(edit self, site: Int, crawler: Int, now: Millis) {
 
   watch.last_request = now
   watch.delays.retain(delay => now < delay.until)
-  for delay in watch.delays {
-    if delay.term.crawler == crawler or 2 * delay.saved_by.size > @keeper_count {
-      @breaches.push(:ignored_delay(site, now))
-    } else {
-      @unsaved_delays_missed += 1
-    }
+  is_bound = watch.delays.any(
+    delay => delay.term.crawler == crawler or 2 * delay.saved_by.size > @keeper_count
+  )
+  if is_bound {
+    @breaches.push(:ignored_delay(site, now))
+  } else if not watch.delays.is_empty() {
+    @unsaved_delays_missed += 1
   }
 }
 
