@@ -201,6 +201,9 @@ pub fn Tenure.on_links(edit self, crawler: Int, batch: Batch) {
   proved require batch.to_site == @site
   claim @follows(old self, :other)
 
+  // A link doesn't count as visited just because it was received.
+  claim every url: Url { @book.is_done(url) == (old @book).is_done(url) }
+
   if not @mandate.is_elected() { return }
   @learn(batch.urls)
   @unsaved.receipts.push_unique(Receipt { crawler, batch })
@@ -239,6 +242,11 @@ pub fn Tenure.on_answer(edit self, answer: Answer, now: Millis) {
 
   claim if answer is :content(content) {
     every link in content.leads_to() { @book.has(link) }
+  }
+
+  // The visit is among the changes for the next round.
+  claim every url: Url {
+    not @book.is_done(url) or (old @book).is_done(url) or @unsaved.changes.is_done(url)
   }
 
   @mandate.end_request(if answer is :busy(retry_after) { retry_after } else { 0 }, now)
