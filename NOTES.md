@@ -4,10 +4,16 @@
 - **Should a crawler that joins also keep copies?** The spec doesn't say where a failed crawler's
   lists survive. Here the crawlers that start the crawl are its *keepers*, and each holds a copy of
   every site's lists. Later ones own sites but keep no copies. So while half or more of the keepers
-  are down, the crawl stands still, however many others have joined.
-- **Must a retry delay outlive a crawler that fails just as it hears of it?** Nobody else can know of
-  that delay, so here it binds a new owner only once most keepers have saved it. The site's
-  required pause holds either way.
+  are down, the crawl stands still, however many others have joined, as with
+  `join@1s join@1s crash:1@8s crash:2@20s`. The alternative is to vote in new keepers.
+- **Must a retry delay outlive a crawler that fails or is cut off just as it hears of it?** Nobody
+  else can know of that delay, so here the next owner may send requests during it, and the verdict
+  counts them (`--seed 279`). The site's required pause holds either way. The alternative is to fix
+  a longest delay, and wait that long after every such takeover.
+- **Should a crawl that's only very slow be given up?** Here it's called stuck like any other, as
+  with `--busy 99` or `--loss 80`. The alternative is to run on for as long as it could still finish.
+- **Should a stuck crawl's inventory use the disks of keepers that are down?** Here it doesn't, so
+  `crash:1@20s crash:2@20s crash:3@20s` lists no pages, though the timelines show many.
 
 ## Rules that must always hold
 1. A site never gets two requests closer together than its required pause, whoever sends them.
@@ -15,7 +21,8 @@
 3. Each page is in the inventory once, however many links or redirects lead to it.
 4. A site that says "try again later" is left alone for that long by the crawler that it told, by
    each running crawler that has had a later heartbeat from that one, and by all once it's saved.
-5. If most keepers stay up and in touch, the crawl ends, with every page that can be reached.
+5. If most keepers stay up and in touch, the crawl ends, with every page that can be reached,
+   unless it's so slow that it's given up (see the last rule below).
 
 ## Other rules
 - Every crawler knows the sites, their home pages and their pauses in advance.

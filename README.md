@@ -25,7 +25,7 @@ The second one's chart shows docs.example moving to the newcomer, and blog.examp
       help.example  c3  ..>.||.||.||.||.||.||.||.||.||.|.......................|................
 
 It exits with 0 if the crawl finished, 1 if it got stuck, 2 for a wrong command line, and 3 if a rule
-was broken.
+was broken. If its output can't be written, it exits with 101, or with 141 for a closed pipe.
 
 ## How a handover works
 There's no coordinator, and the crawlers' clocks don't agree. The crawlers that start the crawl are
@@ -55,7 +55,8 @@ lost, delayed or repeated. A *later* owner is one whose term the keepers rank hi
   that the link was visited or passed on.
 - **A saved retry delay binds every later owner,** from when the owner that was told has heard most
   keepers save it. Each step of a Crawler is also proved to put a delay on its own disk, to keep it
-  there, and to send the site nothing until it's over.
+  there, and to send the site nothing until it's over. Whenever it owns the site again, that delay
+  is part of the wait that it saves.
 - **Each page is in the inventory once.** `compile` takes one recorded visit for each visited
   address in the sites' lists, and lists it once if it gave a page. Every other address in them
   appears once, where its chain of redirects really ends: under its page, or as dead, endless or not
@@ -69,14 +70,18 @@ lost, delayed or repeated. A *later* owner is one whose term the keepers rank hi
 - They say what never happens, so a crawler that did nothing would meet them. That a crawl finishes,
   that each link is in the end acknowledged and visited, and that a delay gets saved, are only
   tested. So is the absence of panics and endless loops.
+- That a new owner gets the visited list, and that heartbeats pass on a retry delay that wasn't
+  saved, are only tested. A delay can be missed if the crawler that was told fails or is cut off at
+  once (see NOTES.md).
 - Recording what a site's answer said, gathering the lists from the keepers that are up, and
   printing the report are only tested.
 
 ## What's checked on every run, and tested
-An audit (src/audit.stet) watches each run from outside. It checks every gap between requests, every
-retry delay, that each acknowledged link is on most keepers' disks and reaches every later owner,
-and that a finished inventory has exactly the invented pages. The tests run it over hundreds of
-mixes of joins, crashes, splits and network faults, and expect each crawl to finish.
+An audit (src/audit.stet) watches each run from outside. It checks every gap between requests, that
+each acknowledged link is on most keepers' disks and reaches every later owner, and that a finished
+inventory has exactly the invented pages. A request during a retry delay is a breach if the site gave
+that crawler the delay, or it was saved. Otherwise it's only counted. The tests run the audit over
+hundreds of mixes of joins, crashes, splits and network faults, and expect each crawl to finish.
 
 Other tests keep those honest. They make a crawler misbehave in a real run, and expect the audit to
 name each kind of breach. They check that clocks disagree, that messages are lost, repeated and

@@ -29,7 +29,7 @@ pub spec fn extends(before: [Effect], after: [Effect]) -> Bool {
   before.size <= after.size and every at in 0..before.size { identical(after[at], before[at]) }
 }
 
-// No rule depends on who sends these, or on what they say.
+// No theorem in src/cluster.stet depends on who sends these, or on what they say.
 pub spec fn Effect.is_chatter(self) -> Bool {
   self is :send(_, :heartbeat(_) | :links(_) | :ask(_, _, :take_over))
 }
