@@ -62,6 +62,14 @@ test "a crawl that gets stuck exits with 1" with scenarios {
   })
 }
 
+test "a stuck crawl lists the pages that were saved, though every keeper is down" with scenarios {
+  with_tool(() => {
+    result = run_command("--sites 2 --pages 5 crash:1@12s crash:2@12s crash:3@12s")
+    expect result.exit_code == 1
+    expect result.stdout.starts_with("Inventory: 8 pages\n")
+  })
+}
+
 test "a breach exits with 3" {
   var run = simulation.run(Scenario { seed: 1, site_count: 1, page_count: 1, plan: Plan.calm(1) })
   expect exit_code(run) == 0
