@@ -93,17 +93,25 @@ pub fn Audit.on_takeover(edit self, takeover: Takeover) {
   }
 }
 
-// A crawl that didn't finish may lack pages and visits, but still mustn't repeat or invent a page.
+// A crawl that didn't finish may lack pages and visits, but still mustn't repeat or invent a page,
+// or leave an acknowledged link out of its lists.
 pub fn Audit.close(edit self, web: Web, books: [Book], inventory: Inventory, is_finished: Bool) {
   var listings = Map<Url, Int>()
-  for page in inventory.pages { listings.increment(page.url) }
+  var others = Set.of(inventory.dead + inventory.looping + inventory.unsettled)
+  for page in inventory.pages {
+    listings.increment(page.url)
+    others.extend(page.redirects)
+  }
+
   for site, watch in @watches {
     for path, content in web.sites[site].contents {
       url = Url { site, path }
       due = if content is :page(_) { 1 } else { 0 }
       listed = listings.swap_remove(url) else 0
       if listed > due or (is_finished and listed < due) { @breaches.push(:miscounted(url)) }
-      if is_finished and watch.acknowledged.has(url) and not books[site].is_done(url) {
+      if not watch.acknowledged.has(url) { continue }
+      is_shown = listed > 0 or others.has(url)
+      if not is_shown or (is_finished and not books[site].is_done(url)) {
         @breaches.push(:lost_link(url))
       }
     }

@@ -95,3 +95,20 @@ test "an acknowledged link that's never visited is lost" {
   audit.close(web, [book], inventory.compile([book]), true)
   expect audit.breaches == [:lost_link(dead)]
 }
+
+test "an acknowledged link is lost if it's in none of a stuck crawl's lists" {
+  empty = Inventory { pages: [], dead: [], looping: [], unsettled: [] }
+  (acknowledged, found) = each(
+    (dead, empty),
+    (home, Inventory { ..empty, pages: [Page { url: home, link_count: 0, redirects: [] }] }),
+    (dead, Inventory { ..empty, pages: [Page { url: home, link_count: 0, redirects: [dead] }] }),
+    (dead, Inventory { ..empty, dead: [dead] }),
+    (dead, Inventory { ..empty, looping: [dead] }),
+    (dead, Inventory { ..empty, unsettled: [dead] }),
+  )
+
+  var audit = Audit.new(web, 1)
+  audit.on_acknowledged(acknowledged, term(1), 1)
+  audit.close(web, [Book.new()], found, false)
+  expect audit.breaches == if found == empty { [:lost_link(dead)] } else { [] }
+}

@@ -2,6 +2,7 @@ import ./helpers { reachable }
 import ./keeper { Save }
 import ./messages { Batch }
 import ./peers
+import ./report
 
 type Few = Int where 1 <= it <= 5
 type Rate = Int where 0 <= it <= 30
@@ -149,6 +150,56 @@ test "a crawl that loses most keepers stops, and keeps what it found" {
   expect not crawl.is_finished and crawl.audit.breaches == []
   expect crawl.requests().all(request => request.time < 8700)
   expect not crawl.inventory.pages.is_empty() and not crawl.inventory.unsettled.is_empty()
+}
+
+// Crashes at least half of 1 to 5 keepers in mid-crawl, and cuts some off, so their disks differ.
+fn draw_ruin(edit rng: Rng) -> Plan {
+  keeper_count = rng.between(1, 5)
+  var incidents: List<Incident> = [Incident { time: 2000, action: :join }]
+  for keeper in 0..keeper_count {
+    time = rng.between(3000, 12_000)
+    if rng.chance(0.3) {
+      incidents.push(Incident { time: time - 900, action: :split([keeper]) })
+    }
+
+    if 2 * keeper < keeper_count or rng.chance(0.5) {
+      incidents.push(Incident { time, action: :crash(keeper) })
+    }
+  }
+
+  Plan.of(keeper_count, incidents)
+}
+
+// The audit sees to it that these addresses include every acknowledged link.
+test "a stuck crawl's report shows each address and each page on any keeper's disk, once" {
+  set_time_limit(120s)
+  seed = each(0..40)
+  var rng = random.new(seed)
+  var world = World.start(Scenario {
+    seed,
+    site_count: 4,
+    page_count: 30,
+    plan: draw_ruin(edit rng),
+    faults: Faults { loss: rng.below(30), late: rng.below(30) },
+  })
+
+  crawl = world.run_to_end()
+  expect not crawl.is_finished and crawl.audit.breaches == []
+
+  var addresses = Set<Text>(), pages = Set<Url>()
+  for keeper in world.keepers() {
+    for replica in keeper.crawler.disk.replicas {
+      for url, progress in replica.book.entries {
+        addresses.add(url.name())
+        if progress is :visited(:page(_)) { pages.add(url) }
+      }
+    }
+  }
+
+  lists = report.write(crawl, false).cut_text("Timeline of ").0.replace(",", "")
+  shown = lists.words().filter(word => word.contains(".example/")).map(word => "{word}")
+  expect shown.sorted() == addresses.keys().sorted()
+  expect Set.of(crawl.inventory.pages.map(page => page.url)) == pages
 }
 
 test "no mix of incidents and faults breaks a rule" {
