@@ -12,8 +12,6 @@
   a longest delay, and wait that long after every such takeover.
 - **Should a crawl that's only very slow be given up?** Here it's called stuck like any other, as
   with `--busy 99` or `--loss 80`. The alternative is to run on for as long as it could still finish.
-- **Should a stuck crawl's inventory use the disks of keepers that are down?** Here it doesn't, so
-  `crash:1@20s crash:2@20s crash:3@20s` lists no pages, though the timelines show many.
 
 ## Rules that must always hold
 1. A site never gets two requests closer together than its required pause, whoever sends them.
@@ -23,6 +21,8 @@
    each running crawler that has had a later heartbeat from that one, and by all once it's saved.
 5. If most keepers stay up and in touch, the crawl ends, with every page that can be reached,
    unless it's so slow that it's given up (see the last rule below).
+6. A stuck crawl's full report shows every acknowledged link once: as a page, as a redirect to one,
+   or as dead, endless or not reached.
 
 ## Other rules
 - Every crawler knows the sites, their home pages and their pauses in advance.
@@ -36,8 +36,9 @@
 - A takeover's counts are of the site's own addresses. Links that are yet to be passed on move too.
 - A crawler listens for 1.5 s before it takes any site, and takes a peer for failed after 1.5 s of
   silence. Sites are shared evenly, so a join or a crash can also move some between other crawlers.
-- A crashed crawler keeps its disk for a restart. The inventory comes from the keepers that are up
-  at the end.
+- A crashed crawler keeps its disk for a restart. A finished crawl's inventory comes from the
+  keepers that are up at the end. A stuck crawl's inventory, other lists and page counts come from
+  every keeper's disk, whether it's up or down.
 - A split cuts crawlers off from each other, and not from the sites. A new split replaces the last.
 - Invented incidents begin with a join and a crash. A heal and restarts are added after them if the
   crawl couldn't otherwise finish.

@@ -73,15 +73,17 @@ lost, delayed or repeated. A *later* owner is one whose term the keepers rank hi
 - That a new owner gets the visited list, and that heartbeats pass on a retry delay that wasn't
   saved, are only tested. A delay can be missed if the crawler that was told fails or is cut off at
   once (see NOTES.md).
-- Recording what a site's answer said, gathering the lists from the keepers that are up, and
+- Recording what a site's answer said, gathering the lists from the keepers' disks, and
   printing the report are only tested.
 
 ## What's checked on every run, and tested
 An audit (src/audit.stet) watches each run from outside. It checks every gap between requests, that
-each acknowledged link is on most keepers' disks and reaches every later owner, and that a finished
-inventory has exactly the invented pages. A request during a retry delay is a breach if the site gave
-that crawler the delay, or it was saved. Otherwise it's only counted. The tests run the audit over
-hundreds of mixes of joins, crashes, splits and network faults, and expect each crawl to finish.
+each acknowledged link is on most keepers' disks, reaches every later owner and is in the report's
+lists, and that a finished inventory has exactly the invented pages. A request during a retry delay
+is a breach if the site gave that crawler the delay, or it was saved. Otherwise it's only counted.
+The tests run the audit over hundreds of mixes of joins, crashes, splits and network faults, and
+expect each crawl to finish. In others that lose most keepers, they expect the report to show each
+address on any keeper's disk once.
 
 Other tests keep those honest. They make a crawler misbehave in a real run, and expect the audit to
 name each kind of breach. They check that clocks disagree, that messages are lost, repeated and

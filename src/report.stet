@@ -200,7 +200,7 @@ fn verdict(run: Run) -> Text {
     links = run.audit.acknowledged_count().with_noun("acknowledged link", "acknowledged links")
     lines.push("Every pause was kept, and no page is listed twice.")
 
-    // A stuck crawl may have lost too many keepers for this to hold.
+    // A stuck crawl's links are all listed too, but some may never be visited.
     if run.is_finished { lines.push("Of {links}, none was lost.") }
   }
 

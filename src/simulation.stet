@@ -128,7 +128,7 @@ fn World.run_to_end(edit self) -> Run {
   while @outcome is none { @advance() }
 
   is_finished = @outcome is some(:finished)
-  books = @surviving_books()
+  books = @merge_books(includes_down: not is_finished)
   found = inventory.compile(books)
   @audit.close(@web, books, found, is_finished)
   Run {
@@ -300,11 +300,11 @@ fn World.note_takeover(edit self, takeover: Takeover) {
   })
 }
 
-// Each site's book, as the keepers that are up have it between them.
-fn World.surviving_books(self) -> List<Book> {
+// Each site's book, as the keepers have it between them. A keeper that's down still has its disk.
+fn World.merge_books(self, includes_down: Bool) -> List<Book> {
   var books = List.filled(@web.sites.size, Book.new())
   for keeper in @keepers() {
-    if not keeper.is_up() { continue }
+    if not keeper.is_up() and not includes_down { continue }
     for site, replica in keeper.crawler.disk.replicas { books[site].merge(replica.book) }
   }
 
@@ -325,7 +325,7 @@ fn World.is_finished(edit self) -> Bool {
     _ = @loose_ends.pop()
   }
 
-  for site, book in @surviving_books() {
+  for site, book in @merge_books(includes_down: false) {
     if not book.has(sites.home(site)) { @loose_ends.push((site, sites.home(site))) }
     for url in book.waiting() { @loose_ends.push((site, url)) }
   }

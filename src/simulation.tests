@@ -488,12 +488,13 @@ test "a crashed crawler does nothing, and restarts with only its disk" {
   expect restarted.disk == crashed.disk and restarted.tenures.is_empty()
 }
 
-test "the inventory isn't read from the disk of a keeper that's down" {
+test "only a stuck crawl's inventory is read from the disk of a keeper that's down" {
+  (outcome, is_down) = (each(Outcome.all), each(false, true))
   var world = small_world()
   world.force_save([1], 1)
-  expect world.surviving_books()[0].has(link)
-  world.apply(:crash(1))
-  expect not world.surviving_books()[0].has(link)
+  if is_down { world.apply(:crash(1)) }
+  world.outcome = outcome
+  expect world.run_to_end().inventory.unsettled.has(link) == (outcome is :stuck or not is_down)
 }
 
 test "a crash breaks the connection of a request that's under way" {
