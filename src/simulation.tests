@@ -202,6 +202,57 @@ test "a stuck crawl's report shows each address and each page on any keeper's di
   expect Set.of(crawl.inventory.pages.map(page => page.url)) == pages
 }
 
+// The most keepers that the incidents leave up and in touch, found by trying every set of them.
+fn Plan.largest_group(self) -> Int {
+  var down = Set<Int>(), side = List<Int>(), largest = 0
+  for incident in @incidents {
+    match incident.action {
+      :join => {}
+      :crash(id) => down.add(id)
+      :restart(id) => down.swap_remove(id)
+      :split(cut_off) => side = cut_off
+      :heal => side = []
+    }
+  }
+
+  keepers = List.filled_by(@keeper_count, id => id)
+  for bits in 0..(1 << @keeper_count) {
+    group = keepers.filter(id => (bits >> id) % 2 == 1)
+    if group.all(a => not down.has(a) and group.all(b => side.has(a) == side.has(b))) {
+      largest = max(largest, group.size)
+    }
+  }
+
+  largest
+}
+
+// No request gets through, so each of these crawls is stuck. Its plan is cut off before the
+// repairs.
+test "a stuck crawl blames the keepers just when no majority of them is up and in touch" {
+  set_time_limit(120s)
+  var rng = random.new(each(0..60))
+  (keeper_count, incident_count) = (rng.between(1, 6), rng.below(12))
+  invented = Plan.invent(keeper_count, incident_count, edit rng)
+  plan = Plan.of(keeper_count, invented.incidents[..incident_count])
+  crawl =
+    run(Scenario { seed: 1, site_count: 1, page_count: 1, plan, faults: Faults { loss: 100 } })
+
+  group = plan.largest_group()
+  needed = (keeper_count + 1).ceil_div(2)
+  reason: Text = if group < needed {
+    "Too few keepers are up and in touch: {group} of {keeper_count}, with {needed} needed."
+  } else {
+    "Enough keepers are up, but no new address was answered for ten minutes."
+  }
+
+  for is_brief in [false, true] {
+    lines = report.write(crawl, is_brief).lines()
+    stuck_at =
+      lines.find_where(line => line.starts_with("The crawl got stuck")) else panic("it's stuck")
+    expect lines[stuck_at + 1] == reason
+  }
+}
+
 test "no mix of incidents and faults breaks a rule" {
   set_time_limit(120s)
   seed = each(0..200)
