@@ -10,8 +10,6 @@
   else can know of that delay, so here the next owner may send requests during it, and the verdict
   counts them (`--seed 279`). The site's required pause holds either way. The alternative is to fix
   a longest delay, and wait that long after every such takeover.
-- **Should a crawl that's only very slow be given up?** Here it's called stuck like any other, as
-  with `--busy 99` or `--loss 80`. The alternative is to run on for as long as it could still finish.
 
 ## Rules that must always hold
 1. A site never gets two requests closer together than its required pause, whoever sends them.
@@ -44,3 +42,8 @@
   crawl couldn't otherwise finish.
 - A run ends when no address is left to visit, and later incidents don't happen. It's given up as
   stuck after ten simulated minutes with no new address answered, once its last incident is past.
+  That goes for a crawl that's only very slow too, as with `--busy 99` or `--loss 80`.
+- A stuck crawl's report says why, even with `--brief`. It takes the largest group of keepers that
+  are up at the end and that no split separates, without the crawlers that joined. If that isn't
+  more than half of the keepers, it says that there are too few. Otherwise it says that no new
+  address was answered.

@@ -27,6 +27,9 @@ The second one's chart shows docs.example moving to the newcomer, and blog.examp
 It exits with 0 if the crawl finished, 1 if it got stuck, 2 for a wrong command line, and 3 if a rule
 was broken. If its output can't be written, it exits with 101, or with 141 for a closed pipe.
 
+A stuck crawl still lists all that the keepers saved, and says whether too few of them were up and
+in touch, or whether there were enough but no new address was answered for ten minutes.
+
 ## How a handover works
 There's no coordinator, and the crawlers' clocks don't agree. The crawlers that start the crawl are
 also its *keepers*, and each has a copy of every site's lists on disk.
@@ -73,8 +76,8 @@ lost, delayed or repeated. A *later* owner is one whose term the keepers rank hi
 - That a new owner gets the visited list, and that heartbeats pass on a retry delay that wasn't
   saved, are only tested. A delay can be missed if the crawler that was told fails or is cut off at
   once (see NOTES.md).
-- Recording what a site's answer said, gathering the lists from the keepers' disks, and
-  printing the report are only tested.
+- Recording what a site's answer said, gathering the lists from the keepers' disks, saying why a
+  crawl got stuck, and printing the report are only tested.
 
 ## What's checked on every run, and tested
 An audit (src/audit.stet) watches each run from outside. It checks every gap between requests, that

@@ -187,13 +187,14 @@ fn summarize_sites(run: Run) -> Text {
 
 fn verdict(run: Run) -> Text {
   var lines = List<Text>()
-  lines.push(
-    if run.is_finished {
-      "The crawl finished at {seconds(run.ended_at)}."
-    } else {
+  if run.is_finished {
+    lines.push("The crawl finished at {seconds(run.ended_at)}.")
+  } else {
+    lines.push(
       "The crawl got stuck, and was given up at {seconds(run.ended_at)}. The inventory may be incomplete."
-    }
-  )
+    )
+    lines.push(explain_stuck(run))
+  }
 
   for breach in run.audit.breaches { lines.push("BROKEN: {describe_breach(breach)}.") }
   if run.audit.breaches.is_empty() {
@@ -212,6 +213,15 @@ fn verdict(run: Run) -> Text {
   }
 
   lines.join("\n") + "\n"
+}
+
+fn explain_stuck(run: Run) -> Text {
+  needed = run.keeper_count / 2 + 1
+  if run.keepers_in_touch >= needed {
+    return "Enough keepers are up, but no new address was answered for ten minutes."
+  }
+
+  "Too few keepers are up and in touch: {run.keepers_in_touch} of {run.keeper_count}, with {needed} needed."
 }
 
 fn describe_breach(breach: Breach) -> Text {

@@ -37,6 +37,7 @@ fn sample() -> Run {
   Run {
     web,
     keeper_count: 1,
+    keepers_in_touch: 1,
     incidents: [Incident { time: 2400, action: :join }],
     timelines: [Timeline { requests, handovers }],
     inventory: Inventory { pages, dead: [url(2)], looping: [], unsettled: [] },
@@ -116,6 +117,7 @@ test "every breach is named, and so are requests during a delay that wasn't save
 test "a stuck crawl isn't said to have lost no link" {
   expect verdict(Run { ..sample(), is_finished: false }) == """
     The crawl got stuck, and was given up at 12.000s. The inventory may be incomplete.
+    Enough keepers are up, but no new address was answered for ten minutes.
     Every pause was kept, and no page is listed twice.
 
     """

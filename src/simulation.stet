@@ -35,6 +35,7 @@ pub data Timeline { requests: List<Request> = [], handovers: List<Handover> = []
 pub data Run {
   web: Web,
   keeper_count: Count,
+  keepers_in_touch: Int,  // The largest group that's up at the end, and that no split separates.
   incidents: List<Incident>,  // Those that happened before the run ended.
   timelines: List<Timeline>,  // There's one for each site.
   inventory: Inventory,
@@ -134,6 +135,7 @@ fn World.run_to_end(edit self) -> Run {
   Run {
     web: @web,
     keeper_count: @setup.keeper_count,
+    keepers_in_touch: @count_keepers_in_touch(),
     incidents: @incidents,
     timelines: @timelines,
     inventory: found,
@@ -229,6 +231,12 @@ fn World.count_copies(self, url: Url) -> Int {
 }
 
 fn World.keepers(self) -> [Machine] { @machines[..@setup.keeper_count] }
+
+fn World.count_keepers_in_touch(self) -> Int {
+  up_count = @keepers().count(keeper => keeper.is_up())
+  cut_off = @keepers().count(keeper => keeper.is_up() and @split_off.has(keeper.crawler.id))
+  max(cut_off, up_count - cut_off)
+}
 
 fn World.begin_fetch(edit self, fetch: Fetch) {
   if @network.web_delay() is some(delay) {
