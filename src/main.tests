@@ -217,3 +217,18 @@ test "a wrong command line exits with 2" with scenarios {
     }
   })
 }
+
+// Expects exit 2, no report, and each of `words` as a whole word of the message.
+fn expect_refused(arguments: Str, words: Str) {
+  result = run_command(arguments)
+  expect result.exit_code == 2 and result.stdout == ""
+  said = result.stderr.split_in(ascii_set(" ,\"\n"))
+  for word in words.words() { expect said.has(word) }
+}
+
+test "a run that's over a limit is refused, and the message says which" with scenarios {
+  with_tool(() => {
+    expect_refused("--sites 1 --pages 1 join@86400001ms", "join@86400001ms 24h")
+    expect_refused("--sites 1 --pages 1 --incidents 1001", "--incidents 1000")
+  })
+}
