@@ -62,6 +62,13 @@ fn exit_code(run: Run) -> u8 {
   if not run.audit.breaches.is_empty() { 3 } else if run.is_finished { 0 } else { 1 }
 }
 
+// Whatever the command line says, nothing larger than this is simulated.
+claim before simulation.run(scenario) {
+  scenario.site_count <= 10_000
+    and scenario.plan.keeper_count <= 100
+    and scenario.site_count * scenario.page_count * scenario.plan.keeper_count <= 1_000_000
+}
+
 fn main() -> u8 {
   options = cli.read<Options>("crawl") catch e { return cli.report(e) }
   chosen = choose_plan(options) catch e {

@@ -232,3 +232,39 @@ test "a run that's over a limit is refused, and the message says which" with sce
     expect_refused("--sites 1 --pages 1 --incidents 1001", "--incidents 1000")
   })
 }
+
+// Whether the command would go on to simulate this.
+fn is_accepted(arguments: Str) -> Bool {
+  _ = choose_plan(cli.parse<Options>("crawl", arguments.words().list())) catch _ { return false }
+  true
+}
+
+test "a size is accepted just when it's within every limit" {
+  site_count = each(1, 100, 10_000, 10_001, 1 << 32, Int.max_value())
+  page_count = each(1, 100, 101, 10_000, 1_000_000, 1_000_001, 1 << 32, Int.max_value())
+  (keeper_count, join_count) =
+    each((1, 0), (1, 99), (1, 100), (99, 1), (100, 0), (100, 1), (101, 0))
+  size = "--sites {site_count} --pages {page_count} --crawlers {keeper_count}"
+  expect is_accepted("{size} crash:1@1s {"join@1s ".repeat(join_count)}")
+    == (site_count <= 10_000
+      and keeper_count + join_count <= 100
+      and F64(site_count) * F64(page_count) * F64(keeper_count) <= 1_000_000.0)
+}
+
+test "up to 1000 incidents are invented, whose joins aren't counted as crawlers" {
+  count = each(0, 1000, 1001)
+  expect is_accepted("--crawlers 100 --incidents {count}") == (count <= 1000)
+}
+
+test "an incident of any kind is accepted just when it's within 24h" {
+  action = each("join", "crash:2", "restart:1", "split:2", "heal")
+  (time, is_within) = each(
+    ("24h", true),
+    ("1d", true),
+    ("86400000ms", true),
+    ("86400001ms", false),
+    ("24h1us", false),
+    ("1000h", false),
+  )
+  expect is_accepted("crash:1@1s {action}@{time} split:1@1s") == is_within
+}
