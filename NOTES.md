@@ -40,6 +40,8 @@
 - A split cuts crawlers off from each other, and not from the sites. A new split replaces the last.
 - Invented incidents begin with a join and a crash. A heal and restarts are added after them if the
   crawl couldn't otherwise finish.
+- The limits in README.md count only what's given. Invented joins can take a run past 100 crawlers,
+  and repairs past 1000 incidents. Any number of incidents can be given by hand.
 - A run ends when no address is left to visit, and later incidents don't happen. It's given up as
   stuck after ten simulated minutes with no new address answered, once its last incident is past.
   That goes for a crawl that's only very slow too, as with `--busy 99` or `--loss 80`.

@@ -27,6 +27,17 @@ The second one's chart shows docs.example moving to the newcomer, and blog.examp
 It exits with 0 if the crawl finished, 1 if it got stuck, 2 for a wrong command line, and 3 if a rule
 was broken. If its output can't be written, it exits with 101, or with 141 for a closed pipe.
 
+A run that's over one of these limits is refused before it starts, with exit 2. A run near them can
+take minutes.
+
+| What | At most |
+|-|-|
+| `--sites` | 10000 |
+| `--crawlers`, plus any joins that are given | 100 |
+| `--incidents` | 1000 |
+| `--sites` times `--pages` times `--crawlers` | 1000000 |
+| A given incident's time | 24h |
+
 A stuck crawl still lists all that the keepers saved, and says whether too few of them were up and
 in touch, or whether there were enough but no new address was answered for ten minutes.
 
@@ -64,6 +75,9 @@ lost, delayed or repeated. A *later* owner is one whose term the keepers rank hi
   address in the sites' lists, and lists it once if it gave a page. Every other address in them
   appears once, where its chain of redirects really ends: under its page, or as dead, endless or not
   reached.
+- **No run is started with too many sites, starting crawlers or pages,** whatever the command line
+  says. The limits on joins, incidents and times, and that a run within the limits is accepted, are
+  only tested.
 
 ### Where the proofs stop
 - They assume that clocks run at the same rate, that a disk is written before any message leaves and

@@ -4,7 +4,7 @@ import io
 import random
 import system
 import ./network { Faults, Percent }
-import ./plan { Impossible, Incident, Plan }
+import ./plan { Impossible, Incident, Plan, TooLate }
 import ./report
 import ./simulation { Run, Scenario }
 import ./sites { Count }
@@ -15,6 +15,13 @@ const default_incident_count = 4
 //
 // An INCIDENT is join@TIME, crash:N@TIME, restart:N@TIME, split:N,N@TIME or heal@TIME, where N is
 // a crawler's number and TIME is like 8s. If you give none, some are invented.
+//
+// These are the limits, and a run near them can take minutes:
+//   --sites: 10000
+//   --crawlers, plus any joins that are given: 100
+//   --incidents: 1000
+//   --sites times --pages times --crawlers: 1000000
+//   a given incident's time: 24h
 data Options {
   given: List<Text>,
   seed: Int = 1,         // decides the sites, the faults and the invented incidents
@@ -31,17 +38,57 @@ data Options {
 
 Options is cli.Cli { given as "INCIDENT" }
 
-type Unreadable { text: Text }
+table Limit | subject: Str                             | most: Int {
+  sites     | "--sites"                                | 10_000
+  crawlers  | "--crawlers plus any given joins"        | 100
+  incidents | "--incidents"                            | 1000
+  product   | "--sites times --pages times --crawlers" | 1_000_000
+}
 
-fn choose_plan(options: Options) -> Plan {
-  if options.given.is_empty() {
-    var rng = random.new(options.seed)
-    return Plan.invent(options.crawlers, options.incidents else default_incident_count, edit rng)
+// The subtraction and the divisions keep huge numbers from overflowing.
+fn Options.exceeds(self, limit: Limit, join_count: Size) -> Bool {
+  match limit {
+    :sites => @sites > limit.most
+    :crawlers => @crawlers > limit.most - join_count
+    :incidents => @incidents is some(count) and count > limit.most
+    :product => @sites > limit.most / @pages / @crawlers
+  }
+}
+
+// std/cli refuses a number that's too large to hold, but can't say which limits it's over.
+fn limits_behind(e: cli.Error) -> List<Limit> {
+  (:invalid | :bad_number, some(position)) = (e.reason, e.position) else return []
+  option = "{e.name}"
+  digits = Env.args()[position].trim_prefix("{option}=").trim_prefix("+")
+  number = digits.parse_size_clamped() else return []
+  Limit.all.filter(limit => limit.subject.words().has(option) and number > limit.most)
+}
+
+fn refuse(exceeded: [Limit]) -> u8 {
+  for limit in exceeded {
+    Log.line("crawl: {system.unquoted_line(limit.subject)} can be at most {limit.most}")
   }
 
+  2
+}
+
+type Unreadable { text: Text }
+type Oversized { exceeded: List<Limit> }
+
+fn choose_plan(options: Options) -> Plan {
   var incidents = List<Incident>()
   for text in options.given {
     incidents.push(plan.parse(text) else fail Unreadable { text })
+  }
+
+  // This has to come first, since even a plan takes memory for each crawler and incident.
+  join_count = incidents.count(incident => incident.action is :join)
+  exceeded = Limit.all.filter(limit => options.exceeds(limit, join_count))
+  if not exceeded.is_empty() { fail Oversized { exceeded } }
+
+  if incidents.is_empty() {
+    var rng = random.new(options.seed)
+    return Plan.invent(options.crawlers, options.incidents else default_incident_count, edit rng)
   }
 
   Plan.of(options.crawlers, incidents)
@@ -70,11 +117,18 @@ claim before simulation.run(scenario) {
 }
 
 fn main() -> u8 {
-  options = cli.read<Options>("crawl") catch e { return cli.report(e) }
+  options = cli.read<Options>("crawl") catch e {
+    exceeded = limits_behind(e)
+    return if exceeded.is_empty() { cli.report(e) } else { refuse(exceeded) }
+  }
+
   chosen = choose_plan(options) catch e {
     return match e {
       Unreadable(bad) =>
         io.report(2, "crawl: {bad.text} isn't an incident, such as join@8s or crash:2@15s")
+      TooLate(late) =>
+        io.report(2, "crawl: the time of {late.text} can be at most {plan.latest_hours}h")
+      Oversized(oversized) => refuse(oversized.exceeded)
       Impossible(impossible) => io.report(2, "crawl: {system.unquoted_line(explain(impossible))}")
     }
   }

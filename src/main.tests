@@ -230,6 +230,40 @@ test "a run that's over a limit is refused, and the message says which" with sce
   with_tool(() => {
     expect_refused("--sites 1 --pages 1 join@86400001ms", "join@86400001ms 24h")
     expect_refused("--sites 1 --pages 1 --incidents 1001", "--incidents 1000")
+    expect_refused("--sites 99999999999", "--sites 10000")
+    expect_refused("--sites 1000 --pages 334", "--sites --pages --crawlers 1000000")
+    expect_refused("--crawlers 99 join@1s join@2s", "--crawlers joins 100")
+    expect_refused("crash:1@1s crash:2@1s restart:1@1000h", "restart:1@1000h 24h")
+    expect run_command("--sites 10001") == refusal("--sites can be at most 10000")
+  })
+}
+
+test "the message gives the limit however huge a number is" with scenarios {
+  huge = each("4294967296", "9223372036854775807", "9223372036854775808", "+{"9".repeat(50)}")
+  with_tool(() => {
+    expect_refused("--sites {huge}", "--sites 10000")
+    expect_refused("--pages={huge}", "--sites --pages --crawlers 1000000")
+    expect_refused("--crawlers {huge} join@1s", "--crawlers 100")
+    expect_refused("--incidents {huge}", "--incidents 1000")
+    expect_refused("--sites {huge} --pages {huge} --crawlers {huge}", "--pages 1000000")
+    expect_refused("join@{huge}h", "join@{huge}h 24h")
+  })
+}
+
+test "a number that's wrong in another way isn't said to be over a limit" with scenarios {
+  with_tool(() => {
+    expect run_command("--sites 0") == refusal("--sites must be at least 1 (see --help)")
+    expect run_command("--pages -{"9".repeat(50)}")
+      == refusal("--pages is out of range (see --help)")
+    expect run_command("--loss 99999999") == refusal("--loss must be 0 to 100 (see --help)")
+  })
+}
+
+test "the help gives every limit" with scenarios {
+  with_tool(() => {
+    help = run_command("--help").stdout
+    for limit in Limit.all { expect help.contains(": {limit.most}\n") }
+    expect help.contains(": {plan.latest_hours}h\n")
   })
 }
 

@@ -19,11 +19,14 @@ pub type Mistake = no_such_crawler | already_down | not_down | not_split
 
 pub data Impossible { incident: Incident, mistake: Mistake }
 
-// Reads text such as "join@8s", "crash:2@15s" or "split:1,4@1m".
+pub data TooLate { text: Text }
+
+// Idle time is simulated too, so a run with a much later incident would seem to hang.
+pub const latest_hours = 24
+
+// Reads text such as "join@8s", "crash:2@15s" or "split:1,4@1m". Fails if its time is too late.
 pub fn parse(text: Str) -> Incident? {
-  (what, when) = text.cut('@')
-  after = try time.parse_duration(try when)
-  if after < 0s { return none }
+  (what, some(when)) = text.cut('@') else return none
   action: Action = match what.cut(':') {
     ("join", none) => :join
     ("heal", none) => :heal
@@ -37,7 +40,32 @@ pub fn parse(text: Str) -> Incident? {
     else => return none
   }
 
+  after = time.parse_duration(when) else {
+    // If it can be read with smaller numbers, then it's only too long for a Duration.
+    if time.parse_duration(shrink_numbers(when)) is some(less) and less > 0s {
+      fail TooLate { text }
+    }
+
+    return none
+  }
+
+  if after < 0s { return none }
+  if after > 1h * latest_hours { fail TooLate { text } }
   Incident { time: after.ms(), action }
+}
+
+// Replaces each run of digits with a 1.
+fn shrink_numbers(text: Str) -> Text {
+  var shrunk = ""
+  for char in text.chars {
+    if not char.is_digit() {
+      shrunk.push_char(char)
+    } else if not shrunk.ends_with("1") {
+      shrunk.add("1")
+    }
+  }
+
+  shrunk
 }
 
 // The report calls crawler 2 "c2", so that's accepted too.

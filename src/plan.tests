@@ -12,6 +12,10 @@ test "text that isn't an incident is refused" {
     "join",
     "join@",
     "join@-1s",
+    "join@-99999999999999999999h",
+    "join@5",
+    "join@99999999999999999999",
+    "leave@25h",
     "join:1@1s",
     "crash@1s",
     "crash:0@1s",
@@ -20,6 +24,11 @@ test "text that isn't an incident is refused" {
     "crash:99999999999999999999@1s",
   )
   expect parse(text) is none
+}
+
+test "a time that's too large to hold is too late, and not unreadable" {
+  text = each("join@99999999999h", "heal@99999999999999999999.5s", "crash:1@P99999999999D")
+  expect parse(text) fails TooLate { .. }
 }
 
 fn plan_of(text: Str) -> Plan {
