@@ -17,6 +17,8 @@
 3. Each page is in the inventory once, however many links or redirects lead to it.
 4. A site that says "try again later" is left alone for that long by the crawler that it told, by
    each running crawler that has had a later heartbeat from that one, and by all once it's saved.
+   An owner that learns of a delay from a heartbeat, or from its own disk, saves it in its next
+   round, without waiting for other work, and before it lets the site go.
 5. If most keepers stay up and in touch, the crawl ends, with every page that can be reached,
    unless it's so slow that it's given up (see the last rule below).
 6. A stuck crawl's full report shows every acknowledged link once: as a page, as a redirect to one,

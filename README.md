@@ -71,6 +71,11 @@ lost, delayed or repeated. A *later* owner is one whose term the keepers rank hi
   keepers save it. Each step of a Crawler is also proved to put a delay on its own disk, to keep it
   there, and to send the site nothing until it's over. Whenever it owns the site again, that delay
   is part of the wait that it saves.
+- **An owner saves a retry delay promptly,** whether it's on its own disk or noted from a heartbeat.
+  At its next tick it begins a round that carries the delay, or if one is under way, at the first
+  tick after that ends. It doesn't choose to let the site go until most keepers have saved it. This
+  leaves out a delay that ends within the pause after the owner's own latest answer. That such a
+  delay is covered by the request's reservation is only tested.
 - **Each page is in the inventory once.** `compile` takes one recorded visit for each visited
   address in the sites' lists, and lists it once if it gave a page. Every other address in them
   appears once, where its chain of redirects really ends: under its page, or as dead, endless or not
@@ -85,7 +90,7 @@ lost, delayed or repeated. A *later* owner is one whose term the keepers rank hi
   never, and to be answered or time out at most once, not before it arrives. That the simulation is
   such a world, and tells the crawlers each site's true pause, is only tested.
 - They say what never happens, so a crawler that did nothing would meet them. That a crawl finishes,
-  that each link is in the end acknowledged and visited, and that a delay gets saved, are only
+  that each link is in the end acknowledged and visited, and that a round of saving ends, are only
   tested. So is the absence of panics and endless loops.
 - That a new owner gets the visited list, and that heartbeats pass on a retry delay that wasn't
   saved, are only tested. A delay can be missed if the crawler that was told fails or is cut off at

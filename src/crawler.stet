@@ -62,13 +62,32 @@ pub fn Crawler.tick(edit self, now: Millis, edit out: List<Effect>) {
   // A retry delay is part of the owner's wait, which each round saves, whichever term heard it.
   claim every site, tenure in @tenures { @shares_delays(site, tenure) }
 
+  // An owner saves that wait without waiting for other work, and before it lets the site go.
+  claim every site, was in old @tenures {
+    if @tenures.get(site) is some(tenure) {
+      tenure.saves_wait_promptly(was)
+    } else {
+      not was.mandate.is_elected() or @has_saved_delays(site, was)
+    }
+  }
+
   if now >= @next_heartbeat { @beat(now, edit out) }
   prove @only_adds_tenures(old self) and adds_only_chatter(old out, out)
   prove every site, tenure in @tenures {
     (old @tenures).has(site) or not tenure.mandate.is_elected()
   }
 
+  prove every site, was in old @tenures {
+    @tenures.get(site) is some(tenure) and identical(tenure, was)
+  }
+
   @tick_tenures(now, edit out)
+  prove every site, was in old @tenures {
+    @tenures.get(site) is some(tenure)
+      and tenure.saves_wait_promptly(was)
+      and (not tenure.is_settled() or not was.mandate.is_elected() or @has_saved_delays(site, was))
+  }
+
   prove @follows(old self, :tick, now)
   prove @accounts_for(old self, :tick, old out, out, now)
   prove every at in (old out).size..out.size { @is_busy_with(out[at]) }
@@ -96,6 +115,10 @@ fn Crawler.tick_tenures(edit self, now: Millis, edit out: List<Effect>) {
   }
 
   claim every site, tenure in @tenures { @shares_delays(site, tenure) }
+  claim every site, was in old @tenures {
+    @tenures.get(site) is some(tenure) and tenure.saves_wait_promptly(was)
+  }
+
   claim @accounts_for(old self, :tick, old out, out, now)
   claim every at in (old out).size..out.size { @is_busy_with(out[at]) }
 
@@ -107,6 +130,10 @@ fn Crawler.tick_tenures(edit self, now: Millis, edit out: List<Effect>) {
     }
 
     invariant every other, owner in @tenures { _rest.has(other) or @shares_delays(other, owner) }
+    invariant every other, was in old @tenures {
+      @tenures.get(other) is some(owner) and (_rest.has(other) or owner.saves_wait_promptly(was))
+    }
+
     invariant @accounts_for(old self, :tick, old out, out, now)
     invariant every at in (old out).size..out.size {
       @is_busy_with(out[at]) and if site_of(out[at]) is some(other) { not _rest.has(other) }

@@ -87,6 +87,25 @@ test "a peer's retry delay is obeyed and saved, though the peer then falls silen
   expect crawler.run_alone(2000, 9000) == [(8100, term(1))]
 }
 
+test "an owner saves a delay that it adopts at its next tick, even if it's idle or leaving" {
+  (now, delay) = (each(1530, 1600, 3000, 9000), each(300, 1000, 1001, 8000))
+  (is_from_peer, is_leaving) = (each(false, true), each(false, true))
+  var crawler = requesting(), out = List<Effect>()
+  crawler.on_answer(0, term(1), each(:content(:page([])), :busy(1000)), 1530)
+  _ = crawler.run_alone(1530, now)
+
+  var heartbeat = Heartbeat { known: [], held: [] }
+  if is_from_peer {
+    heartbeat.delays[0] = delay
+  } else {
+    crawler.on_answer(0, term(0), :busy(delay), now)
+  }
+
+  crawler.receive(find_rival(is_preferred: is_leaving), :heartbeat(heartbeat), now, edit out)
+  _ = crawler.run_alone(now, now + 10)
+  expect crawler.disk.replicas[0].gate.quiet_until >= now + delay
+}
+
 test "a crawler lets go only once its request is answered and the retry delay is saved" {
   var crawler = requesting(), out = List<Effect>()
   crawler.receive(

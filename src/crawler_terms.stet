@@ -70,6 +70,12 @@ spec fn Crawler.shares_delays(self, site: Int, owner: Tenure) -> Bool {
     and if @peers.retry_at.get(site) is some(end) { owner.knows(:quiet_until(end)) }
 }
 
+// The owner has saved each of those delays.
+spec fn Crawler.has_saved_delays(self, site: Int, owner: Tenure) -> Bool {
+  (if @disk.retry_at.get(site) is some(end) { owner.has_saved_wait(end) })
+    and if @peers.retry_at.get(site) is some(end) { owner.has_saved_wait(end) }
+}
+
 pub spec fn Disk.follows(self, before: Disk) -> Bool {
   @term_number >= before.term_number
     and @replicas.size == before.replicas.size

@@ -41,7 +41,15 @@ pub type Tenure {
   saving: News? = none,
   asked_at: Millis,                               // When the keepers were last sent anything.
   saved: ProofOnly<List<Book>> = proof_only([]),  // The changes that most keepers said they saved.
+  paused_until: ProofOnly<Millis>,                // When the pause after its latest answer ends.
 }
+  // An owner's wait is saved, or is in the round that's under way, or else another round is due.
+  claim not @mandate.is_elected()
+    or @has_saved_wait(@mandate.not_before)
+    or @is_saving_wait()
+    or not @unsaved.is_empty()
+  claim @saving is none or not @mandate.is_round_saved()
+
   // Each link that an owner has is saved or on its way there, and so is each that it will
   // acknowledge.
   claim not @mandate.is_elected() or every url: Url {
@@ -77,7 +85,14 @@ pub fn Tenure.begin(
   claim result.is_new(keeper_count)
   claim adds_only_chatter(old out, out)
 
-  var tenure = Tenure { site, term, mandate: Mandate.new(pause, keeper_count, now), asked_at: now }
+  var tenure = Tenure {
+    site,
+    term,
+    mandate: Mandate.new(pause, keeper_count, now),
+    asked_at: now,
+    paused_until: proof_only(now),
+  }
+
   tenure.ask_keepers(now, edit out)
   tenure
 }
@@ -107,6 +122,7 @@ pub fn Tenure.tick(edit self, holds_back: Bool, now: Millis, edit out: List<Effe
   )
 
   claim if @is_settled() { adds_only_chatter(old out, out) }
+  claim @saves_wait_promptly(old self)
 
   if @mandate.is_elected() {
     has_work = not holds_back and not @queue.is_empty()
@@ -165,6 +181,7 @@ pub fn Tenure.on_promise(
 
   // Some of this may have reached just one keeper, so none of it counts as saved yet.
   @unsaved.changes = @book
+  @unsaved.has_delay = true
   enqueue(@book.waiting(), @site, edit @queue, edit @outbox)
   @learn([sites.home(@site)])
   wait = @mandate.not_before - now
@@ -250,6 +267,7 @@ pub fn Tenure.on_answer(edit self, answer: Answer, now: Millis) {
   }
 
   @mandate.end_request(if answer is :busy(retry_after) { retry_after } else { 0 }, now)
+  @paused_until = proof_only(max(@paused_until, now + max(@mandate.pause, 0)))
   match answer {
     :content(content) => {
       url = @queue.first() else panic("an answer follows a request for the first in the queue")
@@ -298,6 +316,7 @@ fn enqueue(urls: [Url], site: Int, edit queue: Deque<Url>, edit outbox: Set<Url>
 
 fn Tenure.record(edit self, url: Url, progress: Progress) {
   proved require progress is not :waiting or is_listed(url, @queue, @outbox)
+  claim (old @unsaved).is_empty() or not @unsaved.is_empty()
 
   if @book.note(url, progress) { @unsaved.changes.note(url, progress) }
 }

@@ -29,6 +29,26 @@ spec fn Tenure.is_saved_by_this_round(self, url: Url) -> Bool {
   @relies_on(:link(url)) or @is_saving(:link(url))
 }
 
+// A wait until this time needs no more saving. The pause after an answer never does, since it was
+// reserved along with the request.
+pub spec fn Tenure.has_saved_wait(self, time: Int) -> Bool {
+  time <= @mandate.reserved_until or time <= @paused_until
+}
+
+// A round is under way that takes the whole wait to the keepers.
+spec fn Tenure.is_saving_wait(self) -> Bool {
+  @saving is not none and @is_saving(:quiet_until(@mandate.not_before))
+}
+
+// After a tick, all that can keep an owner from saving its wait is a round that it had already
+// begun, and then another is due.
+pub spec fn Tenure.saves_wait_promptly(self, before: Tenure) -> Bool {
+  not before.mandate.is_elected()
+    or before.has_saved_wait(@mandate.not_before)
+    or @is_saving_wait()
+    or (before.saving is not none and @saving is not none and not @unsaved.is_empty())
+}
+
 pub spec fn Tenure.is_new(self, keeper_count: Int) -> Bool {
   @mandate.promised_by.size == @mandate.saved_by.size == keeper_count
     and (every keeper in 0..keeper_count {
