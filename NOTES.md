@@ -1,15 +1,7 @@
 # Notes
 
 ## Open questions
-- **Should a crawler that joins also keep copies?** The spec doesn't say where a failed crawler's
-  lists survive. Here the crawlers that start the crawl are its *keepers*, and each holds a copy of
-  every site's lists. Later ones own sites but keep no copies. So while half or more of the keepers
-  are down, the crawl stands still, however many others have joined, as with
-  `join@1s join@1s crash:1@8s crash:2@20s`. The alternative is to vote in new keepers.
-- **Must a retry delay outlive a crawler that fails or is cut off just as it hears of it?** Nobody
-  else can know of that delay, so here the next owner may send requests during it, and the verdict
-  counts them (`--seed 279`). The site's required pause holds either way. The alternative is to fix
-  a longest delay, and wait that long after every such takeover.
+There are none.
 
 ## Rules that must always hold
 1. A site never gets two requests closer together than its required pause, whoever sends them.
@@ -25,6 +17,11 @@
    or as dead, endless or not reached.
 
 ## Other rules
+- The crawlers that start the crawl are its *keepers*, and each has a copy of every site's lists. A
+  crawler that joins keeps no copies. So while half or more of the keepers are down, the crawl
+  stands still, however many others have joined.
+- A retry delay may be missed if the only crawler that knows of it fails or is cut off. The verdict
+  counts those requests (`--seed 279`). The site's required pause holds either way.
 - Every crawler knows the sites, their home pages and their pauses in advance.
 - A pause is counted from the answer, or from the timeout, so gaps are a little longer than required.
   A retry delay is counted from the answer too, and a slow message lengthens it for a new owner.

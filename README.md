@@ -93,8 +93,8 @@ lost, delayed or repeated. A *later* owner is one whose term the keepers rank hi
   that each link is in the end acknowledged and visited, and that a round of saving ends, are only
   tested. So is the absence of panics and endless loops.
 - That a new owner gets the visited list, and that heartbeats pass on a retry delay that wasn't
-  saved, are only tested. A delay can be missed if the crawler that was told fails or is cut off at
-  once (see NOTES.md).
+  saved, are only tested. A delay can be missed if the only crawler that knows of it fails or is cut
+  off.
 - Recording what a site's answer said, gathering the lists from the keepers' disks, saying why a
   crawl got stuck, and printing the report are only tested.
 
