@@ -111,3 +111,6 @@ Other tests keep those honest. They make a crawler misbehave in a real run, and 
 name each kind of breach. They check that clocks disagree, that messages are lost, repeated and
 reordered, and that crashes and splits take effect. And they show histories that the proofs cover in
 which a gap is exactly the pause, and a link has just enough copies.
+
+Scripts run the built program at its limits. The largest crawls take a few minutes in all, so the
+gate leaves them out: run `PROGRAM=tmp/main slow/largest.sh`.

@@ -1,0 +1,9 @@
+#!/bin/sh
+# Runs the built program, $PROGRAM, exactly at the limits that take seconds. slow/ has the others.
+# An exit code of 0 says that the crawl finished and broke no rule.
+set -eu
+
+"$PROGRAM" --brief --crawlers 99 join@1s > out
+"$PROGRAM" --brief --incidents 1000 > out
+"$PROGRAM" --brief crash:1@1s crash:2@1s restart:1@24h > out
+grep -q '86400.000s  c1 restarts' out
