@@ -1,7 +1,9 @@
 # Notes
 
 ## Open questions
-There are none.
+- How does a newcomer that has to wait learn that its turn has come? The ticket says that only the
+  newcomer is told. So it's told then, along with who the keepers are, or at its restart if it's
+  down. If that had to cross the network, a crash of the newcomer before it could hide it for good.
 
 ## Rules that must always hold
 1. A site never gets two requests closer together than its required pause, whoever sends them.
@@ -12,14 +14,27 @@ There are none.
    An owner that learns of a delay from a heartbeat, or from its own disk, saves it in its next
    round, without waiting for other work, and before it lets the site go.
 5. If most keepers stay up and in touch, the crawl ends, with every page that can be reached,
-   unless it's so slow that it's given up (see the last rule below).
+   unless it's so slow that it's given up (see below). While a replacement is under way, its place
+   counts only in a group that has both the old keeper and the newcomer. If the newcomer is with
+   most keepers, the replacement gets done, within five seconds on a faultless network.
 6. A stuck crawl's full report shows every acknowledged link once: as a page, as a redirect to one,
    or as dead, endless or not reached.
+7. A replaced keeper is never needed again. From the moment that a replacement is done, each
+   acknowledged link is on most of the present keepers' disks, however late an old message arrives.
 
 ## Other rules
-- The crawlers that start the crawl are its *keepers*, and each has a copy of every site's lists. A
-  crawler that joins keeps no copies. So while half or more of the keepers are down, the crawl
-  stands still, however many others have joined.
+- The crawlers that start the crawl are its first *keepers*, and each has a copy of every site's
+  lists. A crawler that only joins keeps no copies. So while half or more of the keepers are down,
+  the crawl stands still, however many others have joined.
+- `replace:N` has a newcomer join, and take cN's place as a keeper. N must be a starting crawler or
+  an earlier replacement's newcomer, that no earlier replacement names. None is ever invented.
+- Replacements go one at a time, in the incidents' order, so one that's never done holds up the
+  rest. It's done when the newcomer has the copies of most keepers, of whom cN may be one. A
+  newcomer that crashes carries on when it restarts.
+- Only the newcomer is told of a replacement, and the others hear of it over the network. But a
+  crawler that joins or restarts is told who the keepers are then.
+- An owner that hears of a replacement asks the new keepers for its sites, and keeps what it hadn't
+  saved. So the timelines show it taking them over again.
 - A retry delay may be missed if the only crawler that knows of it fails or is cut off. The verdict
   counts those requests (`--seed 279`). The site's required pause holds either way.
 - Every crawler knows the sites, their home pages and their pauses in advance.
@@ -35,16 +50,19 @@ There are none.
   silence. Sites are shared evenly, so a join or a crash can also move some between other crawlers.
 - A crashed crawler keeps its disk for a restart. A finished crawl's inventory comes from the
   keepers that are up at the end. A stuck crawl's inventory, other lists and page counts come from
-  every keeper's disk, whether it's up or down.
+  every keeper's disk, whether it's up or down. In both, a newcomer whose replacement is under way
+  is read like a keeper, and a replaced keeper never is.
 - A split cuts crawlers off from each other, and not from the sites. A new split replaces the last.
 - Invented incidents begin with a join and a crash. A heal and restarts are added after them if the
   crawl couldn't otherwise finish.
 - The limits in README.md count only what's given. Invented joins can take a run past 100 crawlers,
-  and repairs past 1000 incidents. Any number of incidents can be given by hand.
-- A run ends when no address is left to visit, and later incidents don't happen. It's given up as
-  stuck after ten simulated minutes with no new address answered, once its last incident is past.
-  That goes for a crawl that's only very slow too, as with `--busy 99` or `--loss 80`.
+  and repairs past 1000 incidents. Any number of incidents can be given by hand. A replacement
+  counts as a join.
+- A run ends when no address is left to visit, even if a replacement isn't done, and later incidents
+  don't happen. It's given up as stuck after ten simulated minutes with no new address answered,
+  once its last incident is past. That goes for a crawl that's only very slow too, as with
+  `--busy 99` or `--loss 80`.
 - A stuck crawl's report says why, even with `--brief`. It takes the largest group of keepers that
-  are up at the end and that no split separates, without the crawlers that joined. If that isn't
-  more than half of the keepers, it says that there are too few. Otherwise it says that no new
-  address was answered.
+  are up at the end and that no split separates, counted as in rule 5. If that isn't more than half
+  of the keepers, it says that there are too few. Otherwise it says that no new address was
+  answered.
