@@ -8,24 +8,29 @@ import ./gate { Term }
 import ./keeper { Replica, Reply }
 import ./messages { Effect, Message, adds_only_chatter }
 import ./peers { Heartbeat, Peers }
+import ./roster { Roster }
 import ./sites { Answer, Count, Millis }
 import ./tenure { Cause, Tenure }
 
 const heartbeat_interval: Millis = 250
 
-// What every crawler is told in advance. Crawlers 0 to `keeper_count` - 1 are the keepers.
+// What every crawler is told in advance. Crawlers 0 to `keeper_count` - 1 are the first keepers.
 pub data Setup { pauses: List<Millis>, keeper_count: Count }
 
 // What survives a crash.
 pub type Disk {
   pub readonly replicas: List<Replica>,  // A keeper has one for each site, and others have none.
+  pub readonly roster: Roster,  // The latest that it has heard of.
   pub readonly term_number: Int = 0,  // The highest that this crawler has used or lost to.
   pub readonly retry_at: Map<Int, Millis> = Map(),  // What sites have told it, in any term.
 }
 
 pub fn Disk.new(id: Int, setup: Setup) -> Disk {
   replica_count = if id < setup.keeper_count { setup.pauses.size } else { 0 }
-  Disk { replicas: List.filled(replica_count, Replica.new()) }
+  Disk {
+    replicas: List.filled(replica_count, Replica.new()),
+    roster: Roster.first(setup.keeper_count),
+  }
 }
 
 fn Disk.delays_left(self, now: Millis) -> Map<Int, Millis> {
@@ -52,7 +57,7 @@ pub fn Crawler.start(id: Int, setup: Setup, take disk: Disk, now: Millis) -> Cra
   claim result.id == id and identical(result.setup, setup) and identical(result.disk, disk)
   claim result.tenures.is_empty()
 
-  peers = Peers.new(id, setup.keeper_count, setup.pauses.size)
+  peers = Peers.new(id, disk.roster, setup.pauses.size)
   Crawler { id, setup, disk, peers, started_at: now, next_heartbeat: now }
 }
 
@@ -151,9 +156,9 @@ fn Crawler.ask_for_free_sites(edit self, now: Millis, edit out: List<Effect>) {
   for site, owner in @peers.owners {
     if owner != @id or @tenures.has(site) or @peers.is_held_by_another(site) { continue }
     @disk.term_number += 1
-    term = Term { number: @disk.term_number, crawler: @id }
+    term = Term { epoch: @disk.roster.epoch, number: @disk.term_number, crawler: @id }
     @tenures[site] =
-      Tenure.begin(site, term, @setup.pauses[site], @setup.keeper_count, now, edit out)
+      Tenure.begin(site, term, @setup.pauses[site], @disk.roster.keepers, now, edit out)
   }
 }
 
@@ -166,6 +171,7 @@ fn Crawler.send_heartbeats(self, now: Millis, edit out: List<Effect>) {
     known: @peers.known.keys(),
     held: @tenures.keys(),
     delays: @disk.delays_left(now),
+    epoch: @disk.roster.epoch,
   }
 
   for peer in @peers.known {
@@ -183,6 +189,23 @@ fn Crawler.pass_links(self, edit out: List<Effect>) {
   }
 }
 
+// Takes up a roster, from a peer or from outside, unless it already has that one or a later one.
+pub fn Crawler.on_roster(edit self, roster: Roster, now: Millis) {
+  if roster.epoch <= @disk.roster.epoch { return }
+  @disk.roster = roster
+  @peers.meet(roster)
+  for site in @tenures.keys() { @renew_if_outdated(site, now) }
+}
+
+// A term ends with its epoch. An owner that has a request under way first waits for the answer.
+fn Crawler.renew_if_outdated(edit self, site: Int, now: Millis) {
+  edit tenure = @tenures.get(site) else return
+  if tenure.term.epoch == @disk.roster.epoch or tenure.mandate.is_requesting { return }
+  @disk.term_number += 1
+  term = Term { epoch: @disk.roster.epoch, number: @disk.term_number, crawler: @id }
+  tenure.renew(term, @disk.roster.keepers, now)
+}
+
 // A message for a site that this crawler doesn't own is dropped, and its sender tries again.
 pub fn Crawler.receive(
   edit self,
@@ -195,8 +218,15 @@ pub fn Crawler.receive(
   claim @accounts_for(old self, :message(sender, message), old out, out, now)
 
   match message {
-    :heartbeat(heartbeat) => @peers.hear(sender, heartbeat, now)
+    :heartbeat(heartbeat) => {
+      @peers.hear(sender, heartbeat, now)
+      if heartbeat.epoch < @disk.roster.epoch { out.push(:send(sender, :roster(@disk.roster))) }
+    }
+    :roster(roster) => @on_roster(roster, now)
     :ask(site, term, ask) => {
+      // An earlier epoch is over. A later one has to wait for its roster, or this keeper could shut
+      // out every owner, with nobody left to tell them who the keepers are.
+      if term.epoch != @disk.roster.epoch { return }
       reply = @disk.replicas[site].answer(term, ask, now)
       out.push(:send(sender, :reply(site, term, reply)))
     }
@@ -224,10 +254,11 @@ fn Crawler.on_reply(
   claim @accounts_for(old self, :message(keeper, :reply(site, term, reply)), old out, out, now)
 
   edit tenure = @tenures.get(site) else return
-  if tenure.term != term { return }
+  if tenure.term != term or term.epoch != @disk.roster.epoch { return }
+  place = @disk.roster.keepers.find(keeper) else return
   match reply {
-    :promised(promise) => tenure.on_promise(keeper, promise, now, edit out)
-    :saved(round) => tenure.on_saved(keeper, round, edit out)
+    :promised(promise) => tenure.on_promise(place, promise, now, edit out)
+    :saved(round) => tenure.on_saved(place, round, edit out)
     :refused(latest) => {
       // If the site should still be this crawler's, it asks again with a later term.
       @disk.term_number = max(@disk.term_number, latest.number)
@@ -245,5 +276,6 @@ pub fn Crawler.on_answer(edit self, site: Int, term: Term, answer: Answer, now: 
 
   if edit @tenures.get(site) is some(tenure) and tenure.term == term {
     tenure.on_answer(answer, now)
+    @renew_if_outdated(site, now)
   }
 }

@@ -1,5 +1,5 @@
 import ./book { Book }
-import ./keeper { Save }
+import ./keeper { Promise, Save }
 import ./messages { Batch }
 import ./sites { Url }
 
@@ -59,7 +59,7 @@ test "a crawler that restarts before it has saved a retry delay saves it in its 
 // Returns a peer that the site would go to, or else wouldn't, if it and crawler 0 were both up.
 fn find_rival(is_preferred: Bool) -> Int {
   for peer in 1..20 {
-    var view = Peers.new(0, 1, 1)
+    var view = Peers.new(0, Roster.first(1), 1)
     view.hear(peer, Heartbeat { known: [], held: [] }, 0)
     if (view.owners == [peer]) == is_preferred { return peer }
   }
@@ -148,4 +148,68 @@ test "a crawler that should let go takes no more links, which could keep it busy
   crawler.receive(rival, :links(Batch { from_site: 1, to_site: 0, urls: [link] }), 1530, edit out)
   _ = crawler.run_alone(1530, 1600)
   expect crawler.disk.replicas[0].book.has(link) != is_leaving
+}
+
+// Crawler 7 has taken the place of crawler 0.
+const second_roster = Roster.first(1).replacing(0, 7)
+
+// Returns all that the crawler does about a message.
+fn Crawler.respond(edit self, sender: Int, message: Message, now: Millis) -> List<Effect> {
+  var out = List<Effect>()
+  @receive(sender, message, now, edit out)
+  out
+}
+
+test "a crawler keeps the latest roster through a restart, and gives it to a peer that's behind" {
+  var crawler = Crawler.start(0, setup, Disk.new(0, setup), 0)
+  for roster in [second_roster, Roster.first(1)] { _ = crawler.respond(7, :roster(roster), 0) }
+  if each(false, true) { crawler = Crawler.start(0, setup, crawler.disk, 0) }
+  expect crawler.peers.known.has(7)
+  expect crawler.respond(3, :heartbeat(Heartbeat { known: [], held: [] }), 0)
+    == [:send(3, :roster(second_roster))]
+  expect crawler.respond(3, :heartbeat(Heartbeat { known: [], held: [], epoch: 1 }), 0) == []
+}
+
+test "a keeper answers only the terms of its roster's epoch" {
+  epoch = each(0..=2)
+  var crawler = Crawler.start(0, setup, Disk.new(0, setup), 0)
+  crawler.on_roster(second_roster, 0)
+  before = crawler.disk
+  replies = crawler.respond(3, :ask(0, Term { epoch, number: 1, crawler: 3 }, :take_over), 0)
+  expect replies.size == Int(epoch == 1) and (crawler.disk == before) == (epoch != 1)
+}
+
+test "an owner asks the new keepers for its site, and keeps a visit that it hadn't saved" {
+  is_answered_first = each(false, true)
+  var crawler = requesting(), out = List<Effect>()
+  if is_answered_first { crawler.on_answer(0, term(1), :content(:missing), 1530) }
+  crawler.on_roster(second_roster, 1530)
+  if not is_answered_first { crawler.on_answer(0, term(1), :content(:missing), 1530) }
+
+  renewed = Term { epoch: 1, number: 2, crawler: 0 }
+  crawler.tick(1700, edit out)
+  expect out == [:send(7, :ask(0, renewed, :take_over))]
+
+  // The old keeper's vote doesn't count.
+  promise = Message.reply(0, renewed, :promised(Promise { book: Book.new(), wait: 0 }))
+  expect crawler.respond(0, promise, 1700) == []
+  expect crawler.respond(7, promise, 1700) is [:took_over(it)] and it.book.is_done(sites.home(0))
+}
+
+test "an owner that's leaving as the keepers change stays until the new ones save its retry delay" {
+  var crawler = requesting(), keeper = Replica.new()
+  rival = find_rival(is_preferred: true)
+  _ = crawler.respond(rival, :heartbeat(Heartbeat { known: [], held: [] }), 1530)
+  crawler.on_answer(0, term(1), :busy(8000), 1530)
+  crawler.on_roster(second_roster, 1530)
+  for now in 1530..2000 by 10 {
+    var out = List<Effect>()
+    crawler.tick(now, edit out)
+    for effect in out {
+      :send(7, :ask(site, asker, ask)) = effect else continue
+      _ = crawler.respond(7, :reply(site, asker, keeper.answer(asker, ask, now)), now)
+    }
+  }
+
+  expect crawler.tenures.is_empty() and keeper.gate.quiet_until == 9530
 }

@@ -5,9 +5,11 @@
 import ./sites { Millis }
 
 // One attempt by one crawler to own a site. No term is used twice, and the later one wins.
-pub data Term { number: Int, crawler: Int }
+// Only the keepers of its epoch vote on it, and it's later than every term of an earlier epoch.
+pub data Term { epoch: Int = 0, number: Int, crawler: Int }
 
 pub fn Term.is_before(self, other: Term) -> Bool {
+  if @epoch != other.epoch { return @epoch < other.epoch }
   @number < other.number or (@number == other.number and @crawler < other.crawler)
 }
 

@@ -16,3 +16,8 @@ test "of two crawlers that pick the same number, just one wins" {
   rival = Term { number: 1, crawler: 1 }
   expect rival.is_before(first) and not first.is_before(rival)
 }
+
+test "a term of a later epoch is the later one, whatever its number" {
+  renewed = Term { epoch: 1, number: 1, crawler: 0 }
+  expect second.is_before(renewed) and not renewed.is_before(second)
+}

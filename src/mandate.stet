@@ -14,7 +14,7 @@ const usual_turn_length: Millis = 600
 // How long before the pause ends an owner asks for its next turn.
 const turn_lead: Millis = 250
 
-// The times are on the owner's own clock. Each list of votes has an item for each keeper.
+// The times are on the owner's own clock. Each list of votes has an item for each keeper's place.
 pub type Mandate {
   pub readonly pause: Millis,
   pub readonly promised_by: List<Bool>,
@@ -44,8 +44,8 @@ pub fn Mandate.is_elected(self) -> Bool { is_majority(@promised_by) }
 
 pub fn Mandate.is_round_saved(self) -> Bool { is_majority(@saved_by) }
 
-pub fn Mandate.count_promise(edit self, keeper: Int, wait: Millis, now: Millis) {
-  @promised_by[keeper] = true
+pub fn Mandate.count_promise(edit self, place: Int, wait: Millis, now: Millis) {
+  @promised_by[place] = true
   @wait_until(now + wait)
 }
 
@@ -74,9 +74,9 @@ pub fn Mandate.begin_round(edit self, with_turn: Bool, now: Millis) {
   }
 }
 
-pub fn Mandate.count_save(edit self, keeper: Int, round: Int) {
+pub fn Mandate.count_save(edit self, place: Int, round: Int) {
   if round != @round { return }
-  @saved_by[keeper] = true
+  @saved_by[place] = true
   if @is_round_saved() { @reserved_until = max(@reserved_until, @round_until) }
 }
 

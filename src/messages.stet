@@ -3,6 +3,7 @@ import ./book { Book }
 import ./gate { Term }
 import ./keeper { Ask, Reply }
 import ./peers { Heartbeat }
+import ./roster { Roster }
 import ./sites { Millis, Url }
 
 // Links that were found on one site, and lead to another.
@@ -15,6 +16,7 @@ pub type Message =
   | reply(site: Int, term: Term, Reply)
   | links(Batch)
   | acknowledged(Term, Batch)  // Most keepers have these links, so the sender can stop.
+  | roster(Roster)             // This answers a heartbeat from an earlier epoch.
 
 // What a new owner starts from.
 pub data Takeover { site: Int, term: Term, book: Book, wait: Millis }

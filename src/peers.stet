@@ -4,6 +4,7 @@
 // Opinions may be wrong and may differ. That can waste time, but only the keepers' votes make an
 // owner, so no rule depends on them.
 import random
+import ./roster { Roster }
 import ./sites { Millis }
 
 // A crawler that's silent for this long is taken to have failed.
@@ -14,6 +15,7 @@ pub data Heartbeat {
   known: List<Int>,
   held: List<Int>,                   // The sites that it owns or is asking for.
   delays: Map<Int, Millis> = Map(),  // What's left of each retry delay that a site gave it.
+  epoch: Int = 0,                    // That of the latest roster that it knows.
 }
 
 data Contact { heard_at: Millis, held: List<Int> }
@@ -27,11 +29,13 @@ pub type Peers {
 }
 
 // At first a crawler knows only of the keepers.
-pub fn Peers.new(own_id: Int, keeper_count: Size, site_count: Size) -> Peers {
-  var known = Set.of(List.filled_by(keeper_count, keeper => keeper))
+pub fn Peers.new(own_id: Int, roster: Roster, site_count: Size) -> Peers {
+  var known = Set.of(roster.keepers + roster.predecessors)
   known.add(own_id)
   Peers { own_id, known, owners: List.filled(site_count, own_id) }
 }
+
+pub fn Peers.meet(edit self, roster: Roster) { @known.extend(roster.keepers + roster.predecessors) }
 
 pub fn Peers.hear(edit self, sender: Int, heartbeat: Heartbeat, now: Millis) {
   @known.extend(heartbeat.known)

@@ -21,7 +21,7 @@ test "most sites stay put when a fifth crawler joins" {
 }
 
 test "a peer gets sites when it's heard from, and loses them when it falls silent" {
-  var peers = Peers.new(0, 1, 2)
+  var peers = Peers.new(0, Roster.first(1), 2)
   peers.hear(5, Heartbeat { known: [0, 5, 6], held: [1] }, 100)
   expect peers.known == Set.of([0, 5, 6])
   peers.drop_silent(1599)

@@ -33,6 +33,7 @@ fn News.is_empty(self) -> Bool {
 pub type Tenure {
   pub readonly site: Int,
   pub readonly term: Term,
+  keepers: List<Int>,  // Those of the term's epoch, by place.
   pub readonly mandate: Mandate,
   book: Book = Book.new(),
   queue: Deque<Url> = Deque(),  // The first one stays here until it has been visited.
@@ -72,29 +73,48 @@ pub type Tenure {
   claim every url in @queue { url.site == @site }
   claim every url in @outbox { url.site != @site }
 
-// Begins by asking the keepers, who are crawlers 0 to `keeper_count` - 1, for the site.
+// Begins by asking the keepers for the site.
 pub fn Tenure.begin(
   site: Int,
   term: Term,
   pause: Millis,
-  keeper_count: Size,
+  keepers: [Int],
   now: Millis,
   edit out: List<Effect>,
 ) -> Tenure {
   claim result.site == site and result.term == term and result.mandate.pause == pause
-  claim result.is_new(keeper_count)
+  claim result.is_new(keepers.size)
   claim adds_only_chatter(old out, out)
 
   var tenure = Tenure {
     site,
     term,
-    mandate: Mandate.new(pause, keeper_count, now),
+    keepers,
+    mandate: Mandate.new(pause, keepers.size, now),
     asked_at: now,
     paused_until: proof_only(now),
   }
 
   tenure.ask_keepers(now, edit out)
   tenure
+}
+
+// Starts again in a later epoch, like any new owner. But it keeps its book, so that no visit is
+// wasted, and isn't settled until the new keepers have that. A tick asks them for the site.
+pub fn Tenure.renew(edit self, term: Term, keepers: [Int], now: Millis) {
+  claim @site == old @site and @term == term and @mandate.pause == old @mandate.pause
+  claim @is_new(keepers.size) and identical(@book, old @book)
+
+  self = Tenure {
+    site: @site,
+    term,
+    keepers,
+    mandate: Mandate.new(@mandate.pause, keepers.size, now),
+    book: @book,
+    unsaved: News { changes: @book },
+    asked_at: now,
+    paused_until: proof_only(now),
+  }
 }
 
 // Whether the owner could let go now without wasting a request or forgetting a retry delay.
@@ -159,23 +179,23 @@ fn Tenure.ask_keepers(edit self, now: Millis, edit out: List<Effect>) {
     (Ask.take_over, @mandate.promised_by)
   }
 
-  for keeper, is_done in has_answered {
-    if not is_done { out.push(:send(keeper, :ask(@site, @term, ask))) }
+  for place, is_done in has_answered {
+    if not is_done { out.push(:send(@keepers[place], :ask(@site, @term, ask))) }
   }
 }
 
 pub fn Tenure.on_promise(
   edit self,
-  keeper: Int,
+  place: Int,
   promise: Promise,
   now: Millis,
   edit out: List<Effect>,
 ) {
-  claim @follows(old self, :promise(keeper, promise, now))
+  claim @follows(old self, :promise(place, promise, now))
   claim @accounts_for(old out, out, now, may_request: false)
 
   if @mandate.is_elected() { return }
-  @mandate.count_promise(keeper, promise.wait, now)
+  @mandate.count_promise(place, promise.wait, now)
   @book.merge(promise.book)
   if not @mandate.is_elected() { return }
 
@@ -188,11 +208,11 @@ pub fn Tenure.on_promise(
   out.push(:took_over(Takeover { site: @site, term: @term, book: @book, wait }))
 }
 
-pub fn Tenure.on_saved(edit self, keeper: Int, round: Int, edit out: List<Effect>) {
-  claim @follows(old self, :saved(keeper, round))
+pub fn Tenure.on_saved(edit self, place: Int, round: Int, edit out: List<Effect>) {
+  claim @follows(old self, :saved(place, round))
   claim every now: Millis { @accounts_for(old out, out, now, may_request: false) }
 
-  @mandate.count_save(keeper, round)
+  @mandate.count_save(place, round)
   if not @mandate.is_round_saved() { return }
   saved = @saving.take() else return
   @saved = proof_only(@saved + [saved.changes])

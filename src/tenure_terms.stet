@@ -59,8 +59,8 @@ pub spec fn Tenure.is_new(self, keeper_count: Int) -> Bool {
 
 // What an owner has just heard.
 pub spec type Cause =
-  | promise(keeper: Int, Promise, now: Int)
-  | saved(keeper: Int, round: Int)
+  | promise(place: Int, Promise, now: Int)
+  | saved(place: Int, round: Int)
   | answer(Answer, now: Int)
   | other
 
@@ -86,7 +86,7 @@ spec fn Tenure.counts_promises(self, before: Tenure, cause: Cause) -> Bool {
   @mandate.promised_by.size == before.mandate.promised_by.size
     and every voter, has_promised in @mandate.promised_by {
       if has_promised and not before.mandate.promised_by[voter] {
-        cause is :promise(keeper, promise, now) and keeper == voter and every fact: Fact {
+        cause is :promise(place, promise, now) and place == voter and every fact: Fact {
           if fact.is_in(promise.book, now + promise.wait) { @knows(fact) }
         }
       }
@@ -102,7 +102,7 @@ spec fn Tenure.counts_saves(self, before: Tenure, cause: Cause) -> Bool {
       if has_saved {
         is_same_round
           and (before.mandate.saved_by[voter]
-            or (cause is :saved(keeper, round) and keeper == voter and round == @mandate.round))
+            or (cause is :saved(place, round) and place == voter and round == @mandate.round))
       }
     })
     and every fact: Fact {
