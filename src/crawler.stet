@@ -5,7 +5,8 @@
 part crawler_terms
 
 import ./gate { Term }
-import ./keeper { Replica, Reply }
+import ./keeper { Promise, Replica, Reply }
+import ./mandate
 import ./messages { Effect, Message, adds_only_chatter }
 import ./peers { Heartbeat, Peers }
 import ./roster { Roster }
@@ -19,19 +20,29 @@ pub data Setup { pauses: List<Millis>, keeper_count: Count }
 
 // What survives a crash.
 pub type Disk {
-  pub readonly replicas: List<Replica>,  // A keeper has one for each site, and others have none.
-  pub readonly roster: Roster,  // The latest that it has heard of.
+  pub readonly replicas: List<Replica>,  // One for each site, once it has been in a roster.
+  pub readonly roster: Roster,           // The latest that it has heard of.
+  // Whose copies it has, by place. A first keeper lacks none.
+  pub readonly copied_from: List<Bool>,
   pub readonly term_number: Int = 0,  // The highest that this crawler has used or lost to.
   pub readonly retry_at: Map<Int, Millis> = Map(),  // What sites have told it, in any term.
 }
 
 pub fn Disk.new(id: Int, setup: Setup) -> Disk {
-  replica_count = if id < setup.keeper_count { setup.pauses.size } else { 0 }
+  is_keeper = id < setup.keeper_count
   Disk {
-    replicas: List.filled(replica_count, Replica.new()),
+    replicas: List.filled(if is_keeper { setup.pauses.size } else { 0 }, Replica.new()),
+    copied_from: List.filled(setup.keeper_count, is_keeper),
     roster: Roster.first(setup.keeper_count),
   }
 }
+
+// Whether it may answer as a keeper. A newcomer's replacement is done as soon as this holds.
+pub fn Disk.has_copies(self) -> Bool { mandate.is_majority(@copied_from) }
+
+// An earlier epoch is over. A later one has to wait for its roster, or this keeper could shut out
+// every owner, with nobody left to tell them who the keepers are.
+fn Disk.answers_in(self, epoch: Int) -> Bool { epoch == @roster.epoch and @has_copies() }
 
 fn Disk.delays_left(self, now: Millis) -> Map<Int, Millis> {
   var delays = Map<Int, Millis>()
@@ -111,6 +122,7 @@ fn Crawler.beat(edit self, now: Millis, edit out: List<Effect>) {
   if now - @started_at >= peers.silence_limit { @ask_for_free_sites(now, edit out) }
   @send_heartbeats(now, edit out)
   @pass_links(edit out)
+  if @is_newcomer() { @ask_for_copies(edit out) }
 }
 
 fn Crawler.tick_tenures(edit self, now: Millis, edit out: List<Effect>) {
@@ -189,11 +201,33 @@ fn Crawler.pass_links(self, edit out: List<Effect>) {
   }
 }
 
+// Whether it has been given a place, and isn't a keeper yet.
+fn Crawler.is_newcomer(self) -> Bool { not @disk.has_copies() and @disk.roster.keepers.has(@id) }
+
+fn Crawler.ask_for_copies(self, edit out: List<Effect>) {
+  claim adds_only_chatter(old out, out)
+
+  for place, keeper in @disk.roster.predecessors {
+    if not @disk.copied_from[place] { out.push(:send(keeper, :ask_for_copies(@disk.roster.epoch))) }
+  }
+}
+
+// A keeper gives its copies only once it has left the earlier epochs, so they have all that it will
+// ever save in those. And whatever most keepers save, one of any other majority has.
+fn Crawler.on_copies(edit self, keeper: Int, epoch: Int, copies: [Promise], now: Millis) {
+  if not @is_newcomer() or epoch != @disk.roster.epoch { return }
+  place = @disk.roster.predecessors.find(keeper) else return
+  for site, promise in copies { @disk.replicas[site].inherit(promise, now) }
+  @disk.copied_from[place] = true
+}
+
 // Takes up a roster, from a peer or from outside, unless it already has that one or a later one.
+// This is all that a newcomer has to be told.
 pub fn Crawler.on_roster(edit self, roster: Roster, now: Millis) {
   if roster.epoch <= @disk.roster.epoch { return }
   @disk.roster = roster
   @peers.meet(roster)
+  if @is_newcomer() { @disk.replicas.grow_to(@setup.pauses.size, Replica.new()) }
   for site in @tenures.keys() { @renew_if_outdated(site, now) }
 }
 
@@ -223,10 +257,13 @@ pub fn Crawler.receive(
       if heartbeat.epoch < @disk.roster.epoch { out.push(:send(sender, :roster(@disk.roster))) }
     }
     :roster(roster) => @on_roster(roster, now)
+    :ask_for_copies(epoch) => {
+      if not @disk.answers_in(epoch) { return }
+      out.push(:send(sender, :copies(epoch, @disk.replicas.map(replica => replica.hand_over(now)))))
+    }
+    :copies(epoch, copies) => @on_copies(sender, epoch, copies, now)
     :ask(site, term, ask) => {
-      // An earlier epoch is over. A later one has to wait for its roster, or this keeper could shut
-      // out every owner, with nobody left to tell them who the keepers are.
-      if term.epoch != @disk.roster.epoch { return }
+      if not @disk.answers_in(term.epoch) { return }
       reply = @disk.replicas[site].answer(term, ask, now)
       out.push(:send(sender, :reply(site, term, reply)))
     }

@@ -213,3 +213,47 @@ test "an owner that's leaving as the keepers change stays until the new ones sav
 
   expect crawler.tenures.is_empty() and keeper.gate.quiet_until == 9530
 }
+
+test "a keeper gives its copies only once it has left the earlier epoch" {
+  var crawler = requesting()
+  expect crawler.respond(7, :ask_for_copies(1), 1600) == []
+  crawler.on_roster(second_roster, 1600)
+  expect crawler.respond(7, :ask_for_copies(1), 1600)
+    == [:send(7, :copies(1, [Promise { book: crawler.disk.replicas[0].book, wait: 2010 }]))]
+}
+
+// Whom a crawler that has just started asks for copies.
+fn Crawler.asked_for_copies(edit self, now: Millis) -> List<Int> {
+  var out = List<Effect>()
+  @tick(now, edit out)
+  out.filter_map(effect => if effect is :send(to, :ask_for_copies(1)) { to } else { none })
+}
+
+fn copy_with(path: Int, wait: Millis) -> Message {
+  var book = Book.new()
+  book.note(Url { site: 0, path }, :waiting)
+  :copies(1, [Promise { book, wait }])
+}
+
+test "a newcomer votes only once it has most keepers' copies, and carries on after a restart" {
+  four = Setup { pauses: [1000], keeper_count: 4 }
+  take_over = Message.ask(0, Term { epoch: 1, number: 1, crawler: 1 }, :take_over)
+  var crawler = Crawler.start(7, four, Disk.new(7, four), 0)
+  crawler.on_roster(Roster.first(4).replacing(0, 7), 0)
+  expect crawler.asked_for_copies(0) == [0, 1, 2, 3]
+
+  // Neither a repeat nor a stranger makes up the number, and half isn't enough.
+  for sender in [0, 2, 2, 5] {
+    _ = crawler.respond(sender, copy_with(sender, 900 * sender), 100)
+  }
+
+  expect crawler.respond(1, take_over, 100) == []
+
+  crawler = Crawler.start(7, four, crawler.disk, 200)
+  expect crawler.asked_for_copies(200) == [1, 3]
+  _ = crawler.respond(3, copy_with(3, 0), 300)
+  expect crawler.asked_for_copies(500) == []
+  [:send(1, :reply(_, _, :promised(promise)))] =
+    crawler.respond(1, take_over, 500) else panic("it's a keeper now")
+  expect promise.book.waiting().map(url => url.path) == [0, 2, 3] and promise.wait == 1400
+}

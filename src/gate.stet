@@ -41,6 +41,8 @@ pub fn Gate.reserve(edit self, term: Term, wait: Millis, now: Millis) -> Bool {
 
   if term.is_before(@latest) { return false }
   @latest = term
-  @quiet_until = max(@quiet_until, now + wait)
+  @wait_until(now + wait)
   true
 }
+
+pub fn Gate.wait_until(edit self, time: Millis) { @quiet_until = max(@quiet_until, time) }

@@ -57,6 +57,25 @@ pub fn Replica.answer(edit self, term: Term, ask: Ask, now: Millis) -> Reply {
   }
 }
 
+// All that a newcomer needs. It needn't know the latest term, since its epoch is later than that.
+pub fn Replica.hand_over(self, now: Millis) -> Promise {
+  claim every fact: Fact {
+    if @keeps(fact) { fact.is_in(result.book, now + result.wait) }
+  }
+
+  Promise { book: @book, wait: @gate.quiet_until - now }
+}
+
+pub fn Replica.inherit(edit self, promise: Promise, now: Millis) {
+  claim @follows(old self)
+  claim every fact: Fact {
+    if fact.is_in(promise.book, now + promise.wait) { @keeps(fact) }
+  }
+
+  @gate.wait_until(now + promise.wait)
+  @book.merge(promise.book)
+}
+
 // The rest is what src/cluster.stet's proof knows of a keeper. Times are on the keeper's own clock.
 pub spec fn Replica.keeps(self, fact: Fact) -> Bool { fact.is_in(@book, @gate.quiet_until) }
 

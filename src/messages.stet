@@ -1,7 +1,7 @@
 // What crawlers say to each other, and what they ask of the world around them.
 import ./book { Book }
 import ./gate { Term }
-import ./keeper { Ask, Reply }
+import ./keeper { Ask, Promise, Reply }
 import ./peers { Heartbeat }
 import ./roster { Roster }
 import ./sites { Millis, Url }
@@ -16,7 +16,9 @@ pub type Message =
   | reply(site: Int, term: Term, Reply)
   | links(Batch)
   | acknowledged(Term, Batch)  // Most keepers have these links, so the sender can stop.
-  | roster(Roster)             // This answers a heartbeat from an earlier epoch.
+  | roster(Roster)  // This answers a heartbeat from an earlier epoch.
+  | ask_for_copies(epoch: Int)  // The newcomer of this epoch asks the keepers of the one before.
+  | copies(epoch: Int, List<Promise>)  // There's one for each site.
 
 // What a new owner starts from.
 pub data Takeover { site: Int, term: Term, book: Book, wait: Millis }
@@ -33,7 +35,7 @@ pub spec fn extends(before: [Effect], after: [Effect]) -> Bool {
 
 // No theorem in src/cluster.stet depends on who sends these, or on what they say.
 pub spec fn Effect.is_chatter(self) -> Bool {
-  self is :send(_, :heartbeat(_) | :links(_) | :ask(_, _, :take_over))
+  self is :send(_, :heartbeat(_) | :links(_) | :ask(_, _, :take_over) | :ask_for_copies(_))
 }
 
 pub spec fn adds_only_chatter(before: [Effect], after: [Effect]) -> Bool {

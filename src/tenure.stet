@@ -111,7 +111,7 @@ pub fn Tenure.renew(edit self, term: Term, keepers: [Int], now: Millis) {
     keepers,
     mandate: Mandate.new(@mandate.pause, keepers.size, now),
     book: @book,
-    unsaved: News { changes: @book },
+    unsaved: News { changes: copy @book },
     asked_at: now,
     paused_until: proof_only(now),
   }
