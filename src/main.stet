@@ -82,7 +82,7 @@ fn choose_plan(options: Options) -> Plan {
   }
 
   // This has to come first, since even a plan takes memory for each crawler and incident.
-  join_count = incidents.count(incident => incident.action is :join)
+  join_count = incidents.count(incident => incident.action.adds_crawler())
   exceeded = Limit.all.filter(limit => options.exceeds(limit, join_count))
   if not exceeded.is_empty() { fail Oversized { exceeded } }
 
@@ -97,6 +97,7 @@ fn choose_plan(options: Options) -> Plan {
 fn explain(impossible: Impossible) -> Text {
   problem = match impossible.mistake {
     :no_such_crawler => "names a crawler that hasn't joined"
+    :not_keeper => "replaces a crawler that isn't a keeper"
     :already_down => "crashes a crawler that's already down"
     :not_down => "restarts a crawler that isn't down"
     :not_split => "heals a network that isn't split"

@@ -1,21 +1,25 @@
-// The joins, crashes and splits that happen during a run, whether given or invented.
+// The joins, replacements, crashes and splits that happen during a run, whether given or invented.
 import random { Rng }
 import time
 import ./mandate
+import ./roster { Roster }
 import ./sites { Count, Millis }
 
 // Crawlers are numbered from 0 here, and from 1 wherever a user sees them.
 pub type Action =
   | join
+  | replace(Int)  // A crawler joins, and is to become a keeper in place of this one.
   | crash(Int)
   | restart(Int)
   // These can only reach each other, and the sites. It replaces an earlier split.
   | split(List<Int>)
   | heal
 
+pub fn Action.adds_crawler(self) -> Bool { self is :join | :replace(_) }
+
 pub data Incident { time: Millis, action: Action }
 
-pub type Mistake = no_such_crawler | already_down | not_down | not_split
+pub type Mistake = no_such_crawler | not_keeper | already_down | not_down | not_split
 
 pub data Impossible { incident: Incident, mistake: Mistake }
 
@@ -30,6 +34,7 @@ pub fn parse(text: Str) -> Incident? {
   action: Action = match what.cut(':') {
     ("join", none) => :join
     ("heal", none) => :heal
+    ("replace", some(number)) => :replace(try parse_crawler(number))
     ("crash", some(number)) => :crash(try parse_crawler(number))
     ("restart", some(number)) => :restart(try parse_crawler(number))
     ("split", some(numbers)) => {
@@ -78,12 +83,13 @@ fn parse_crawler(text: Str) -> Int? {
 pub type Plan {
   pub readonly keeper_count: Count,
   pub readonly incidents: List<Incident> = [],
-  is_up: List<Bool>,  // This and `is_split` are as the last incident leaves them.
+  is_up: List<Bool>,  // This and the rest are as the last incident leaves them.
+  roster: Roster,     // This takes every replacement as done.
   is_split: Bool = false,
 }
 
 pub fn Plan.calm(keeper_count: Count) -> Plan {
-  Plan { keeper_count, is_up: List.filled(keeper_count, true) }
+  Plan { keeper_count, is_up: List.filled(keeper_count, true), roster: Roster.first(keeper_count) }
 }
 
 // Incidents that have the same time happen in the order given.
@@ -99,8 +105,9 @@ pub fn Plan.of(keeper_count: Count, incidents: [Incident]) -> Plan {
 
 fn Plan.mistake_in(self, action: Action) -> Mistake? {
   match action {
-    :crash(id) | :restart(id) if @is_up.get(id) is none => :no_such_crawler
+    :replace(id) | :crash(id) | :restart(id) if @is_up.get(id) is none => :no_such_crawler
     :split(side) if side.any(id => @is_up.get(id) is none) => :no_such_crawler
+    :replace(id) if not @roster.keepers.has(id) => :not_keeper
     :crash(id) if not @is_up[id] => :already_down
     :restart(id) if @is_up[id] => :not_down
     :heal if not @is_split => :not_split
@@ -112,6 +119,10 @@ fn Plan.add(edit self, time: Millis, action: Action) {
   @incidents.push(Incident { time, action })
   match action {
     :join => @is_up.push(true)
+    :replace(id) => {
+      @roster = @roster.replacing(id, @is_up.size)
+      @is_up.push(true)
+    }
     :crash(id) => @is_up[id] = false
     :restart(id) => @is_up[id] = true
     :split(_) => @is_split = true

@@ -4,6 +4,7 @@ expect parse("join@8s") == Incident { time: 8000, action: :join }
 expect parse("crash:2@1.5s") == Incident { time: 1500, action: :crash(1) }
 expect parse("restart:c1@0s") == Incident { time: 0, action: :restart(0) }
 expect parse("split:1,4@1m") == Incident { time: 60_000, action: :split([0, 3]) }
+expect parse("replace:c2@8s") == Incident { time: 8000, action: :replace(1) }
 expect parse("heal@250ms") == Incident { time: 250, action: :heal }
 
 test "text that isn't an incident is refused" {
@@ -18,6 +19,8 @@ test "text that isn't an incident is refused" {
     "leave@25h",
     "join:1@1s",
     "crash@1s",
+    "replace@1s",
+    "replace:1,2@1s",
     "crash:0@1s",
     "split:@1s",
     "split:1,@1s",
@@ -41,6 +44,10 @@ expect plan_of("split:1,3@1s") fails Impossible { mistake: :no_such_crawler, .. 
 expect plan_of("crash:1@1s crash:1@2s") fails Impossible { mistake: :already_down, .. }
 expect plan_of("restart:1@1s") fails Impossible { mistake: :not_down, .. }
 expect plan_of("split:1@1s heal@2s heal@3s") fails Impossible { mistake: :not_split, .. }
+expect plan_of("join@1s replace:1@1s replace:4@1s crash:5@1s").incidents.size == 4
+expect plan_of("replace:3@1s") fails Impossible { mistake: :no_such_crawler, .. }
+expect plan_of("join@1s replace:3@2s") fails Impossible { mistake: :not_keeper, .. }
+expect plan_of("replace:1@1s replace:1@9s") fails Impossible { mistake: :not_keeper, .. }
 
 test "an invented plan is possible, and leaves most keepers up and in touch" (
   seed: u32,
@@ -53,7 +60,7 @@ test "an invented plan is possible, and leaves most keepers up and in touch" (
   expect not plan.is_split and 2 * plan.is_up[..keeper_count].count(is_up => is_up) > keeper_count
 }
 
-test "invented plans have every kind of incident, and sometimes take most keepers down" {
+test "invented plans have every kind of incident but replacements, and sometimes take most keepers down" {
   var rng = random.new(1)
   actions = Plan.invent(3, 100, edit rng).incidents.map(incident => incident.action)
   expect actions.count(action => action is :join) >= 5
@@ -61,6 +68,7 @@ test "invented plans have every kind of incident, and sometimes take most keeper
   expect actions.count(action => action is :restart(_)) >= 10
   expect actions.count(action => action is :split(_)) >= 5
   expect actions.count(action => action is :heal) >= 5
+  expect not actions.any(action => action is :replace(_))
 
   var replay = Plan.calm(3), fewest_up = 3
   for action in actions {

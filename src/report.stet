@@ -110,7 +110,7 @@ fn list_incidents(run: Run) -> Text {
   var rows = List<List<Text>>(), crawler_count = run.keeper_count
   for incident in run.incidents {
     rows.push([seconds(incident.time), describe_action(incident.action, crawler_count)])
-    if incident.action is :join { crawler_count += 1 }
+    if incident.action.adds_crawler() { crawler_count += 1 }
   }
 
   section("Incidents", rows, [:right])
@@ -119,6 +119,7 @@ fn list_incidents(run: Run) -> Text {
 fn describe_action(action: Action, crawler_count: Int) -> Text {
   match action {
     :join => "{crawler_name(crawler_count)} joins"
+    :replace(id) => "{crawler_name(crawler_count)} joins to replace {crawler_name(id)}"
     :crash(id) => "{crawler_name(id)} crashes"
     :restart(id) => "{crawler_name(id)} restarts"
     :split(side) => "the network cuts off {side.map(id => crawler_name(id)).join(", ")}"

@@ -39,6 +39,7 @@ fn sample() -> Run {
     keeper_count: 1,
     keepers_in_touch: 1,
     incidents: [Incident { time: 2400, action: :join }],
+    replacements: [],
     timelines: [Timeline { requests, handovers }],
     inventory: Inventory { pages, dead: [url(2)], looping: [], unsettled: [] },
     audit: Audit.new(web, 1),

@@ -13,7 +13,7 @@ pub fn Roster.first(keeper_count: Size) -> Roster {
 
 pub fn Roster.replacing(self, keeper: Int, newcomer: Int) -> Roster {
   keepers = @keepers.map(id => if id == keeper { newcomer } else { id })
-  Roster { epoch: @epoch + 1, keepers, predecessors: @keepers }
+  Roster { epoch: @epoch + 1, keepers, predecessors: copy @keepers }
 }
 
 expect Roster.first(3).replacing(1, 5).replacing(5, 7)

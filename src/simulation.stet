@@ -9,6 +9,7 @@ import ./mandate { request_timeout }
 import ./messages { Effect, Message, Takeover }
 import ./network { Faults, Network, Percent }
 import ./plan { Action, Incident, Plan }
+import ./roster { Roster }
 import ./sites { Answer, Count, Millis, Url, Web }
 
 const tick_interval: Millis = 25
@@ -32,11 +33,14 @@ pub data Request { time: Millis, crawler: Int, url: Url, answer: Answer, is_hear
 pub data Handover { time: Millis, crawler: Int, visited: Int, queued: Int, wait: Millis }
 pub data Timeline { requests: List<Request> = [], handovers: List<Handover> = [] }
 
+pub data Replacement { keeper: Int, newcomer: Int, done_at: Millis? = none }
+
 pub data Run {
   web: Web,
   keeper_count: Count,
   keepers_in_touch: Int,  // The largest group that's up at the end, and that no split separates.
   incidents: List<Incident>,  // Those that happened before the run ended.
+  replacements: List<Replacement>,
   timelines: List<Timeline>,  // There's one for each site.
   inventory: Inventory,
   audit: Audit,
@@ -85,6 +89,8 @@ type World {
   audit: Audit,
   timelines: List<Timeline>,
   machines: List<Machine> = [],
+  roster: Roster,  // The present keepers. Its epoch is the number of replacements that are done.
+  replacements: List<Replacement> = [],
   split_off: List<Int> = [],
   incidents: List<Incident> = [],
   agenda: Heap<Scheduled> = Heap(),
@@ -113,6 +119,7 @@ fn World.start(scenario: Scenario) -> World {
     rng,
     audit: Audit.new(web, keeper_count),
     timelines: List.filled(scenario.site_count, Timeline {}),
+    roster: Roster.first(keeper_count),
     progress_at: scenario.plan.incidents.last()?.time else 0,
   }
 
@@ -137,6 +144,7 @@ fn World.run_to_end(edit self) -> Run {
     keeper_count: @setup.keeper_count,
     keepers_in_touch: @count_keepers_in_touch(),
     incidents: @incidents,
+    replacements: @replacements,
     timelines: @timelines,
     inventory: found,
     audit: @audit,
@@ -156,6 +164,7 @@ inline fn World.advance(edit self) {
     }
     :delivery(from, to, message) => if @split_off.has(from) == @split_off.has(to) {
       @step(to, (edit crawler, clock, edit out) => crawler.receive(from, message, clock, edit out))
+      if message is :copies(_, _) { @finish_replacement_if_done() }
     }
     :arrival(fetch) => @serve(fetch)
     :answer(fetch, answer) => @deliver_answer(fetch, answer)
@@ -183,17 +192,44 @@ fn World.add_machine(edit self) {
   started = Crawler.start(id, @setup, Disk.new(id, @setup), @now + clock_offset)
   @machines.push(Machine { crawler: started, clock_offset, up_since: @now })
   @schedule(@rng.below(tick_interval), :tick(id))
+  @tell_roster(id)
+}
+
+fn World.under_way(self) -> Replacement? { @replacements.get(@roster.epoch) }
+
+// Tells a crawler who the keepers are, if it's up. Only its newcomer is told of a replacement.
+fn World.tell_roster(edit self, id: Int) {
+  told = if @under_way() is some(next) and next.newcomer == id {
+    @roster.replacing(next.keeper, id)
+  } else {
+    @roster
+  }
+
+  @step(id, (edit crawler, clock, edit _out) => crawler.on_roster(told, clock))
+}
+
+fn World.finish_replacement_if_done(edit self) {
+  Replacement { keeper, newcomer, .. } = @under_way() else return
+  if not @machines[newcomer].crawler.disk.has_copies() { return }
+  @replacements[@roster.epoch].done_at = @now
+  @roster = @roster.replacing(keeper, newcomer)
+  if @under_way() is some(next) { @tell_roster(next.newcomer) }
 }
 
 fn World.apply(edit self, action: Action) {
   @incidents.push(Incident { time: @now, action })
   match action {
     :join => @add_machine()
+    :replace(keeper) => {
+      @replacements.push(Replacement { keeper, newcomer: @machines.size })
+      @add_machine()
+    }
     :crash(id) => @machines[id].up_since = none
     :restart(id) => {
       edit machine = @machines[id]
       machine.crawler = Crawler.start(id, @setup, machine.crawler.disk, @now + machine.clock_offset)
       machine.up_since = @now
+      @tell_roster(id)
     }
     :split(side) => @split_off = side
     :heal => @split_off = []
@@ -227,15 +263,26 @@ fn World.send(edit self, from: Int, to: Int, take message: Message) {
 }
 
 fn World.count_copies(self, url: Url) -> Int {
-  @keepers().count(keeper => keeper.book(url.site).has(url))
+  @roster.keepers.count(id => @machines[id].book(url.site).has(url))
 }
 
-fn World.keepers(self) -> [Machine] { @machines[..@setup.keeper_count] }
+// A keeper, and the newcomer that's under way to replace it, if there is one.
+fn World.in_place_of(self, keeper: Int) -> List<Int> {
+  if @under_way() is some(next) and next.keeper == keeper {
+    [keeper, next.newcomer]
+  } else {
+    [keeper]
+  }
+}
 
 fn World.count_keepers_in_touch(self) -> Int {
-  up_count = @keepers().count(keeper => keeper.is_up())
-  cut_off = @keepers().count(keeper => keeper.is_up() and @split_off.has(keeper.crawler.id))
-  max(cut_off, up_count - cut_off)
+  max(@count_keepers_up(is_cut_off: true), @count_keepers_up(is_cut_off: false))
+}
+
+fn World.count_keepers_up(self, is_cut_off: Bool) -> Int {
+  @roster.keepers.count(keeper => {
+    @in_place_of(keeper).all(id => @machines[id].is_up() and @split_off.has(id) == is_cut_off)
+  })
 }
 
 fn World.begin_fetch(edit self, fetch: Fetch) {
@@ -308,10 +355,12 @@ fn World.note_takeover(edit self, takeover: Takeover) {
   })
 }
 
-// Each site's book, as the keepers have it between them. A keeper that's down still has its disk.
+// Each site's book, as the keepers and any newcomer that's under way have it between them. One
+// that's down still has its disk.
 fn World.merge_books(self, includes_down: Bool) -> List<Book> {
   var books = List.filled(@web.sites.size, Book.new())
-  for keeper in @keepers() {
+  for id in @roster.keepers.flat_map(keeper => @in_place_of(keeper)) {
+    keeper = @machines[id]
     if not keeper.is_up() and not includes_down { continue }
     for site, replica in keeper.crawler.disk.replicas { books[site].merge(replica.book) }
   }
@@ -322,13 +371,12 @@ fn World.merge_books(self, includes_down: Bool) -> List<Book> {
 // This goes by the keepers' books, and not by the web, so that the audit can find missed pages.
 fn World.is_finished(edit self) -> Bool {
   // A minority's books may have gaps.
-  if not mandate.is_majority(@keepers().map(keeper => keeper.is_up())) { return false }
+  up = @roster.keepers.filter(id => @machines[id].is_up())
+  if 2 * up.size <= @setup.keeper_count { return false }
 
   // Merging the books is slow, so it waits until the work that it last found has been done.
   while @loose_ends.last() is some((site, url)) {
-    if not @keepers().any(keeper => keeper.is_up() and keeper.book(site).is_done(url)) {
-      return false
-    }
+    if not up.any(id => @machines[id].book(site).is_done(url)) { return false }
 
     _ = @loose_ends.pop()
   }

@@ -187,7 +187,7 @@ test "a stuck crawl's report shows each address and each page on any keeper's di
   expect not crawl.is_finished and crawl.audit.breaches == []
 
   var addresses = Set<Text>(), pages = Set<Url>()
-  for keeper in world.keepers() {
+  for keeper in world.machines[..world.setup.keeper_count] {
     for replica in keeper.crawler.disk.replicas {
       for url, progress in replica.book.entries {
         addresses.add(url.name())
@@ -207,7 +207,7 @@ fn Plan.largest_group(self) -> Int {
   var down = Set<Int>(), side = List<Int>(), largest = 0
   for incident in @incidents {
     match incident.action {
-      :join => {}
+      :join | :replace(_) => {}
       :crash(id) => down.add(id)
       :restart(id) => down.swap_remove(id)
       :split(cut_off) => side = cut_off
@@ -663,4 +663,55 @@ test "a crawl isn't called finished on the word of half of the keepers" {
   expect world.is_finished()
   world.apply(:crash(1))
   expect not world.is_finished()
+}
+
+fn Run.done_times(self) -> List<Millis?> { @replacements.map(replacement => replacement.done_at) }
+
+test "a crawl outlives all of its first keepers, whether they're up, down or cut off" {
+  incidents = each(
+    "crash:1@5s replace:1@8s crash:2@15s replace:2@18s crash:3@25s replace:3@28s",
+    "replace:1@3s replace:2@3s replace:3@3s crash:1@9s crash:2@9s crash:3@9s join@10s",
+    "split:1@4s replace:1@5s split:1,2@8s replace:2@9s split:1,2,3@12s replace:3@13s",
+  )
+  crawl = run_with(incidents, each(0..5), busy: 10)
+  expect_complete(crawl)
+  expect crawl.done_times().count(time => time is not none) == 3
+}
+
+test "replacements cost no repeated request and no missed retry delay" {
+  crawl = run_with("replace:1@5s replace:2@5s replace:4@9s replace:3@13s", each(0..20), busy: 30)
+  expect_complete(crawl)
+  expect crawl.audit.unsaved_delays_missed == 0
+  expect crawl.requests().count(request => request.answer is :content(_))
+    == reachable(crawl.web).size
+}
+
+test "a newcomer that's down holds up later replacements, but not the crawl" {
+  crawl = run_with("replace:1@5s replace:2@5s crash:4@{each(5000, 5100, 5240)}ms", each(0..5))
+  expect_complete(crawl)
+  expect crawl.done_times() == [none, none]
+}
+
+test "a newcomer that was down when its turn came carries on when it restarts" {
+  crawl = run_with("replace:1@5s replace:2@5s crash:5@5s restart:5@12s", 1)
+  expect_complete(crawl)
+  expect crawl.done_times() is [some(first), some(second)]
+    and 5000 < first <= 10_000
+    and 12_000 < second <= 17_000
+}
+
+test "only the newcomer is told of a replacement, and who the keepers are is told at a start" {
+  var world = small_world(Faults { loss: 100 })
+  for action in [Action.replace(0), :replace(1), :join, :crash(2), :restart(2)] {
+    world.apply(action)
+  }
+
+  world.run_for(5000)
+  expect world.machines.map(machine => machine.crawler.disk.roster.epoch) == [0, 0, 0, 1, 0, 0]
+
+  world = small_world()
+  for action in [Action.crash(0), :replace(0)] { world.apply(action) }
+  world.run_for(5000)
+  for action in [Action.restart(0), :join] { world.apply(action) }
+  expect world.machines.all(machine => machine.crawler.disk.roster.keepers == [3, 1, 2])
 }
