@@ -13,12 +13,18 @@ const default_incident_count = 4
 
 // Simulates crawlers that hand websites over to each other without flooding them.
 //
-// An INCIDENT is join@TIME, crash:N@TIME, restart:N@TIME, split:N,N@TIME or heal@TIME, where N is
-// a crawler's number and TIME is like 8s. If you give none, some are invented.
+// An INCIDENT is join@TIME, replace:N@TIME, crash:N@TIME, restart:N@TIME, split:N,N@TIME or
+// heal@TIME, where N is a crawler's number and TIME is like 8s. If you give none, some are
+// invented, but never a replacement.
+//
+// The crawlers that start the crawl are its keepers, and it stands still unless most are up and in
+// touch. With replace:N, a newcomer joins, copies from most of them, and becomes a keeper in place
+// of cN. Replacements go one at a time. This crawl outlives two of its three first keepers:
+//   crawl crash:1@5s replace:1@8s crash:2@15s replace:2@18s
 //
 // These are the limits, and a run near them can take minutes:
 //   --sites: 10000
-//   --crawlers, plus any joins that are given: 100
+//   --crawlers, plus any joins and replacements that are given: 100
 //   --incidents: 1000
 //   --sites times --pages times --crawlers: 1000000
 //   a given incident's time: 24h

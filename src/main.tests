@@ -243,6 +243,171 @@ test "an adopted retry delay outlives the crawler that was told, and the one tha
   })
 }
 
+test "a crawl goes on through replacements, which all get done" with scenarios {
+  arguments = each(
+    "crash:1@5s replace:1@8s crash:2@15s replace:2@18s crash:3@25s replace:3@28s",
+    "replace:1@3s replace:2@3s replace:3@3s crash:1@20s crash:2@20s crash:3@20s join@22s",
+    "--crawlers 1 replace:1@5s crash:1@15s",
+    "split:1@4s replace:1@5s heal@15s crash:2@16s",
+  )
+  with_tool(() => {
+    result = run_command(arguments)
+    expect result.exit_code == 0 and result.stdout.starts_with("Inventory: 72 pages\n")
+    expect result.stdout.count(": done at ") == arguments.count("replace:")
+  })
+}
+
+test "a newcomer can't rescue a crawl that has lost half of its keepers" with scenarios {
+  with_tool(() => {
+    result = run_command("--sites 1 --pages 2 crash:1@0s crash:2@0s replace:1@5s")
+    expect result.exit_code == 1
+    expect result.stdout == """
+      Inventory: 0 pages
+
+      Timeline of docs.example, which requires a pause of 2.000s
+
+      Incidents
+        0.000s  c1 crashes
+        0.000s  c2 crashes
+        5.000s  c4 joins to replace c1
+
+      Replacements
+        c4 for c1: not done
+
+      Requests, at 8.403s a column (> takeover, | request, ! retry delay)
+
+      Sites
+        site          pages  requests   pause  shortest gap  owners
+        docs.example      0         0  2.000s             -
+
+      The crawl got stuck, and was given up at 605.000s. The inventory may be incomplete.
+      Too few keepers are up and in touch: 1 of 3, with 2 needed.
+      Every pause was kept, and no page is listed twice.
+
+      """
+  })
+}
+
+test "a place counts for neither side of a split that parts its keeper from its newcomer"
+    with scenarios {
+  with_tool(() => {
+    result = run_command(
+      "--brief --sites 1 --crawlers 5 crash:3@0s split:1,2@0s replace:1@1s replace:6@2s"
+    )
+    expect result.exit_code == 1
+    expect result.stdout == """
+      Incidents
+        0.000s  c3 crashes
+        0.000s  the network cuts off c1, c2
+        1.000s  c6 joins to replace c1
+        2.000s  c7 joins to replace c6
+
+      Replacements
+        c6 for c1: not done
+        c7 for c6: not done
+
+      Requests, at 8.362s a column (> takeover, | request, ! retry delay)
+
+      Sites
+        site          pages  requests   pause  shortest gap  owners
+        docs.example      0         0  2.000s             -
+
+      The crawl got stuck, and was given up at 602.000s. The inventory may be incomplete.
+      Too few keepers are up and in touch: 2 of 5, with 3 needed.
+      Every pause was kept, and no page is listed twice.
+
+      """
+  })
+}
+
+test "a place doesn't count while its newcomer is down" with scenarios {
+  with_tool(() => {
+    result = run_command("--brief --sites 1 --crawlers 1 --loss 100 replace:1@1s crash:2@2s")
+    expect result.exit_code == 1
+    expect result.stdout == """
+      Incidents
+        1.000s  c2 joins to replace c1
+        2.000s  c2 crashes
+
+      Replacements
+        c2 for c1: not done
+
+      Requests, at 8.362s a column (> takeover, | request, ! retry delay)
+        docs.example  c1  >.......................................................................
+
+      Sites
+        site          pages  requests   pause  shortest gap  owners
+        docs.example      0         0  2.000s             -  c1
+
+      The crawl got stuck, and was given up at 602.000s. The inventory may be incomplete.
+      Too few keepers are up and in touch: 0 of 1, with 1 needed.
+      Every pause was kept, and no page is listed twice.
+
+      """
+  })
+}
+
+test "a newcomer that's still waiting for its turn doesn't affect the count" with scenarios {
+  with_tool(() => {
+    result =
+      run_command("--brief --sites 1 --crawlers 1 --loss 100 replace:1@1s replace:2@2s crash:3@3s")
+    expect result.exit_code == 1
+    expect result.stdout == """
+      Incidents
+        1.000s  c2 joins to replace c1
+        2.000s  c3 joins to replace c2
+        3.000s  c3 crashes
+
+      Replacements
+        c2 for c1: not done
+        c3 for c2: not done
+
+      Requests, at 8.376s a column (> takeover, | request, ! retry delay)
+        docs.example  c1  >.......................................................................
+
+      Sites
+        site          pages  requests   pause  shortest gap  owners
+        docs.example      0         0  2.000s             -  c1
+
+      The crawl got stuck, and was given up at 603.000s. The inventory may be incomplete.
+      Enough keepers are up, but no new address was answered for ten minutes.
+      Every pause was kept, and no page is listed twice.
+
+      """
+  })
+}
+
+test "a replacement that comes after the crawl has finished doesn't happen" with scenarios {
+  with_tool(() => {
+    result = run_command("--brief --sites 1 --pages 2 replace:1@1h")
+    expect result.exit_code == 0
+    expect result.stdout == """
+      Requests, at 0.195s a column (> takeover, | request, ! retry delay)
+        docs.example  c3  ........|..........!........................................|..........|
+
+      Sites
+        site          pages  requests   pause  shortest gap  owners
+        docs.example      2         4  2.000s        2.070s  c3
+
+      The crawl finished at 14.000s.
+      Every pause was kept, and no page is listed twice.
+      Of 0 acknowledged links, none was lost.
+
+      """
+  })
+}
+
+test "only a keeper can be replaced, and only once" with scenarios {
+  with_tool(() => {
+    expect run_command("join@2s replace:4@5s")
+      == refusal("the incident at 5.000s replaces a crawler that isn't a keeper")
+    expect run_command("replace:1@9s replace:c1@5s")
+      == refusal("the incident at 9.000s replaces a crawler that isn't a keeper")
+    expect run_command("replace:4@5s")
+      == refusal("the incident at 5.000s names a crawler that hasn't joined")
+  })
+}
+
 test "a breach exits with 3" {
   var run = simulation.run(Scenario { seed: 1, site_count: 1, page_count: 1, plan: Plan.calm(1) })
   expect exit_code(run) == 0
@@ -285,6 +450,7 @@ test "a run that's over a limit is refused, and the message says which" with sce
     expect_refused("--sites 99999999999", "--sites 10000")
     expect_refused("--sites 1000 --pages 334", "--sites --pages --crawlers 1000000")
     expect_refused("--crawlers 99 join@1s join@2s", "--crawlers joins 100")
+    expect_refused("--crawlers 99 join@1s replace:1@2s", "--crawlers joins 100")
     expect_refused("crash:1@1s crash:2@1s restart:1@1000h", "restart:1@1000h 24h")
     expect run_command("--sites 10001") == refusal("--sites can be at most 10000")
   })
@@ -319,6 +485,15 @@ test "the help gives every limit" with scenarios {
   })
 }
 
+test "the help's example of replacements works" with scenarios {
+  with_tool(() => {
+    help = run_command("--help").stdout
+    example = help.lines().first_where(line => line.contains("replace:1@")) else panic("it has one")
+    result = run_command(example.trim().trim_prefix("crawl "))
+    expect result.exit_code == 0 and result.stdout.count(": done at ") == 2
+  })
+}
+
 // Whether the command would go on to simulate this.
 fn is_accepted(arguments: Str) -> Bool {
   _ = choose_plan(cli.parse<Options>("crawl", arguments.words().list())) catch _ { return false }
@@ -337,13 +512,15 @@ test "a size is accepted just when it's within every limit" {
       and F64(site_count) * F64(page_count) * F64(keeper_count) <= 1_000_000.0)
 }
 
+expect is_accepted("--crawlers 98 join@1s replace:1@2s")
+
 test "up to 1000 incidents are invented, whose joins aren't counted as crawlers" {
   count = each(0, 1000, 1001)
   expect is_accepted("--crawlers 100 --incidents {count}") == (count <= 1000)
 }
 
 test "an incident of any kind is accepted just when it's within 24h" {
-  action = each("join", "crash:2", "restart:1", "split:2", "heal")
+  action = each("join", "replace:1", "crash:2", "restart:1", "split:2", "heal")
   (time, is_within) = each(
     ("24h", true),
     ("1d", true),

@@ -2,7 +2,7 @@
 import unicode
 import ./audit { Breach }
 import ./plan { Action }
-import ./simulation { Handover, Request, Run, Timeline }
+import ./simulation { Handover, Replacement, Request, Run, Timeline }
 import ./sites { Millis, Url, site_name }
 
 const chart_width = 72
@@ -26,6 +26,7 @@ pub fn write(run: Run, is_brief: Bool) -> Text {
   }
 
   if not run.incidents.is_empty() { parts.push(list_incidents(run)) }
+  if not run.replacements.is_empty() { parts.push(list_replacements(run)) }
   parts.push(chart(run))
   parts.push(summarize_sites(run))
   parts.push(verdict(run))
@@ -125,6 +126,15 @@ fn describe_action(action: Action, crawler_count: Int) -> Text {
     :split(side) => "the network cuts off {side.map(id => crawler_name(id)).join(", ")}"
     :heal => "the network heals"
   }
+}
+
+fn list_replacements(run: Run) -> Text {
+  section("Replacements", run.replacements.map(next => [describe_replacement(next)]), [])
+}
+
+fn describe_replacement(replacement: Replacement) -> Text {
+  outcome = replacement.done_at.map(time => "done at {seconds(time)}") else "not done"
+  "{crawler_name(replacement.newcomer)} for {crawler_name(replacement.keeper)}: {outcome}"
 }
 
 // Draws a row for each crawler that owned a site, so that a handover shows as a step.

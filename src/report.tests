@@ -82,6 +82,31 @@ test "a full report" {
     """
 }
 
+test "replacements follow the incidents, and their newcomers are numbered along with the joins" {
+  var run = sample()
+  for keeper in [0, 2] {
+    run.incidents.push(Incident { time: 8000, action: :replace(keeper) })
+  }
+
+  run.replacements = [
+    Replacement { keeper: 0, newcomer: 2, done_at: 8412 },
+    Replacement { keeper: 2, newcomer: 3 },
+  ]
+
+  expect write(run, each(false, true)).contains("""
+    Incidents
+      2.400s  c2 joins
+      8.000s  c3 joins to replace c1
+      8.000s  c4 joins to replace c3
+
+    Replacements
+      c3 for c1: done at 8.412s
+      c4 for c3: not done
+
+    Requests
+    """)
+}
+
 test "a breach takes the place of the all-clear" {
   var run = sample()
   for time in [100, 200] { run.audit.on_request(0, 0, time) }
