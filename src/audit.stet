@@ -85,6 +85,15 @@ pub fn Audit.on_acknowledged(edit self, url: Url, term: Term, copies: Int) {
   if term.is_before(earliest) { earliest = term }
 }
 
+// A replacement is done. `count_copies` says how many of the present keepers have a link on disk.
+pub fn Audit.on_replaced(edit self, count_copies: fn(Url) -> Int) {
+  for watch in @watches {
+    for url, _ in watch.acknowledged {
+      if 2 * count_copies(url) <= @keeper_count { @breaches.push(:lost_link(url)) }
+    }
+  }
+}
+
 pub fn Audit.on_takeover(edit self, takeover: Takeover) {
   for url, term in @watches[takeover.site].acknowledged {
     if term.is_before(takeover.term) and not takeover.book.has(url) {

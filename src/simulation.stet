@@ -213,6 +213,7 @@ fn World.finish_replacement_if_done(edit self) {
   if not @machines[newcomer].crawler.disk.has_copies() { return }
   @replacements[@roster.epoch].done_at = @now
   @roster = @roster.replacing(keeper, newcomer)
+  @audit.on_replaced(url => count_copies(url, @roster, @machines))
   if @under_way() is some(next) { @tell_roster(next.newcomer) }
 }
 
@@ -254,7 +255,9 @@ fn World.step(edit self, id: Int, act: fn(edit Crawler, Millis, edit List<Effect
 fn World.send(edit self, from: Int, to: Int, take message: Message) {
   @audit.on_message(from, message)
   if message is :acknowledged(term, batch) {
-    for url in batch.urls { @audit.on_acknowledged(url, term, @count_copies(url)) }
+    for url in batch.urls {
+      @audit.on_acknowledged(url, term, count_copies(url, @roster, @machines))
+    }
   }
 
   // What a crawler says to itself doesn't cross the network.
@@ -262,8 +265,8 @@ fn World.send(edit self, from: Int, to: Int, take message: Message) {
   for delay in delays { @schedule(delay, :delivery(from, to, message)) }
 }
 
-fn World.count_copies(self, url: Url) -> Int {
-  @roster.keepers.count(id => @machines[id].book(url.site).has(url))
+fn count_copies(url: Url, roster: Roster, machines: [Machine]) -> Int {
+  roster.keepers.count(id => machines[id].book(url.site).has(url))
 }
 
 // A keeper, and the newcomer that's under way to replace it, if there is one.

@@ -1,5 +1,5 @@
 import ./helpers { reachable }
-import ./keeper { Save }
+import ./keeper { Promise, Save }
 import ./messages { Batch }
 import ./peers
 import ./report
@@ -323,12 +323,16 @@ fn World.force(edit self, id: Int, effect: Effect) {
 const rogue = Term { number: 1, crawler: 0 }
 const link = Url { site: 0, path: 1 }
 
-// Has `keepers` save the link for the rogue, with no wait.
-fn World.force_save(edit self, keepers: [Int], round: Int) {
+fn save_of_link(round: Int) -> Save {
   var changes = Book.new()
   changes.note(link, :waiting)
+  Save { round, changes, wait: 0 }
+}
+
+// Has `keepers` save the link for the rogue, with no wait.
+fn World.force_save(edit self, keepers: [Int], round: Int) {
   for keeper in keepers {
-    @force(0, :send(keeper, :ask(0, rogue, :save(Save { round, changes, wait: 0 }))))
+    @force(0, :send(keeper, :ask(0, rogue, :save(save_of_link(round)))))
   }
 
   @run_for(100)
@@ -714,4 +718,74 @@ test "only the newcomer is told of a replacement, and who the keepers are is tol
   world.run_for(5000)
   for action in [Action.restart(0), :join] { world.apply(action) }
   expect world.machines.all(machine => machine.crawler.disk.roster.keepers == [3, 1, 2])
+}
+
+test "the audit sees a replacement that leaves an acknowledged link with too few keepers" {
+  var world = small_world()
+  world.force_save([0, 1], 1)
+  world.force_acknowledgment()
+  world.apply(:replace(0))
+  empty = Message.copies(1, [Promise { book: Book.new(), wait: 0 }])
+  for keeper in [1, 2] { world.force(keeper, :send(3, empty)) }
+  world.run_for(100)
+  expect world.roster.keepers == [3, 1, 2] and world.audit.breaches == [:lost_link(link)]
+}
+
+test "the audit doesn't count a replaced keeper's copy" {
+  var world = small_world()
+  world.apply(:split([0]))
+  world.apply(:replace(0))
+  world.run_for(1000)
+  world.force_save([0], 1)
+  renewed = Term { ..rogue, epoch: 1 }
+  world.force(1, :send(1, :ask(0, renewed, :save(save_of_link(1)))))
+  world.run_for(100)
+  expect world.machines.map(machine => machine.book(0).has(link)) == [true, true, false, false]
+  world.force_acknowledgment()
+  expect world.audit.breaches == [:lost_link(link)]
+}
+
+// The old keeper and one other are a majority of the old keepers, but not of the new ones.
+test "a save from before a replacement can't get a majority after it, however late it arrives" {
+  var world = small_world()
+  world.apply(:split([0]))
+  world.apply(:replace(0))
+  world.run_for(1000)
+  expect world.roster.keepers == [3, 1, 2]
+  for keeper in 0..3 {
+    world.force(keeper, :send(keeper, :ask(0, rogue, :save(save_of_link(1)))))
+  }
+
+  world.run_for(100)
+  expect world.machines.map(machine => machine.book(0).has(link)) == [true, false, false, false]
+}
+
+test "a link that only the old keeper and one other saved reaches the newcomer" {
+  var world = small_world()
+  world.force_save([0, 1], 1)
+  world.apply(:crash(each(0..3)))
+  world.apply(:replace(0))
+  world.run_for(1000)
+  expect world.roster.keepers == [3, 1, 2] and world.machines[3].book(0).has(link)
+}
+
+test "the lists come from a newcomer that's under way, and never from a replaced keeper" {
+  outcome = each(Outcome.all)
+  var world = small_world()
+  world.apply(:split([0]))
+  world.apply(:replace(0))
+  world.run_for(1000)
+  world.force_save([0], 1)
+
+  // Crawler 4 gets one keeper's copies, with a link that nobody else has.
+  other_link = Url { site: 0, path: 2 }
+  var book = Book.new()
+  book.note(other_link, :waiting)
+  world.apply(:replace(1))
+  world.force(1, :send(4, :copies(2, [Promise { book, wait: 0 }])))
+  world.run_for(60)
+
+  world.outcome = outcome
+  crawl = world.run_to_end()
+  expect crawl.done_times() is [some(_), none] and crawl.inventory.unsettled == [other_link]
 }
