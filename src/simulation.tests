@@ -202,12 +202,25 @@ test "a stuck crawl's report shows each address and each page on any keeper's di
   expect Set.of(crawl.inventory.pages.map(page => page.url)) == pages
 }
 
-// The most keepers that the incidents leave up and in touch, found by trying every set of them.
-fn Plan.largest_group(self) -> Int {
+// The most keepers that are up and in touch at `time`, and with each of `others`. It tries every
+// set of them.
+fn Run.largest_group(self, time: Millis, others: [Int] = []) -> Int {
   var down = Set<Int>(), side = List<Int>(), largest = 0
-  for incident in @incidents {
+  var places = List.filled_by(@keeper_count, id => copy [id][..])
+  var crawler_count = @keeper_count, turn = 0, is_waiting = false
+  for incident in @incidents.filter(incident => incident.time <= time) {
     match incident.action {
-      :join | :replace(_) => {}
+      :join => crawler_count += 1
+      :replace(keeper) => {
+        is_done = @replacements[turn].done_at is some(done_at) and done_at <= time
+        if not is_waiting and places.find([keeper]) is some(place) {
+          places[place] = if is_done { [crawler_count] } else { [keeper, crawler_count] }
+        }
+
+        is_waiting = not is_done
+        turn += 1
+        crawler_count += 1
+      }
       :crash(id) => down.add(id)
       :restart(id) => down.swap_remove(id)
       :split(cut_off) => side = cut_off
@@ -215,11 +228,11 @@ fn Plan.largest_group(self) -> Int {
     }
   }
 
-  keepers = List.filled_by(@keeper_count, id => id)
   for bits in 0..(1 << @keeper_count) {
-    group = keepers.filter(id => (bits >> id) % 2 == 1)
+    chosen = List.filled_by(@keeper_count, at => at).filter(at => (bits >> at) % 2 == 1)
+    group = chosen.flat_map(at => places[at]) + others
     if group.all(a => not down.has(a) and group.all(b => side.has(a) == side.has(b))) {
-      largest = max(largest, group.size)
+      largest = max(largest, chosen.size)
     }
   }
 
@@ -237,7 +250,7 @@ test "a stuck crawl blames the keepers just when no majority of them is up and i
   crawl =
     run(Scenario { seed: 1, site_count: 1, page_count: 1, plan, faults: Faults { loss: 100 } })
 
-  group = plan.largest_group()
+  group = crawl.largest_group(crawl.ended_at)
   needed = (keeper_count + 1).ceil_div(2)
   reason: Text = if group < needed {
     "Too few keepers are up and in touch: {group} of {keeper_count}, with {needed} needed."
@@ -788,4 +801,73 @@ test "the lists come from a newcomer that's under way, and never from a replaced
   world.outcome = outcome
   crawl = world.run_to_end()
   expect crawl.done_times() is [some(_), none] and crawl.inventory.unsettled == [other_link]
+}
+
+// Replacements among other incidents, many so close together that they interrupt one. Nothing is
+// repaired afterwards.
+fn draw_turnover(edit rng: Rng) -> Plan {
+  keeper_count = rng.between(1, 5)
+  var plan = Plan.calm(keeper_count), now = rng.below(4000)
+  for _ in 0..rng.between(2, 40) {
+    crawler_count = keeper_count + plan.incidents.count(incident => incident.action.adds_crawler())
+    crawlers = List.filled_by(crawler_count, id => id)
+    id = if rng.chance(0.3) { crawler_count - 1 } else { rng.below(crawler_count) }
+    action: Action = match rng.below(16) {
+      0 => :join
+      1..=4 => :replace(id)
+      5..=6 => :crash(id)
+      7..=11 => :restart(id)
+      12..=13 => :split(rng.sample(crawlers, rng.between(1, crawler_count)))
+      else => :heal
+    }
+
+    time = now + rng.below(if rng.chance(0.6) { 700 } else { 7000 })
+    plan = Plan.of(keeper_count, plan.incidents + [Incident { time, action }]) catch _ { continue }
+    now = time
+  }
+
+  plan
+}
+
+test "no mix of replacements and faults breaks a rule, or stops a crawl that has most keepers" {
+  set_time_limit(120s)
+  seed = each(0..150)
+  var rng = random.new(seed)
+  plan = draw_turnover(edit rng)
+  faults = Faults { loss: rng.below(40), repeats: rng.below(30), late: rng.below(40) }
+  crawl = run(Scenario { seed, site_count: 4, page_count: 15, plan, faults, busy: rng.below(30) })
+
+  group = crawl.largest_group(crawl.ended_at)
+  expect crawl.audit.breaches == [] and crawl.keepers_in_touch == group
+  if crawl.is_finished or 2 * group > plan.keeper_count { expect_complete(crawl) }
+}
+
+// Each site is always busy, so the crawl outlasts its incidents.
+test "on a faultless network, a newcomer that's with most keepers is done within five seconds" {
+  set_time_limit(120s)
+  seed = each(0..150)
+  var rng = random.new(seed)
+  plan = draw_turnover(edit rng)
+  var world = World.start(Scenario { seed, site_count: 2, page_count: 1, plan, busy: 100 })
+  world.run_for((plan.incidents.last()?.time else 0) + 60_000)
+  world.outcome = :stuck
+  crawl = world.run_to_end()
+  expect crawl.audit.breaches == []
+
+  times = plan.incidents.map(incident => incident.time)
+  var turn_at: Millis? = 0
+  for index, incident in plan.incidents.filter(incident => incident.action is :replace(_)) {
+    Replacement { newcomer, done_at, .. } = crawl.replacements[index]
+    previous = replace(edit turn_at, done_at)
+    expect done_at is none
+      or (previous is some(time) and max(time, incident.time) < (done_at else 0))
+    start = max(incident.time, previous else continue)
+
+    for from in [start] + times.filter(time => time > start) {
+      moments = [from] + times.filter(time => from < time <= from + 5000)
+      if moments.all(time => 2 * crawl.largest_group(time, [newcomer]) > plan.keeper_count) {
+        expect done_at is some(time) and time <= from + 5000
+      }
+    }
+  }
 }
