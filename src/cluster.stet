@@ -1,6 +1,6 @@
 // The rules, proved of whole crawlers, in every history.
 //
-// The command doesn't use this module, but a Cluster runs the same Crawler, by the same four calls,
+// The command doesn't use this module, but a Cluster runs the same Crawler, by the same five calls,
 // and adds no logic of its own. Each method is one thing that can happen. They can be called in any
 // order, and the type's claim holds throughout, so the theorems below cover every history:
 // - A message stays in the log for good, so it may arrive late, many times or never.
@@ -8,14 +8,16 @@
 // - Each clock has its own offset, and runs at the true rate. Times here are true ones.
 // - A request reaches its site within `request_timeout`. One that's lost could only widen a gap.
 //
-// The two parts have the argument. Read cluster_pledges.stet for why a takeover is safe.
-part cluster_invariants, cluster_pledges
+// The parts have the argument. Read cluster_pledges.stet for why a takeover is safe, and then
+// cluster_rosters.stet for why a replacement is.
+part cluster_invariants, cluster_pledges, cluster_rosters
 
 import ./crawler { Crawler, Disk, Input, Setup }
 import ./fact { Fact }
 import ./gate { Term }
 import ./mandate { request_timeout }
 import ./messages { Effect }
+import ./roster { Roster }
 import ./sites { Answer, Millis, Url }
 import ./tenure { Tenure }
 
@@ -29,6 +31,7 @@ data Entry { node: Int, time: Millis, effect: Effect, delay: Delay }
 data State {
   setup: Setup,
   nodes: List<Node>,
+  rosters: List<Roster>,  // There's one for each epoch that has begun.
   log: List<Entry> = [],
   answered: Set<Int> = Set(),  // The positions in the log of the requests that have ended.
   now: Millis = 0,
@@ -36,6 +39,7 @@ data State {
 
 pub type Cluster { state: State }
   claim @state.is_sound()
+  claim @state.keeps_places_apart()
 
   // A pledge that most keepers vouch for stays that way.
   claim every method {
@@ -59,8 +63,13 @@ pub proof fn requests_stay_apart(cluster: Cluster, site: Int, a: Int, b: Int) {
 pub proof fn acknowledged_links_survive(cluster: Cluster, at: Int, term: Term, url: Url) {
   require 0 <= at < cluster.state.log.size, cluster.state.log[at].acknowledges(term, url)
 
-  // Most keepers have it on disk.
+  // Most of the present keepers have it on disk, and none of them is counted twice.
   claim is_most(cluster.state.copies(url))
+  claim every place in 0..cluster.state.setup.keeper_count {
+    every other in 0..place {
+      cluster.state.present_keeper(other) != cluster.state.present_keeper(place)
+    }
+  }
 
   // Every later owner of its site took over with it, and still has it.
   claim every entry in cluster.state.log {
@@ -81,6 +90,14 @@ pub proof fn acknowledged_links_survive(cluster: Cluster, at: Int, term: Term, u
 
   state = cluster.state
   pledge = Pledge { site: url.site, term, fact: :link(url) }
+  prove is_most(state.vouchers(pledge))
+  prove every place, vouches in state.vouchers(pledge) {
+    if vouches { state.vouches(state.present_keeper(place), pledge) }
+  } by {
+    heirs_vouch(state, pledge, state.rosters.size - 1, place)
+    heirs_vouch(state, pledge, state.rosters.size - 2, place)
+  }
+
   most_of_more(state.vouchers(pledge), state.copies(url))
   not_both(state, pledge)
 
@@ -128,10 +145,18 @@ spec fn Entry.acknowledges(self, term: Term, url: Url) -> Bool {
   @effect is :send(_, :acknowledged(owner, batch)) and owner == term and batch.urls.has(url)
 }
 
-// For each keeper, whether its disk has the link.
+// A newcomer has the place from the moment that its replacement is done.
+spec fn State.present_keeper(self, place: Int) -> Int {
+  latest = @rosters.size - 1
+  is_under_way = latest > 0 and not @has_copies(@keeper(latest, place))
+  @keeper(if is_under_way { latest - 1 } else { latest }, place)
+}
+
+// For each of the present keepers, whether its disk has the link.
 spec fn State.copies(self, url: Url) -> [Bool] {
-  range_list(0, @setup.keeper_count).map(keeper => {
-    keeper < @nodes.size
+  range_list(0, @setup.keeper_count).map(place => {
+    keeper = @present_keeper(place)
+    0 <= keeper < @nodes.size
       and @nodes[keeper].crawler.disk.replicas.get(url.site) is some(replica)
       and replica.book.has(url)
   })
@@ -156,7 +181,7 @@ pub fn Cluster.new(setup: Setup, offsets: [Millis]) -> Cluster {
     }
   })
 
-  Cluster { state: State { setup, nodes } }
+  Cluster { state: State { setup, nodes, rosters: [Roster.first(setup.keeper_count)] } }
 }
 
 pub fn Cluster.wait(edit self, length: Size) { @state.now += length }
@@ -168,6 +193,23 @@ pub fn Cluster.restart(edit self, id: Int) {
 
   // To the proof, this is a tick that lets go of every site.
   proof step_keeps_rules(old @state, @state, id, :tick)
+}
+
+// A replacement gets under way. The one before must be done, and the newcomer must have no copies.
+pub fn Cluster.replace(edit self, keeper: Int, newcomer: Int) {
+  latest = @state.rosters[@state.rosters.size - 1]
+  is_done = latest.keepers.all(id => @state.has_copies(id))
+  if not is_done or @state.nodes[newcomer].crawler.disk.copied_from.has(true) { return }
+  @state.rosters.push(latest.replacing(keeper, newcomer))
+  proof replacing_keeps_rules(old @state, @state, newcomer)
+}
+
+// A crawler is told of a roster from outside. Here that can be any crawler, and any roster so far.
+pub fn Cluster.tell(edit self, id: Int, epoch: Int) {
+  clock = @state.clock(id)
+  roster = @state.rosters[epoch]
+  @state.nodes[id].crawler.on_roster(roster, clock)
+  proof step_keeps_rules(old @state, @state, id, :message(id, :roster(roster)))
 }
 
 // A tick sends a site at most one request, so one `delay` is enough to cover every history.
@@ -200,6 +242,10 @@ pub fn Cluster.answer(edit self, at: Int, answer: Answer) {
   @state.answered.add(at)
   @state.nodes[entry.node].crawler.on_answer(url.site, term, answer, clock)
   proof step_keeps_rules(old @state, @state, entry.node, :answer(url.site, term, answer))
+}
+
+fn State.has_copies(self, id: Int) -> Bool {
+  0 <= id < @nodes.size and @nodes[id].crawler.disk.has_copies()
 }
 
 fn State.clock(self, id: Int) -> Millis { @now + @nodes[id].offset }

@@ -91,3 +91,41 @@ test "a saved retry delay holds the next owner back, and no longer than it has t
   others = everyone.filter(id => id != cluster.state.log[first].node)
   expect cluster.gap(first, cluster.run_to_request(others, 0)) == 8000
 }
+
+// One keeper of two sites, and two crawlers that can take its place.
+fn one_keeper() -> Cluster {
+  Cluster.new(Setup { pauses: [3000, 3000], keeper_count: 1 }, [0, 70_000, 5])
+}
+
+// Has `newcomer` replace `keeper`, with nobody else running, and returns as soon as that's done.
+fn Cluster.run_replacement(edit self, keeper: Int, newcomer: Int) {
+  @replace(keeper, newcomer)
+  @tell(newcomer, @state.rosters.size - 1)
+  _ = @run_to([keeper, newcomer], 0, effect => effect is :send(_, :copies(_, _)))
+  expect @state.has_copies(newcomer)
+}
+
+test "a replacement begins only when the one before is done, and only with a crawler that's new" {
+  var cluster = one_keeper()
+  cluster.replace(0, 0)
+  cluster.replace(0, 1)
+  cluster.replace(1, 2)
+  expect cluster.state.rosters.map(roster => roster.keepers) == [[0], [1]]
+}
+
+test "a link and a retry delay outlive their keeper and its newcomer, with no needless wait" {
+  var cluster = one_keeper()
+  link = Url { site: 1, path: 7 }
+  home = cluster.run_to_request([0], 0)
+  cluster.answer(home, :content(:page([link, Url { site: 0, path: 1 }])))
+  _ = cluster.run_to([0], 0, effect => effect is :send(_, :acknowledged(_, _)))
+  first = cluster.run_to_request([0], 0)
+  cluster.answer(first, :busy(8000))
+  _ = cluster.run_to([0], 0, effect => effect is :send(_, :reply(0, _, :saved(_))))
+
+  cluster.run_replacement(0, 1)
+  cluster.run_replacement(1, 2)
+  takeover = cluster.run_to([2], 0, effect => effect is :took_over(it) and it.site == 1)
+  expect cluster.state.log[takeover].effect is :took_over(it) and it.book.has(link)
+  expect cluster.gap(first, cluster.run_to_request([2], 0)) == 8000
+}

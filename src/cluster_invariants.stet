@@ -8,6 +8,7 @@ spec fn State.is_sound(self) -> Bool {
 // One crawler takes one step. This is all that the lemmas know of a Cluster's methods.
 spec fn State.follows(self, before: State, id: Int, input: Input) -> Bool {
   identical(@setup, before.setup)
+    and identical(@rosters, before.rosters)
     and @now == before.now
     and 0 <= id < @nodes.size == before.nodes.size
     and (every other, node in @nodes {
@@ -37,6 +38,8 @@ spec fn State.follows(self, before: State, id: Int, input: Input) -> Bool {
 spec fn State.has_source(self, before: State, input: Input) -> Bool {
   match input {
     :tick => identical(@answered, before.answered)
+    :message(_, :roster(roster)) =>
+      identical(@answered, before.answered) and before.has_roster(roster)
     :message(sender, message) => identical(@answered, before.answered) and any entry in before.log {
       entry.node == sender and entry.effect is :send(_, sent) and identical(sent, message)
     }
@@ -87,7 +90,8 @@ spec fn State.has_begun(self, term: Term) -> Bool {
 
 spec fn State.is_orderly(self) -> Bool {
   @is_set_up()
-    and (every at in 0..@log.size { @is_plausible(at) and @is_paced(at) })
+    and @has_succession()
+    and (every at in 0..@log.size { @is_plausible(at) and @is_paced(at) and @fits_rosters(at) })
     and every later in 0..@log.size {
       every earlier in 0..later { @is_in_turn(earlier, later) }
     }
@@ -167,6 +171,11 @@ proof fn stays_orderly(before: State, after: State, id: Int, input: Input) {
 
   prove every at in 0..after.log.size { after.is_plausible(at) } by {
     stays_plausible(before, after, id, input, at)
+  }
+
+  succession_stays(before, after, id, input)
+  prove every at in 0..after.log.size { after.fits_rosters(at) } by {
+    still_fits_rosters(before, after, id, input, at)
   }
 
   prove every at in 0..after.log.size { after.is_paced(at) } by {

@@ -3,7 +3,7 @@
 // Take any pledge. A keeper that has its fact, and has never left it out of a promise to a later
 // term, vouches for it, and always will. The pledge's owner relies on it only once most keepers
 // vouch. A later owner can be elected without the fact only if most keepers left it out. No keeper
-// does both, so those can't both happen.
+// does both, so those can't both happen. The keepers here are those of the pledge's own epoch.
 part of cluster
 
 // That every owner of a site after `term` will know `fact`. Its time is a true one.
@@ -23,11 +23,17 @@ spec fn State.keeps(self, keeper: Int, pledge: Pledge) -> Bool {
     and @nodes[keeper].crawler.disk.replicas[pledge.site].keeps(@fact_at(keeper, pledge))
 }
 
+// The copies for a later epoch's newcomer are like a promise to a later term.
 spec fn Entry.withholds(self, pledge: Pledge) -> Bool {
-  @effect is :send(_, :reply(site, term, :promised(promise)))
-    and site == pledge.site
-    and pledge.term.is_before(term)
-    and not pledge.fact.is_in(promise.book, @time + promise.wait)
+  match @effect {
+    :send(_, :reply(site, term, :promised(promise))) => site == pledge.site
+      and pledge.term.is_before(term)
+      and not pledge.fact.is_in(promise.book, @time + promise.wait)
+    :send(_, :copies(epoch, copies)) => pledge.term.epoch < epoch
+      and not (copies.get(pledge.site) is some(promise)
+        and pledge.fact.is_in(promise.book, @time + promise.wait))
+    else => false
+  }
 }
 
 spec fn State.has_withheld(self, keeper: Int, pledge: Pledge) -> Bool {
@@ -35,21 +41,22 @@ spec fn State.has_withheld(self, keeper: Int, pledge: Pledge) -> Bool {
 }
 
 spec fn State.vouches(self, keeper: Int, pledge: Pledge) -> Bool {
-  @keeps(keeper, pledge) and not @has_withheld(keeper, pledge)
+  @has_copies(keeper) and @keeps(keeper, pledge) and not @has_withheld(keeper, pledge)
 }
 
 spec fn State.vouchers(self, pledge: Pledge) -> [Bool] {
   claim result.size == @setup.keeper_count
-  claim every keeper, vote in result { vote == @vouches(keeper, pledge) }
+  claim every place, vote in result { vote == @vouches(@keeper(pledge.term.epoch, place), pledge) }
 
-  range_list(0, @setup.keeper_count).map(keeper => @vouches(keeper, pledge))
+  range_list(0, @setup.keeper_count)
+    .map(place => @vouches(@keeper(pledge.term.epoch, place), pledge))
 }
 
-spec fn State.withholders(self, pledge: Pledge) -> [Bool] {
+spec fn State.withholders(self, epoch: Int, pledge: Pledge) -> [Bool] {
   claim result.size == @setup.keeper_count
-  claim every keeper, vote in result { vote == @has_withheld(keeper, pledge) }
+  claim every place, vote in result { vote == @has_withheld(@keeper(epoch, place), pledge) }
 
-  range_list(0, @setup.keeper_count).map(keeper => @has_withheld(keeper, pledge))
+  range_list(0, @setup.keeper_count).map(place => @has_withheld(@keeper(epoch, place), pledge))
 }
 
 spec fn is_most(votes: [Bool]) -> Bool { 2 * votes.count(vote => vote) > votes.size }
@@ -86,6 +93,7 @@ spec fn Entry.owner(self) -> (Int, Term)? {
 
 spec fn State.honors(self, pledge: Pledge) -> Bool {
   @is_backed(pledge)
+    and @is_handed_down(pledge)
     and (every at in 0..@log.size { @is_accounted_for(at, pledge) })
     and every term: Term { @is_informed(term, pledge) }
 }
@@ -96,8 +104,8 @@ spec fn State.is_backed(self, pledge: Pledge) -> Bool {
   fact = @fact_at(pledge.term.crawler, pledge)
   (if owner.relies_on(fact) { is_most(@vouchers(pledge)) })
     and if owner.is_saving(fact) {
-      (every keeper, has_saved in owner.mandate.saved_by {
-        if has_saved { @vouches(keeper, pledge) }
+      (every place, has_saved in owner.mandate.saved_by {
+        if has_saved { @vouches(@keeper(pledge.term.epoch, place), pledge) }
       })
         and every entry in @log {
           if entry.tenure() == (pledge.site, pledge.term) and entry.round() == owner.mandate.round {
@@ -120,8 +128,8 @@ spec fn State.carries(self, entry: Entry, pledge: Pledge) -> Bool {
 spec fn State.is_informed(self, term: Term, pledge: Pledge) -> Bool {
   owner = @owner(pledge.site, term) else return true
   if pledge.term.is_before(term) and not owner.knows(@fact_at(term.crawler, pledge)) {
-    every keeper, has_promised in owner.mandate.promised_by {
-      if has_promised { @has_withheld(keeper, pledge) }
+    every place, has_promised in owner.mandate.promised_by {
+      if has_promised { @has_withheld(@keeper(term.epoch, place), pledge) }
     }
   }
 }
@@ -130,7 +138,7 @@ spec fn State.is_accounted_for(self, at: Int, pledge: Pledge) -> Bool {
   require 0 <= at < @log.size
 
   (if @stakes(@log[at], pledge) { is_most(@vouchers(pledge)) })
-    and if @log[at].defies(pledge) { is_most(@withholders(pledge)) }
+    and if @log[at].defies(pledge) { is_most(@withholders(pledge.term.epoch, pledge)) }
 }
 
 // A later owner's request is sent only after an earlier owner's has arrived, and its pause is over.
@@ -157,22 +165,24 @@ proof fn takeover_waits(state: State, a: Int, b: Int) {
 
 // Any two majorities share a keeper.
 proof fn not_both(state: State, pledge: Pledge) {
-  claim not (is_most(state.vouchers(pledge)) and is_most(state.withholders(pledge)))
+  claim not (is_most(state.vouchers(pledge))
+    and is_most(state.withholders(pledge.term.epoch, pledge)))
 }
 
 proof fn elected_in_ignorance(state: State, term: Term, pledge: Pledge) {
-  require state.is_set_up(), state.is_informed(term, pledge)
+  require state.is_orderly(), state.is_handed_down(pledge), state.is_informed(term, pledge)
   claim if state.owner(pledge.site, term) is some(owner)
       and owner.mandate.is_elected()
       and pledge.term.is_before(term)
       and not owner.knows(state.fact_at(term.crawler, pledge)) {
-    is_most(state.withholders(pledge))
+    is_most(state.withholders(pledge.term.epoch, pledge))
   }
 
   if state.owner(pledge.site, term) is some(owner)
       and pledge.term.is_before(term)
       and not owner.knows(state.fact_at(term.crawler, pledge)) {
-    most_of_more(owner.mandate.promised_by, state.withholders(pledge))
+    most_of_more(owner.mandate.promised_by, state.withholders(term.epoch, pledge))
+    withheld_all_along(state, pledge, term.epoch)
   }
 }
 
@@ -189,7 +199,9 @@ proof fn step_honors(before: State, after: State, id: Int, input: Input, pledge:
   require before.is_orderly(), after.follows(before, id, input), before.honors(pledge)
   claim after.honors(pledge)
 
+  stays_orderly(before, after, id, input)
   stays_backed(before, after, id, input, pledge)
+  stays_handed_down(before, after, id, input, pledge)
   prove every term: Term { after.is_informed(term, pledge) } by {
     stays_informed(before, after, id, input, pledge, term)
   }
@@ -209,10 +221,17 @@ proof fn keepers_stand_by(before: State, after: State, id: Int, input: Input, pl
     if before.vouches(keeper, pledge) { after.vouches(keeper, pledge) }
   }
 
-  claim if is_most(before.vouchers(pledge)) { is_most(after.vouchers(pledge)) }
+  claim if is_most(before.vouchers(pledge)) { is_most(after.vouchers(pledge)) } by {
+    most_of_more(before.vouchers(pledge), after.vouchers(pledge))
+  }
 
-  claim if is_most(before.withholders(pledge)) { is_most(after.withholders(pledge)) } by {
-    most_of_more(before.withholders(pledge), after.withholders(pledge))
+  claim if is_most(before.withholders(pledge.term.epoch, pledge)) {
+    is_most(after.withholders(pledge.term.epoch, pledge))
+  } by {
+    most_of_more(
+      before.withholders(pledge.term.epoch, pledge),
+      after.withholders(pledge.term.epoch, pledge),
+    )
   }
 }
 
@@ -226,8 +245,10 @@ proof fn stays_backed(before: State, after: State, id: Int, input: Input, pledge
     if before.owner(pledge.site, pledge.term) is some(was)
         and was.is_saving(fact)
         and was.mandate.round == owner.mandate.round {
-      prove every keeper, has_saved in owner.mandate.saved_by {
-        if has_saved { after.vouches(keeper, pledge) }
+      prove every place, has_saved in owner.mandate.saved_by {
+        if has_saved {
+          after.vouches(after.keeper(pledge.term.epoch, place), pledge)
+        }
       }
 
       most_of_more(owner.mandate.saved_by, after.vouchers(pledge))
@@ -235,8 +256,10 @@ proof fn stays_backed(before: State, after: State, id: Int, input: Input, pledge
 
     prove if owner.relies_on(fact) { is_most(after.vouchers(pledge)) }
     prove if owner.is_saving(fact) {
-      every keeper, has_saved in owner.mandate.saved_by {
-        if has_saved { after.vouches(keeper, pledge) }
+      every place, has_saved in owner.mandate.saved_by {
+        if has_saved {
+          after.vouches(after.keeper(pledge.term.epoch, place), pledge)
+        }
       }
     }
 
@@ -273,6 +296,7 @@ proof fn stays_accounted_for(
   at: Int,
 ) {
   require before.is_orderly(), after.follows(before, id, input), before.honors(pledge)
+  require after.is_orderly(), after.is_handed_down(pledge)
   require after.is_backed(pledge), every term: Term { after.is_informed(term, pledge) }
   require 0 <= at < after.log.size
   claim after.is_accounted_for(at, pledge)

@@ -4,6 +4,7 @@
 // The claims' vocabulary is in src/crawler_terms.stet.
 part crawler_terms
 
+import ./fact { Fact }
 import ./gate { Term }
 import ./keeper { Promise, Replica, Reply }
 import ./mandate
@@ -44,6 +45,24 @@ pub fn Disk.has_copies(self) -> Bool { mandate.is_majority(@copied_from) }
 // every owner, with nobody left to tell them who the keepers are.
 fn Disk.answers_in(self, epoch: Int) -> Bool { epoch == @roster.epoch and @has_copies() }
 
+fn Disk.hand_over(self, now: Millis) -> List<Promise> {
+  claim @is_all_in(result, now)
+
+  @replicas.map(replica => replica.hand_over(now))
+}
+
+fn Disk.inherit(edit self, copies: [Promise], now: Millis) {
+  claim identical(self, Disk { ..old self, replicas: @replicas })
+  claim @follows(old self) and @has_all_of(copies, now)
+
+  for site, promise in copies {
+    invariant identical(self, Disk { ..old self, replicas: @replicas })
+    invariant @follows(old self) and @has_all_of(copies[..site], now)
+
+    @replicas[site].inherit(promise, now)
+  }
+}
+
 fn Disk.delays_left(self, now: Millis) -> Map<Int, Millis> {
   var delays = Map<Int, Millis>()
   for site, end in @retry_at {
@@ -63,8 +82,10 @@ pub type Crawler {
   next_heartbeat: Millis,
 }
   claim every site, tenure in @tenures { is_own(tenure, site, @id, @setup, @disk.term_number) }
+  claim @disk.roster.keepers.size == @setup.keeper_count
 
 pub fn Crawler.start(id: Int, setup: Setup, take disk: Disk, now: Millis) -> Crawler {
+  require disk.roster.keepers.size == setup.keeper_count
   claim result.id == id and identical(result.setup, setup) and identical(result.disk, disk)
   claim result.tenures.is_empty()
 
@@ -215,24 +236,37 @@ fn Crawler.ask_for_copies(self, edit out: List<Effect>) {
 // A keeper gives its copies only once it has left the earlier epochs, so they have all that it will
 // ever save in those. And whatever most keepers save, one of any other majority has.
 fn Crawler.on_copies(edit self, keeper: Int, epoch: Int, copies: [Promise], now: Millis) {
+  claim @follows(old self, :message(keeper, :copies(epoch, copies)), now)
+
   if not @is_newcomer() or epoch != @disk.roster.epoch { return }
   place = @disk.roster.predecessors.find(keeper) else return
-  for site, promise in copies { @disk.replicas[site].inherit(promise, now) }
+  @disk.inherit(copies, now)
   @disk.copied_from[place] = true
 }
 
 // Takes up a roster, from a peer or from outside, unless it already has that one or a later one.
 // This is all that a newcomer has to be told.
 pub fn Crawler.on_roster(edit self, roster: Roster, now: Millis) {
+  require roster.keepers.size == @setup.keeper_count
+  claim every sender: Int { @follows(old self, :message(sender, :roster(roster)), now) }
+
   if roster.epoch <= @disk.roster.epoch { return }
   @disk.roster = roster
   @peers.meet(roster)
   if @is_newcomer() { @disk.replicas.grow_to(@setup.pauses.size, Replica.new()) }
-  for site in @tenures.keys() { @renew_if_outdated(site, now) }
+
+  spec told = self
+  for site in @tenures.keys() {
+    invariant @only_renews(told)
+
+    @renew_if_outdated(site, now)
+  }
 }
 
 // A term ends with its epoch. An owner that has a request under way first waits for the answer.
 fn Crawler.renew_if_outdated(edit self, site: Int, now: Millis) {
+  claim @only_renews(old self)
+
   edit tenure = @tenures.get(site) else return
   if tenure.term.epoch == @disk.roster.epoch or tenure.mandate.is_requesting { return }
   @disk.term_number += 1
@@ -258,8 +292,9 @@ pub fn Crawler.receive(
     }
     :roster(roster) => @on_roster(roster, now)
     :ask_for_copies(epoch) => {
-      if not @disk.answers_in(epoch) { return }
-      out.push(:send(sender, :copies(epoch, @disk.replicas.map(replica => replica.hand_over(now)))))
+      if @disk.answers_in(epoch) {
+        out.push(:send(sender, :copies(epoch, @disk.hand_over(now))))
+      }
     }
     :copies(epoch, copies) => @on_copies(sender, epoch, copies, now)
     :ask(site, term, ask) => {

@@ -12,15 +12,18 @@ spec fn is_own(tenure: Tenure, site: Int, id: Int, setup: Setup, term_number: In
 // What a crawler has just been given.
 pub spec type Input = tick | message(sender: Int, Message) | answer(site: Int, Term, Answer)
 
-// An owner hears only what's meant for its own site and term.
-pub spec fn Input.cause_for(self, tenure: Tenure, now: Int) -> Cause {
+// An owner hears only what's meant for its own site and term, from a keeper of that term's epoch.
+pub spec fn Input.cause_for(self, tenure: Tenure, roster: Roster, now: Int) -> Cause {
   match self {
-    :message(sender, :reply(site, term, reply))
-      if site == tenure.site and term == tenure.term => match reply {
-        :promised(promise) => :promise(sender, promise, now)
-        :saved(round) => :saved(sender, round)
+    :message(sender, :reply(site, term, reply)) => {
+      if site != tenure.site or term != tenure.term or term.epoch != roster.epoch { return :other }
+      place = roster.keepers.find(sender) else return :other
+      match reply {
+        :promised(promise) => :promise(place, promise, now)
+        :saved(round) => :saved(place, round)
         :refused(_) => :other
       }
+    }
     :answer(site, term, answer) if site == tenure.site and term == tenure.term =>
       :answer(answer, now)
     else => :other
@@ -32,12 +35,14 @@ pub spec fn Crawler.follows(self, before: Crawler, input: Input, now: Int) -> Bo
   @id == before.id
     and identical(@setup, before.setup)
     and @disk.follows(before.disk)
+    and @disk.follows_rosters(before.disk, input)
+    and @disk.counts_copies(before.disk, @id, input, now)
     and (if input is :answer(site, _, :busy(retry_after)) {
       @disk.rests_until(site, now + retry_after)
     })
     and every site, tenure in @tenures {
-      if before.tenures.get(site) is some(was) {
-        tenure.follows(was, input.cause_for(was, now))
+      if before.tenures.get(site) is some(was) and was.term == tenure.term {
+        tenure.follows(was, input.cause_for(was, before.disk.roster, now))
       } else {
         // Its disk has the highest number that it has used, so no site sees a term twice.
         tenure.is_new(@setup.keeper_count) and tenure.term.number > before.disk.term_number
@@ -60,6 +65,20 @@ spec fn Crawler.only_adds_tenures(self, before: Crawler) -> Bool {
     }
 }
 
+// It's `before`, except that some owners have started again in a new term.
+spec fn Crawler.only_renews(self, before: Crawler) -> Bool {
+  @id == before.id
+    and identical(@setup, before.setup)
+    and identical(@disk, Disk { ..before.disk, term_number: @disk.term_number })
+    and @disk.term_number >= before.disk.term_number
+    and (every site, _ in before.tenures { @tenures.has(site) })
+    and every site, tenure in @tenures {
+      before.tenures.get(site) is some(was)
+        and (identical(tenure, was)
+          or (tenure.is_new(@setup.keeper_count) and tenure.term.number > before.disk.term_number))
+    }
+}
+
 pub spec fn Disk.rests_until(self, site: Int, time: Int) -> Bool {
   @retry_at.get(site) is some(end) and time <= end
 }
@@ -78,9 +97,50 @@ spec fn Crawler.has_saved_delays(self, site: Int, owner: Tenure) -> Bool {
 
 pub spec fn Disk.follows(self, before: Disk) -> Bool {
   @term_number >= before.term_number
-    and @replicas.size == before.replicas.size
-    and (every site, replica in @replicas { replica.follows(before.replicas[site]) })
+    and @replicas.size >= before.replicas.size
+    and (every site, was in before.replicas { @replicas[site].follows(was) })
     and every site, end in before.retry_at { @rests_until(site, end) }
+}
+
+// It never goes back to an earlier roster, or makes one up.
+pub spec fn Disk.follows_rosters(self, before: Disk, input: Input) -> Bool {
+  identical(@roster, before.roster)
+    or (input is :message(_, :roster(roster))
+      and identical(@roster, roster)
+      and roster.epoch > before.roster.epoch)
+}
+
+// Only a newcomer counts a keeper's copies, which have to be for its own epoch, and it then keeps
+// all that they brought.
+pub spec fn Disk.counts_copies(self, before: Disk, id: Int, input: Input, now: Int) -> Bool {
+  identical(@copied_from, before.copied_from)
+    or (not before.has_copies()
+      and before.roster.keepers.has(id)
+      and input is :message(sender, :copies(epoch, copies))
+      and epoch == before.roster.epoch
+      and @copied_from.size == before.copied_from.size
+      and (every place, is_copied in @copied_from {
+        not is_copied
+          or before.copied_from[place]
+          or before.roster.predecessors.get(place) == sender
+      })
+      and @has_all_of(copies, now))
+}
+
+pub spec fn Disk.has_all_of(self, copies: [Promise], now: Int) -> Bool {
+  every site, promise in copies {
+    site < @replicas.size and every fact: Fact {
+      if fact.is_in(promise.book, now + promise.wait) { @replicas[site].keeps(fact) }
+    }
+  }
+}
+
+pub spec fn Disk.is_all_in(self, copies: [Promise], now: Int) -> Bool {
+  copies.size == @replicas.size and every site, promise in copies {
+    every fact: Fact {
+      if @replicas[site].keeps(fact) { fact.is_in(promise.book, now + promise.wait) }
+    }
+  }
 }
 
 // The site of the owner that has this effect, if it isn't a keeper's reply or chatter.
@@ -110,8 +170,13 @@ pub spec fn Crawler.allows(self, before: Crawler, input: Input, effect: Effect, 
       :send(_, :reply(site, term, reply)) => input is :message(_, :ask(asked_site, asker, ask))
         and site == asked_site
         and term == asker
+        and before.disk.answers_in(term.epoch)
         and 0 <= site < @disk.replicas.size == before.disk.replicas.size
         and @disk.replicas[site].allows(before.disk.replicas[site], term, ask, reply, now)
+      :send(_, :copies(epoch, copies)) => input is :message(_, :ask_for_copies(_))
+        and before.disk.answers_in(epoch)
+        and @disk.is_all_in(copies, now)
+      :send(_, :roster(roster)) => identical(roster, @disk.roster)
       :fetch(url, _) => not @disk.rests_until(url.site, now + 1)
         and before.tenures.get(url.site) is some(was)
         and not was.mandate.is_requesting

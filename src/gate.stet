@@ -6,7 +6,7 @@ import ./sites { Millis }
 
 // One attempt by one crawler to own a site. No term is used twice, and the later one wins.
 // Only the keepers of its epoch vote on it, and it's later than every term of an earlier epoch.
-pub data Term { epoch: Int = 0, number: Int, crawler: Int }
+pub data Term { epoch: Size = 0, number: Int, crawler: Int }
 
 pub fn Term.is_before(self, other: Term) -> Bool {
   if @epoch != other.epoch { return @epoch < other.epoch }

@@ -2,7 +2,7 @@
 // in which one place has a new keeper. Votes are counted by place, and never across epochs.
 
 pub data Roster {
-  epoch: Int,
+  epoch: Size,
   keepers: List<Int>,       // There's one for each place.
   predecessors: List<Int>,  // The keepers of the epoch before, if there was one.
 }
