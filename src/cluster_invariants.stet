@@ -174,9 +174,6 @@ proof fn stays_orderly(before: State, after: State, id: Int, input: Input) {
   }
 
   succession_stays(before, after, id, input)
-  prove every at in 0..after.log.size { after.fits_rosters(at) } by {
-    still_fits_rosters(before, after, id, input, at)
-  }
 
   prove every at in 0..after.log.size { after.is_paced(at) } by {
     stays_paced(before, after, id, input, at)

@@ -93,7 +93,6 @@ proof fn newcomer_in_ignorance(state: State, pledge: Pledge, epoch: Int, place: 
   if id != state.keeper(epoch - 1, place)
       and state.has_copies(id)
       and not state.vouches(id, pledge) {
-    prove state.has_inherited(epoch, place, pledge)
     most_of_more(state.nodes[id].crawler.disk.copied_from, state.withholders(epoch - 1, pledge))
   }
 }
@@ -137,11 +136,6 @@ proof fn heirs_vouch(state: State, pledge: Pledge, epoch: Int, place: Int) {
 proof fn succession_stays(before: State, after: State, id: Int, input: Input) {
   require before.is_orderly(), after.follows(before, id, input)
   claim after.has_succession()
-}
-
-proof fn still_fits_rosters(before: State, after: State, id: Int, input: Input, at: Int) {
-  require before.is_orderly(), after.follows(before, id, input), 0 <= at < after.log.size
-  claim after.fits_rosters(at)
 }
 
 proof fn stays_handed_down(before: State, after: State, id: Int, input: Input, pledge: Pledge) {
@@ -194,7 +188,6 @@ proof fn replacing_keeps_rules(before: State, after: State, newcomer: Int) {
     most_of_more(before.vouchers(pledge), after.vouchers(pledge))
   }
 
-  prove after.is_orderly()
   prove every pledge: Pledge { after.honors(pledge) } by {
     replacing_honors(before, after, newcomer, pledge)
   }

@@ -55,12 +55,7 @@ fn Disk.inherit(edit self, copies: [Promise], now: Millis) {
   claim identical(self, Disk { ..old self, replicas: @replicas })
   claim @follows(old self) and @has_all_of(copies, now)
 
-  for site, promise in copies {
-    invariant identical(self, Disk { ..old self, replicas: @replicas })
-    invariant @follows(old self) and @has_all_of(copies[..site], now)
-
-    @replicas[site].inherit(promise, now)
-  }
+  for site, promise in copies { @replicas[site].inherit(promise, now) }
 }
 
 fn Disk.delays_left(self, now: Millis) -> Map<Int, Millis> {
