@@ -7,3 +7,7 @@ set -eu
 "$PROGRAM" --brief --incidents 1000 > out
 "$PROGRAM" --brief crash:1@1s crash:2@1s restart:1@24h > out
 grep -q '86400.000s  c1 restarts' out
+
+# Each newcomer is replaced by the next.
+"$PROGRAM" --brief --crawlers 1 --pages 30 $(seq -f 'replace:%g@0s' 99) > out
+test "$(grep -c ': done at ' out)" -eq 99
