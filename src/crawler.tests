@@ -196,11 +196,12 @@ test "an owner asks the new keepers for its site, and keeps a visit that it hadn
   expect crawler.respond(7, promise, 1700) is [:took_over(it)] and it.book.is_done(sites.home(0))
 }
 
-test "an owner that's leaving as the keepers change stays until the new ones save its retry delay" {
+test "an owner that's leaving as the keepers change stays until the new ones save what it was told" {
+  is_busy = each(false, true)
   var crawler = requesting(), keeper = Replica.new()
   rival = find_rival(is_preferred: true)
   _ = crawler.respond(rival, :heartbeat(Heartbeat { known: [], held: [] }), 1530)
-  crawler.on_answer(0, term(1), :busy(8000), 1530)
+  crawler.on_answer(0, term(1), if is_busy { :busy(8000) } else { :content(:missing) }, 1530)
   crawler.on_roster(second_roster, 1530)
   for now in 1530..2000 by 10 {
     var out = List<Effect>()
@@ -211,7 +212,8 @@ test "an owner that's leaving as the keepers change stays until the new ones sav
     }
   }
 
-  expect crawler.tenures.is_empty() and keeper.gate.quiet_until == 9530
+  expect crawler.tenures.is_empty()
+  expect if is_busy { keeper.gate.quiet_until == 9530 } else { keeper.book.is_done(sites.home(0)) }
 }
 
 test "a keeper gives its copies only once it has left the earlier epoch" {
