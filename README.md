@@ -11,6 +11,7 @@ rules. The same options always give the same run.
     tmp/main                                         # 6 sites, 3 crawlers, 4 invented incidents
     tmp/main --brief --sites 4 join@6s crash:2@14s   # your own incidents, and just the overview
     tmp/main --brief split:1@5s heal@20s             # c1 can reach its sites, but not its peers
+    tmp/main --brief crash:1@5s replace:1@8s         # c4 becomes a keeper in place of c1
     tmp/main --brief --seed 7 --crawlers 5 --incidents 20 --loss 30 --late 20
     tmp/main --help
 
@@ -28,12 +29,13 @@ It exits with 0 if the crawl finished, 1 if it got stuck, 2 for a wrong command 
 was broken. If its output can't be written, it exits with 101, or with 141 for a closed pipe.
 
 A run that's over one of these limits is refused before it starts, with exit 2. A run near them can
-take minutes.
+take minutes. Each newcomer adds a copy of the lists, which stays on its disk even if it's replaced
+in turn. So 99 replacements take about 1.7 GB with 100,000 pages, and more in proportion.
 
 | What | At most |
 |-|-|
 | `--sites` | 10000 |
-| `--crawlers`, plus any joins that are given | 100 |
+| `--crawlers`, plus any joins and replacements that are given | 100 |
 | `--incidents` | 1000 |
 | `--sites` times `--pages` times `--crawlers` | 1000000 |
 | A given incident's time | 24h |
@@ -43,7 +45,7 @@ in touch, or whether there were enough but no new address was answered for ten m
 
 ## How a handover works
 There's no coordinator, and the crawlers' clocks don't agree. The crawlers that start the crawl are
-also its *keepers*, and each has a copy of every site's lists on disk.
+also its first *keepers*, and each has a copy of every site's lists on disk.
 
 1. Heartbeats tell each crawler who is alive, and so which sites should be its own (src/peers.stet).
    An owner that should give a site up finishes its request, saves and lets go.
@@ -58,15 +60,41 @@ also its *keepers*, and each has a copy of every site's lists on disk.
 
 src/crawler.stet is the whole node, and src/simulation.stet is the world that it runs in.
 
+## Replacing a keeper
+A crawl stands still unless most of its keepers are up and in touch. With `replace:N@TIME`, a
+newcomer joins, and becomes a keeper in place of cN, which may be up, down or cut off. N is a
+starting crawler or an earlier replacement's newcomer, and can be replaced only once. This crawl
+loses two of its three first keepers, and still finishes:
+
+    tmp/main --brief crash:1@5s replace:1@8s crash:2@15s replace:2@18s
+
+    Replacements
+      c4 for c1: done at 8.815s
+      c5 for c2: done at 18.596s
+
+Replacements go one at a time. Each needs most of the keepers, so it can't rescue a crawl that has
+already lost half of them. Until it's done, count on cN's place only if both cN and the newcomer are
+up and in touch.
+
+1. When its turn comes, the newcomer is told the next *roster* of keepers, which begins a new
+   *epoch* (src/roster.stet). A crawler passes it on to any peer whose heartbeat is behind.
+2. A keeper that has the new roster answers no owner of an earlier epoch. Only then does it give the
+   newcomer its lists and waits.
+3. The newcomer answers nobody until it has those of most keepers. Then the replacement is done,
+   since whatever most keepers saved, one of those had.
+4. Each owner asks the new roster's keepers for its sites, so the timelines show it taking them over
+   again. The other keepers can elect it without the newcomer, if they're enough.
+
 ## What's proved
 src/cluster.stet runs the same Crawler as the command does, and proves the first three rules for any
-number of crawlers and sites, through any joins, crashes, restarts and splits, however messages are
-lost, delayed or repeated. A *later* owner is one whose term the keepers rank higher.
+number of crawlers and sites, through any joins, replacements, crashes, restarts and splits, however
+messages are lost, delayed or repeated. A *later* owner is one whose term the keepers rank higher.
 
 - **Requests to a site stay at least its pause apart,** whoever sends them.
-- **An acknowledged link is never lost.** From then on most keepers have it on disk, and every later
-  owner takes over with it and keeps it. An owner has each of its links queued until its lists say
-  that the link was visited or passed on.
+- **An acknowledged link is never lost.** From then on most of the present keepers have it on disk,
+  and every later owner takes over with it and keeps it. From the moment that a replacement is done,
+  that counts the newcomer and not the keeper that it replaced. An owner has each of its links
+  queued until its lists say that the link was visited or passed on.
 - **A saved retry delay binds every later owner,** from when the owner that was told has heard most
   keepers save it. Each step of a Crawler is also proved to put a delay on its own disk, to keep it
   there, and to send the site nothing until it's over. Whenever it owns the site again, that delay
@@ -75,37 +103,43 @@ lost, delayed or repeated. A *later* owner is one whose term the keepers rank hi
   At its next tick it begins a round that carries the delay, or if one is under way, at the first
   tick after that ends. It doesn't choose to let the site go until most keepers have saved it. This
   leaves out a delay that ends within the pause after the owner's own latest answer. That such a
-  delay is covered by the request's reservation is only tested.
+  delay is covered by the request's reservation is only tested. So is that an owner whose term a
+  replacement ends stays until the new keepers have saved the delay.
 - **Each page is in the inventory once.** `compile` takes one recorded visit for each visited
   address in the sites' lists, and lists it once if it gave a page. Every other address in them
   appears once, where its chain of redirects really ends: under its page, or as dead, endless or not
   reached.
 - **No run is started with too many sites, starting crawlers or pages,** whatever the command line
-  says. The limits on joins, incidents and times, and that a run within the limits is accepted, are
-  only tested.
+  says. The limits on joins, replacements, incidents and times, and that a run within the limits is
+  accepted, are only tested.
 
 ### Where the proofs stop
 - They assume that clocks run at the same rate, that a disk is written before any message leaves and
   survives a restart, and that messages aren't forged. A request has to arrive within 500 ms or
-  never, and to be answered or time out at most once, not before it arrives. That the simulation is
-  such a world, and tells the crawlers each site's true pause, is only tested.
+  never, and to be answered or time out at most once, not before it arrives. A replacement begins
+  only when the one before is done, with a newcomer that has no copies. That the simulation is such
+  a world, and tells the crawlers each site's true pause and only real rosters, is only tested.
 - They say what never happens, so a crawler that did nothing would meet them. That a crawl finishes,
-  that each link is in the end acknowledged and visited, and that a round of saving ends, are only
-  tested. So is the absence of panics and endless loops.
-- That a new owner gets the visited list, and that heartbeats pass on a retry delay that wasn't
-  saved, are only tested. A delay can be missed if the only crawler that knows of it fails or is cut
-  off.
+  that each link is in the end acknowledged and visited, that a round of saving ends, and that a
+  replacement gets done, are only tested. So is the absence of panics and endless loops.
+- That a new owner or a newcomer gets the visited list, and that heartbeats pass on a retry delay
+  that wasn't saved, are only tested. A delay can be missed if the only crawler that knows of it
+  fails or is cut off.
 - Recording what a site's answer said, gathering the lists from the keepers' disks, saying why a
   crawl got stuck, and printing the report are only tested.
 
 ## What's checked on every run, and tested
 An audit (src/audit.stet) watches each run from outside. It checks every gap between requests, that
 each acknowledged link is on most keepers' disks, reaches every later owner and is in the report's
-lists, and that a finished inventory has exactly the invented pages. A request during a retry delay
-is a breach if the site gave that crawler the delay, or it was saved. Otherwise it's only counted.
+lists, and that a finished inventory has exactly the invented pages. It counts each link's copies
+again whenever a replacement is done. A request during a retry delay is a breach if the site gave
+that crawler the delay, or it was saved. Otherwise it's only counted.
+
 The tests run the audit over hundreds of mixes of joins, crashes, splits and network faults, and
 expect each crawl to finish. In others that lose most keepers, they expect the report to show each
-address on any keeper's disk once.
+address on any keeper's disk once. Hundreds more have replacements, and a model says from the
+incidents which keepers are up and in touch. If most are, the crawl has to finish. If the newcomer
+is with them on a faultless network, it has to be done within five seconds.
 
 Other tests keep those honest. They make a crawler misbehave in a real run, and expect the audit to
 name each kind of breach. They check that clocks disagree, that messages are lost, repeated and
