@@ -1,12 +1,13 @@
 # Notes
 
 ## Open questions
-- How does a newcomer that has to wait learn that its turn has come? The ticket says that only the
-  newcomer is told. So it's told then, along with who the keepers are, or at its restart if it's
-  down. If that had to cross the network, a crash of the newcomer before it could hide it for good.
+- Does an answer count as *used* if it's in time, but its crawler has been shut out of the site since
+  asking? The crawler gets it, and obeys a retry delay in it, but can't save the visit, so the page
+  is requested again. That's so at 500ms too, where the output mustn't change, so it's left as it is.
 
 ## Rules that must always hold
 1. A site never gets two requests closer together than its required pause, whoever sends them.
+   That includes a request that arrives after its crawler has given up on it.
 2. A link that was acknowledged is never lost, however often its site changes owner.
 3. Each page is in the inventory once, however many links or redirects lead to it.
 4. A site that says "try again later" is left alone for that long by the crawler that it told, by
@@ -21,6 +22,9 @@
    or as dead, endless or not reached.
 7. A replaced keeper is never needed again. From the moment that a replacement is done, each
    acknowledged link is on most of the present keepers' disks, however late an old message arrives.
+8. An answer that's back less than `--timeout` after its request was sent is used, unless its crawler
+   has crashed since asking. A later one never is. The timeout changes nothing in the sites or the
+   network, so a request that reaches its site is in the timeline even if it was given up on.
 
 ## Other rules
 - The crawlers that start the crawl are its first *keepers*, and each has a copy of every site's
@@ -31,6 +35,8 @@
 - Replacements go one at a time, in the incidents' order, so one that's never done holds up the
   rest. It's done when the newcomer has the copies of most keepers, of whom cN may be one. A
   newcomer that crashes carries on when it restarts.
+- A newcomer that has to wait is told when its turn comes, along with who the keepers are, or at its
+  restart if it's down.
 - Only the newcomer is told of a replacement, and the others hear of it over the network. But a
   crawler that joins or restarts is told who the keepers are then.
 - An owner that hears of a replacement asks the new keepers for its sites, and keeps what it hadn't
@@ -39,7 +45,12 @@
   counts those requests (`--seed 279`). The site's required pause holds either way.
 - Every crawler knows the sites, their home pages and their pauses in advance.
 - A pause is counted from the answer, or from the timeout, so gaps are a little longer than required.
+  A request can take up to 500 ms to arrive, so after a shorter timeout it's counted from then.
   A retry delay is counted from the answer too, and a slow message lengthens it for a new owner.
+- A site is reserved for a request's whole timeout, or 500 ms if that's longer, and then its pause.
+  So a long timeout also makes a new owner wait longer, even if the last request was answered.
+- Time passes in whole milliseconds. With a timeout such as 50.5ms, an answer that's back at 50 ms
+  counts, and the crawler gives up at 51 ms.
 - A page may be requested again if its answer was lost, or its owner failed before saving the visit.
 - A redirect takes a request of its own, and its target is queued like any link. Dead links and
   endless redirects are listed apart from the pages.
