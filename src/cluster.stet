@@ -6,7 +6,7 @@
 // - A message stays in the log for good, so it may arrive late, many times or never.
 // - A crawler that's down, cut off or yet to join just takes no steps. A restart keeps its disk.
 // - Each clock has its own offset, and runs at the true rate. Times here are true ones.
-// - A request reaches its site within `request_timeout`. One that's lost could only widen a gap.
+// - A request reaches its site within `transit_limit`. One that's lost could only widen a gap.
 //
 // The parts have the argument. Read cluster_pledges.stet for why a takeover is safe, and then
 // cluster_rosters.stet for why a replacement is.
@@ -15,13 +15,13 @@ part cluster_invariants, cluster_pledges, cluster_rosters
 import ./crawler { Crawler, Disk, Input, Setup }
 import ./fact { Fact }
 import ./gate { Term }
-import ./mandate { request_timeout }
+import ./mandate { transit_limit }
 import ./messages { Effect }
 import ./roster { Roster }
 import ./sites { Answer, Millis, Url }
 import ./tenure { Tenure }
 
-pub type Delay = Millis where 0 <= it <= request_timeout
+pub type Delay = Millis where 0 <= it <= transit_limit
 
 data Node { crawler: Crawler, offset: Millis }
 

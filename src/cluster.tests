@@ -5,7 +5,9 @@ const everyone: List<Int> = [0, 1, 2]
 
 // Three keepers, whose clocks are far apart. Each site has a pause of three seconds.
 fn three_keepers(site_count: Size) -> Cluster {
-  Cluster.new(Setup { pauses: List.filled(site_count, 3000), keeper_count: 3 }, [0, 70_000, 5])
+  Cluster.new(Setup { pauses: List.filled(site_count, 3000), keeper_count: 3, timeout: 500 }, [
+    0, 70_000, 5,
+  ])
 }
 
 // Runs the crawlers in `up` a millisecond at a time, with their messages to each other arriving at
@@ -54,7 +56,7 @@ test "a takeover or a restart can leave a gap of exactly the pause" {
   // The request is sent at the very end of its turn, and is as slow as can be.
   _ = cluster.run_to(everyone, 0, effect => effect is :send(_, :reply(_, _, :saved(_))))
   cluster.wait(600)
-  first = cluster.run_to_request(everyone, request_timeout)
+  first = cluster.run_to_request(everyone, transit_limit)
 
   owner = cluster.state.log[first].node
   if is_restarted { cluster.restart(owner) }
@@ -94,7 +96,7 @@ test "a saved retry delay holds the next owner back, and no longer than it has t
 
 // One keeper of two sites, and two crawlers that can take its place.
 fn one_keeper() -> Cluster {
-  Cluster.new(Setup { pauses: [3000, 3000], keeper_count: 1 }, [0, 70_000, 5])
+  Cluster.new(Setup { pauses: [3000, 3000], keeper_count: 1, timeout: 500 }, [0, 70_000, 5])
 }
 
 // Has `newcomer` replace `keeper`, with nobody else running, and returns as soon as that's done.

@@ -17,7 +17,11 @@ import ./tenure { Cause, Tenure }
 const heartbeat_interval: Millis = 250
 
 // What every crawler is told in advance. Crawlers 0 to `keeper_count` - 1 are the first keepers.
-pub data Setup { pauses: List<Millis>, keeper_count: Count }
+pub data Setup {
+  pauses: List<Millis>,
+  keeper_count: Count,
+  timeout: Millis,  // How long a crawler waits for an answer.
+}
 
 // What survives a crash.
 pub type Disk {
@@ -185,8 +189,9 @@ fn Crawler.ask_for_free_sites(edit self, now: Millis, edit out: List<Effect>) {
     if owner != @id or @tenures.has(site) or @peers.is_held_by_another(site) { continue }
     @disk.term_number += 1
     term = Term { epoch: @disk.roster.epoch, number: @disk.term_number, crawler: @id }
+    pause = @setup.pauses[site]
     @tenures[site] =
-      Tenure.begin(site, term, @setup.pauses[site], @disk.roster.keepers, now, edit out)
+      Tenure.begin(site, term, pause, @setup.timeout, @disk.roster.keepers, now, edit out)
   }
 }
 

@@ -4,7 +4,7 @@ import ./messages { Batch }
 import ./sites { Url }
 
 // One keeper, and one site with a pause of a second.
-const setup = Setup { pauses: [1000], keeper_count: 1 }
+const setup = Setup { pauses: [1000], keeper_count: 1, timeout: 500 }
 
 // Runs crawler 0 by itself from `from` to `to`, and returns each request's time and term.
 fn Crawler.run_alone(edit self, from: Millis, to: Millis) -> List<(Millis, Term)> {
@@ -27,10 +27,32 @@ fn Crawler.run_alone(edit self, from: Millis, to: Millis) -> List<(Millis, Term)
 fn term(number: Int) -> Term { Term { number, crawler: 0 } }
 
 // Returns a crawler that's waiting for the answer to its first request, sent at time 1520.
-fn requesting() -> Crawler {
-  var crawler = Crawler.start(0, setup, Disk.new(0, setup), 0)
+fn requesting(timeout: Millis = setup.timeout) -> Crawler {
+  var crawler = Crawler.start(0, Setup { ..setup, timeout }, Disk.new(0, setup), 0)
   expect crawler.run_alone(0, 1530) == [(1520, term(1))]
   crawler
+}
+
+test "after a timeout, the pause runs from when the request can no longer be on its way" {
+  (timeout, next) = each((50, 3020), (490, 3020), (500, 3020), (510, 3030), (10_000, 12_520))
+  var crawler = requesting(timeout)
+  expect crawler.run_alone(1530, 1520 + timeout) == []
+  crawler.on_answer(0, term(1), :timed_out, 1520 + timeout)
+  expect crawler.run_alone(1520 + timeout, 20_000) == [(next, term(1))]
+}
+
+test "after an answer, the pause runs from that answer, whatever the timeout" {
+  var crawler = requesting(each(50, 500, 10_000))
+  crawler.on_answer(0, term(1), :content(:page([Url { site: 0, path: 1 }])), 1530)
+  expect crawler.run_alone(1530, 5000) == [(2530, term(1))]
+}
+
+// The turn was reserved at 1510, for 600 ms.
+test "the next owner waits until a request has both arrived and timed out, and then the pause" {
+  (timeout, next) = each((50, 3610), (500, 3610), (510, 3620), (10_000, 13_110))
+  var crawler = requesting(timeout)
+  crawler = Crawler.start(0, crawler.setup, crawler.disk, 1530)
+  expect crawler.run_alone(1530, 20_000) == [(next, term(2))]
 }
 
 test "a restarted crawler uses a new term, and ignores an answer from the old one" {
@@ -102,6 +124,17 @@ test "an owner saves a delay that it adopts at its next tick, even if it's idle 
   }
 
   crawler.receive(find_rival(is_preferred: is_leaving), :heartbeat(heartbeat), now, edit out)
+  _ = crawler.run_alone(now, now + 10)
+  expect crawler.disk.replicas[0].gate.quiet_until >= now + delay
+}
+
+test "a delay that an owner adopts as it times out is saved, though it may end within the pause" {
+  (timeout, delay) = (each(50, 500, 10_000), each(300, 1000, 1450, 1451, 8000))
+  var crawler = requesting(timeout)
+  now = 1520 + timeout
+  crawler.on_answer(0, term(1), :timed_out, now)
+  heartbeat = Heartbeat { known: [], held: [], delays: Map.of_pairs([(0, delay)]) }
+  _ = crawler.respond(find_rival(is_preferred: true), :heartbeat(heartbeat), now)
   _ = crawler.run_alone(now, now + 10)
   expect crawler.disk.replicas[0].gate.quiet_until >= now + delay
 }
@@ -238,7 +271,7 @@ fn copy_with(path: Int, wait: Millis) -> Message {
 }
 
 test "a newcomer votes only once it has most keepers' copies, and carries on after a restart" {
-  four = Setup { pauses: [1000], keeper_count: 4 }
+  four = Setup { pauses: [1000], keeper_count: 4, timeout: 500 }
   take_over = Message.ask(0, Term { epoch: 1, number: 1, crawler: 1 }, :take_over)
   var crawler = Crawler.start(7, four, Disk.new(7, four), 0)
   crawler.on_roster(Roster.first(4).replacing(0, 7), 0)

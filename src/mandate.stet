@@ -3,10 +3,13 @@
 // It first needs a promise from most keepers, and waits as long as any of them says. Before each
 // request, most keepers must also have agreed to keep later owners away until that request and its
 // pause are over. Any two majorities share a keeper, so a later owner always hears of that.
-import ./sites { Millis }
+import ./sites { Answer, Millis }
 
 // A request reaches its site within this time of being sent, or never.
-pub const request_timeout: Millis = 500
+pub const transit_limit: Millis = 500
+
+// How long after it's sent a request is sure to be over, for both its crawler and its site.
+pub fn request_span(timeout: Millis) -> Millis { max(timeout, transit_limit) }
 
 // How long a reserved turn can be used for. It's short, since a takeover may have to wait it out.
 const usual_turn_length: Millis = 600
@@ -17,6 +20,7 @@ const turn_lead: Millis = 250
 // The times are on the owner's own clock. Each list of votes has an item for each keeper's place.
 pub type Mandate {
   pub readonly pause: Millis,
+  pub readonly timeout: Millis,
   pub readonly promised_by: List<Bool>,
   pub readonly not_before: Millis,      // The pause, retry delay or inherited wait ends here.
   pub readonly reserved_until: Millis,  // No later owner sends a request before this.
@@ -29,9 +33,10 @@ pub type Mandate {
 
 pub fn is_majority(votes: [Bool]) -> Bool { 2 * votes.count(vote => vote) > votes.size }
 
-pub fn Mandate.new(pause: Millis, keeper_count: Size, now: Millis) -> Mandate {
+pub fn Mandate.new(pause: Millis, timeout: Millis, keeper_count: Size, now: Millis) -> Mandate {
   Mandate {
     pause,
+    timeout,
     promised_by: List.filled(keeper_count, false),
     not_before: now,
     reserved_until: now,
@@ -52,7 +57,9 @@ pub fn Mandate.count_promise(edit self, place: Int, wait: Millis, now: Millis) {
 pub fn Mandate.wait_until(edit self, time: Millis) { @not_before = max(@not_before, time) }
 
 // Whether a request that's sent at `time` would be over, with its pause, within the reservation.
-fn Mandate.covers(self, time: Millis) -> Bool { time + request_timeout + @pause <= @reserved_until }
+fn Mandate.covers(self, time: Millis) -> Bool {
+  time + request_span(@timeout) + @pause <= @reserved_until
+}
 
 // Whether an owner that has a page to visit should begin a round to reserve its turn.
 pub fn Mandate.needs_turn(self, now: Millis) -> Bool {
@@ -67,7 +74,7 @@ pub fn Mandate.begin_round(edit self, with_turn: Bool, now: Millis) {
   @saved_by = List.filled(@saved_by.size, false)
   @round_until = @not_before
   if with_turn {
-    @round_until = max(@round_until, now + @turn_length + request_timeout + @pause)
+    @round_until = max(@round_until, now + @turn_length + request_span(@timeout) + @pause)
 
     // On a slow network, this turn may be over before it's granted. Then the next one is longer.
     @turn_length *= 2
@@ -90,10 +97,15 @@ pub fn Mandate.begin_request(edit self, now: Millis) -> Bool {
   true
 }
 
-// The pause is counted from the answer or the timeout, since nobody knows when the request arrived.
-pub fn Mandate.end_request(edit self, retry_after: Millis, now: Millis) {
-  claim @not_before >= now + @pause and @not_before >= now + retry_after
+// An answer shows that its request has arrived. One that's given up on may still be on its way.
+pub fn Mandate.arrived_by(self, answer: Answer, now: Millis) -> Millis {
+  if answer is :timed_out { now - @timeout + request_span(@timeout) } else { now }
+}
+
+// The pause is counted from a time by which the request has arrived, if it ever does.
+pub fn Mandate.end_request(edit self, retry_after: Millis, arrived_by: Millis) {
+  claim @not_before >= arrived_by + @pause and @not_before >= arrived_by + retry_after
 
   @is_requesting = false
-  @wait_until(now + max(@pause, retry_after))
+  @wait_until(arrived_by + max(@pause, retry_after))
 }

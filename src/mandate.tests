@@ -1,6 +1,6 @@
 // An owner of a site with a pause of a second, which two of three keepers elected at time 0.
 fn elected(inherited_wait: Millis) -> Mandate {
-  var mandate = Mandate.new(1000, 3, 0)
+  var mandate = Mandate.new(1000, 500, 3, 0)
   mandate.count_promise(0, inherited_wait, 0)
   mandate.count_promise(2, 0, 0)
   mandate
@@ -12,7 +12,7 @@ fn Mandate.reserve_turn(edit self, now: Millis) {
 }
 
 test "neither one keeper's repeats nor half of the keepers elect an owner" {
-  var mandate = Mandate.new(1000, 4, 0)
+  var mandate = Mandate.new(1000, 500, 4, 0)
   for keeper in [1, 1, 1, 2] { mandate.count_promise(keeper, 0, 0) }
   expect not mandate.is_elected()
   mandate.count_promise(3, 0, 0)

@@ -25,7 +25,7 @@ pub data Takeover { site: Int, term: Term, book: Book, wait: Millis }
 
 pub type Effect =
   | send(to: Int, Message)
-  | fetch(Url, Term)     // This gets exactly one answer, within `request_timeout`.
+  | fetch(Url, Term)     // This gets exactly one answer, within the Setup's `timeout`.
   | took_over(Takeover)  // This is only for the record.
 
 // Whether `after` is `before`, with more effects at its end.

@@ -1,6 +1,6 @@
 // What the faulty network does to a message between crawlers, or to a request and its answer.
 import random { Rng }
-import ./mandate { request_timeout }
+import ./mandate { transit_limit }
 import ./sites { Millis }
 
 pub type Percent = Int where 0 <= it <= 100
@@ -26,9 +26,9 @@ pub fn Network.message_delays(edit self) -> List<Millis> {
 
 // Returns how long a request or an answer takes, or none if it's lost.
 pub fn Network.web_delay(edit self) -> Millis? {
-  claim if result is some(delay) { 0 < delay < request_timeout }
+  claim if result is some(delay) { 0 < delay < transit_limit }
 
-  if @happens(@faults.loss) { none } else { @delay(request_timeout - 1) }
+  if @happens(@faults.loss) { none } else { @delay(transit_limit - 1) }
 }
 
 fn Network.delay(edit self, longest: Millis) -> Millis {

@@ -5,13 +5,13 @@ import ./book { Book }
 import ./crawler { Crawler, Disk, Setup }
 import ./gate { Term }
 import ./inventory { Inventory }
-import ./mandate { request_timeout }
 import ./messages { Effect, Message, Takeover }
 import ./network { Faults, Network, Percent }
 import ./plan { Action, Incident, Plan }
 import ./roster { Roster }
 import ./sites { Answer, Count, Millis, Url, Web }
 
+const request_timeout: Millis = 500
 const tick_interval: Millis = 25
 const check_interval: Millis = 500
 
@@ -114,7 +114,11 @@ fn World.start(scenario: Scenario) -> World {
   var world = World {
     scenario,
     web,
-    setup: Setup { pauses: web.sites.map(site => site.pause), keeper_count },
+    setup: Setup {
+      pauses: web.sites.map(site => site.pause),
+      keeper_count,
+      timeout: request_timeout,
+    },
     network: Network.new(scenario.faults, random.stream(scenario.seed, 1)),
     rng,
     audit: Audit.new(web, keeper_count),

@@ -640,7 +640,8 @@ test "requests and answers are lost and held up, but each ends once, within the 
 // The proofs take the pauses from the Setup, and the audit takes them from the web.
 test "crawlers are told each site's own pause" {
   world = World.start(Scenario { seed: 1, site_count: 40, page_count: 1, plan: Plan.calm(3) })
-  expect world.setup == Setup { pauses: world.web.sites.map(site => site.pause), keeper_count: 3 }
+  expect world.setup
+    == Setup { pauses: world.web.sites.map(site => site.pause), keeper_count: 3, timeout: 500 }
   expect world.machines.all(machine => machine.crawler.setup == world.setup)
   expect Set.of(world.setup.pauses).size >= 5
 }

@@ -42,7 +42,7 @@ pub type Tenure {
   saving: News? = none,
   asked_at: Millis,                               // When the keepers were last sent anything.
   saved: ProofOnly<List<Book>> = proof_only([]),  // The changes that most keepers said they saved.
-  paused_until: ProofOnly<Millis>,                // When the pause after its latest answer ends.
+  paused_until: ProofOnly<Millis>,                // When the pause after its last request ends.
 }
   // An owner's wait is saved, or is in the round that's under way, or else another round is due.
   claim not @mandate.is_elected()
@@ -78,19 +78,20 @@ pub fn Tenure.begin(
   site: Int,
   term: Term,
   pause: Millis,
+  timeout: Millis,
   keepers: [Int],
   now: Millis,
   edit out: List<Effect>,
 ) -> Tenure {
   claim result.site == site and result.term == term and result.mandate.pause == pause
-  claim result.is_new(keepers.size)
+  claim result.mandate.timeout == timeout and result.is_new(keepers.size)
   claim adds_only_chatter(old out, out)
 
   var tenure = Tenure {
     site,
     term,
     keepers,
-    mandate: Mandate.new(pause, keepers.size, now),
+    mandate: Mandate.new(pause, timeout, keepers.size, now),
     asked_at: now,
     paused_until: proof_only(now),
   }
@@ -103,13 +104,14 @@ pub fn Tenure.begin(
 // wasted, and isn't settled until the new keepers have that. A tick asks them for the site.
 pub fn Tenure.renew(edit self, term: Term, keepers: [Int], now: Millis) {
   claim @site == old @site and @term == term and @mandate.pause == old @mandate.pause
+  claim @mandate.timeout == old @mandate.timeout
   claim @is_new(keepers.size) and identical(@book, old @book)
 
   self = Tenure {
     site: @site,
     term,
     keepers,
-    mandate: Mandate.new(@mandate.pause, keepers.size, now),
+    mandate: Mandate.new(@mandate.pause, @mandate.timeout, keepers.size, now),
     book: @book,
     unsaved: News { changes: copy @book },
     asked_at: now,
@@ -286,8 +288,9 @@ pub fn Tenure.on_answer(edit self, answer: Answer, now: Millis) {
     not @book.is_done(url) or (old @book).is_done(url) or @unsaved.changes.is_done(url)
   }
 
-  @mandate.end_request(if answer is :busy(retry_after) { retry_after } else { 0 }, now)
-  @paused_until = proof_only(max(@paused_until, now + max(@mandate.pause, 0)))
+  arrived_by = @mandate.arrived_by(answer, now)
+  @mandate.end_request(if answer is :busy(retry_after) { retry_after } else { 0 }, arrived_by)
+  @paused_until = proof_only(max(@paused_until, arrived_by + max(@mandate.pause, 0)))
   match answer {
     :content(content) => {
       url = @queue.first() else panic("an answer follows a request for the first in the queue")

@@ -13,7 +13,7 @@ fn url(path: Int) -> Url { Url { site: 0, path } }
 
 fn Bench.take_over(edit self, number: Int) -> Tenure {
   var out = List<Effect>()
-  var tenure = Tenure.begin(0, Term { number, crawler: 0 }, 1000, [0, 1, 2], @now, edit out)
+  var tenure = Tenure.begin(0, Term { number, crawler: 0 }, 1000, 500, [0, 1, 2], @now, edit out)
   @carry_out(edit tenure, out)
   tenure
 }

@@ -143,7 +143,7 @@ pub spec fn Tenure.allows(self, effect: Effect, now: Int) -> Bool {
       and @mandate.is_elected()
       and @mandate.is_requesting
       and @mandate.not_before <= now
-      and now + mandate.request_timeout + @mandate.pause <= @mandate.reserved_until
+      and now + mandate.transit_limit + @mandate.pause <= @mandate.reserved_until
     :took_over(takeover) => takeover.site == @site
       and takeover.term == @term
       and @mandate.is_elected()
