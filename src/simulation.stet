@@ -11,12 +11,13 @@ import ./plan { Action, Incident, Plan }
 import ./roster { Roster }
 import ./sites { Answer, Count, Millis, Url, Web }
 
-const request_timeout: Millis = 500
 const tick_interval: Millis = 25
 const check_interval: Millis = 500
 
 // A run gives up after this long without progress, once its last incident is past.
 pub const patience: Millis = 600_000
+
+pub const default_timeout: Millis = 500
 
 pub data Scenario {
   seed: Int,
@@ -24,7 +25,8 @@ pub data Scenario {
   page_count: Count,
   plan: Plan,
   faults: Faults = Faults {},
-  busy: Percent = 0,  // How many requests a site answers with a retry delay.
+  busy: Percent = 0,                  // How many requests a site answers with a retry delay.
+  timeout: Millis = default_timeout,  // How long a crawler waits for an answer.
 }
 
 // A request as its site saw it. `is_heard` says whether its crawler got the answer.
@@ -55,8 +57,6 @@ data Fetch {
   sent_at: Millis,
   position: Int? = none,  // Where it is among its site's requests, once it has arrived.
 }
-
-fn Fetch.deadline(self) -> Millis { @sent_at + request_timeout }
 
 type Event =
   | tick(crawler: Int)
@@ -117,7 +117,7 @@ fn World.start(scenario: Scenario) -> World {
     setup: Setup {
       pauses: web.sites.map(site => site.pause),
       keeper_count,
-      timeout: request_timeout,
+      timeout: scenario.timeout,
     },
     network: Network.new(scenario.faults, random.stream(scenario.seed, 1)),
     rng,
@@ -292,16 +292,20 @@ fn World.count_keepers_up(self, is_cut_off: Bool) -> Int {
   })
 }
 
+fn World.deadline(self, fetch: Fetch) -> Millis { fetch.sent_at + @setup.timeout }
+
 fn World.begin_fetch(edit self, fetch: Fetch) {
   if @network.web_delay() is some(delay) {
+    // Giving up doesn't call a request back.
     @schedule(delay, :arrival(fetch))
+    if @now + delay >= @deadline(fetch) { @time_out(fetch) }
   } else {
     @time_out(fetch)
   }
 }
 
 fn World.time_out(edit self, fetch: Fetch) {
-  @schedule(fetch.deadline() - @now, :answer(fetch, :timed_out))
+  @schedule(@deadline(fetch) - @now, :answer(fetch, :timed_out))
 }
 
 // A request reaches its site.
@@ -313,9 +317,9 @@ fn World.serve(edit self, fetch: Fetch) {
     :content(@web.content(fetch.url))
   }
 
-  if @network.web_delay() is some(delay) and @now + delay < fetch.deadline() {
+  if @network.web_delay() is some(delay) and @now + delay < @deadline(fetch) {
     @schedule(delay, :answer(Fetch { ..fetch, position: @timelines[site].requests.size }, answer))
-  } else {
+  } else if @now < @deadline(fetch) {  // Otherwise `begin_fetch` has seen to that.
     @time_out(fetch)
   }
 

@@ -1,5 +1,6 @@
 import ./helpers { reachable }
 import ./keeper { Promise, Save }
+import ./mandate { transit_limit }
 import ./messages { Batch }
 import ./peers
 import ./report
@@ -572,7 +573,7 @@ test "a crash breaks the connection of a request that's under way" {
   world.run_for(1)
   world.apply(:crash(0))
   if is_restarted { world.apply(:restart(0)) }
-  world.run_for(request_timeout)
+  world.run_for(default_timeout)
   expect world.timelines[0].requests.size == 1
   expect world.machines[0].crawler.disk == Disk.new(0, world.setup)
 }
@@ -581,7 +582,7 @@ test "a timeline shows an answer as lost if its crawler crashed before it came" 
   var world = small_world(busy: 100)
   world.force(0, :fetch(link, rogue))
   world.apply(:crash(0))
-  world.run_for(request_timeout)
+  world.run_for(default_timeout)
   expect world.timelines[0].requests.map(request => request.is_heard) == [false]
 }
 
@@ -611,7 +612,7 @@ test "a timeline says that an answer was heard just when its crawler got it" (
     }
   }
 
-  world.run_for(rng.below(request_timeout))
+  world.run_for(rng.below(default_timeout))
   disk = world.machines[0].crawler.disk
   for site, timeline in world.timelines {
     expect timeline.requests.any(request => request.is_heard) == disk.retry_at.has(site)
@@ -627,14 +628,108 @@ test "requests and answers are lost and held up, but each ends once, within the 
   heard_count = requests.count(request => request.is_heard)
   expect 650 < requests.size < 750 and 350 < heard_count < 450
   expect 170 < requests.count(request => request.answer is :busy(_)) < 250
-  expect requests.any(request => request.time > request_timeout - 20)
+  expect requests.any(request => request.time > transit_limit - 20)
   expect answers.count(scheduled => scheduled.event is not :answer(_, :timed_out)) == heard_count
 
-  expect requests.all(request => request.time < request_timeout)
+  expect requests.all(request => request.time < transit_limit)
   expect answers.size == 1000 and answers.all(scheduled => match scheduled.event {
-    :answer(_, :timed_out) => scheduled.time == request_timeout
-    else => scheduled.time < request_timeout
+    :answer(_, :timed_out) => scheduled.time == default_timeout
+    else => scheduled.time < default_timeout
   })
+}
+
+// Sends 600 requests at time 0, each in a term of its own, and runs until all are over. Returns
+// when and how each ended, by term, and what the site saw.
+fn send_burst(timeout: Millis) -> (Map<Term, (Millis, Answer)>, List<Request>) {
+  var world = World.start(Scenario {
+    seed: 1,
+    site_count: 1,
+    page_count: 3,
+    plan: Plan.calm(1),
+    faults: Faults { loss: 10, late: 50 },
+    busy: 30,
+    timeout,
+  })
+
+  for number in 0..600 { world.force(0, :fetch(link, Term { number, crawler: 0 })) }
+  var events = world.run_for(1400)
+  world.apply(:crash(0))  // It would soon send requests of its own.
+  events += world.run_for(10_000)
+  expect events.map(scheduled => scheduled.time).is_sorted()
+
+  var ends = Map<Term, (Millis, Answer)>()
+  for scheduled in events {
+    :answer(fetch, answer) = scheduled.event else continue
+    expect not ends.has(fetch.term)
+    ends[fetch.term] = (scheduled.time, answer)
+  }
+
+  expect ends.size == 600
+  (ends, world.timelines[0].requests)
+}
+
+// No answer takes ten seconds, so that run shows when each one is back.
+test "a timeout decides which answers count, and changes nothing in the site or the network" {
+  (true_ends, true_requests) = send_burst(10_000)
+  round_trips = true_ends.filter_map((_, end) => if end.1 is :timed_out { none } else { end.0 })
+  expect round_trips.any(time => time > 900) and true_requests.any(request => request.time == 50)
+
+  // Some of these are exactly when an answer is back, or just after.
+  tie = round_trips[round_trips.size / 2]
+  timeout = each(50, 51, 250, 499, 500, 501, 750, 2000, tie, tie + 1)
+  (ends, requests) = send_burst(timeout)
+  for term, (time, answer) in true_ends {
+    expect ends[term] == if time < timeout { (time, answer) } else { (timeout, Answer.timed_out) }
+  }
+
+  expect requests.map(request => (request.time, request.answer))
+    == true_requests.map(request => (request.time, request.answer))
+  expect requests.count(request => request.is_heard) == round_trips.count(time => time < timeout)
+}
+
+test "with a long timeout, a slow network that loses nothing costs no repeated request" {
+  crawl = run(Scenario {
+    seed: each(0..10),
+    site_count: 3,
+    page_count: 10,
+    plan: Plan.calm(1),
+    faults: Faults { late: 100 },
+    timeout: each(999, 10_000),
+  })
+
+  expect_complete(crawl)
+  expect crawl.requests().size == reachable(crawl.web).size
+}
+
+test "every crawler has the timeout, though it joins, replaces a keeper or restarts" {
+  plan = Plan.calm(3)
+  var world = World.start(Scenario { seed: 1, site_count: 5, page_count: 20, plan, timeout: 750 })
+  world.run_for(3000)
+  for action in [Action.join, :replace(0), :crash(1), :restart(1)] { world.apply(action) }
+  world.run_for(5000)
+  for machine in world.machines {
+    expect machine.crawler.tenures.values().map(owner => owner.mandate.timeout) == [750]
+  }
+}
+
+test "no timeout breaks a rule, or stops a crawl that has most keepers" {
+  set_time_limit(120s)
+  seed = each(0..120)
+  timeout = [50, 120, 499, 750, 2000, 10_000][seed % 6]
+  var rng = random.new(seed)
+  plan = if rng.chance(0.5) {
+    draw_turnover(edit rng)
+  } else {
+    Plan.invent(rng.between(1, 5), rng.between(2, 20), edit rng)
+  }
+
+  faults = Faults { loss: rng.below(30), repeats: rng.below(30), late: rng.below(40) }
+  busy = rng.below(30)
+  crawl = run(Scenario { seed, site_count: 4, page_count: 8, plan, faults, busy, timeout })
+  expect crawl.audit.breaches == []
+  if crawl.is_finished or 2 * crawl.largest_group(crawl.ended_at) > plan.keeper_count {
+    expect_complete(crawl)
+  }
 }
 
 // The proofs take the pauses from the Setup, and the audit takes them from the web.
