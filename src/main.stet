@@ -11,6 +11,8 @@ import ./sites { Count }
 
 const default_incident_count = 4
 
+type Timeout = Duration where 50ms <= it <= 10s
+
 // Simulates crawlers that hand websites over to each other without flooding them.
 //
 // An INCIDENT is join@TIME, replace:N@TIME, crash:N@TIME, restart:N@TIME, split:N,N@TIME or
@@ -22,12 +24,17 @@ const default_incident_count = 4
 // of cN. Replacements go one at a time. This crawl outlives two of its three first keepers:
 //   crawl crash:1@5s replace:1@8s crash:2@15s replace:2@18s
 //
+// An answer counts only if it's back less than --timeout after its request was sent. Otherwise the
+// crawler gives up, and asks again later. A short timeout wastes answers, and a long one makes a
+// site wait longer after a lost request, or when it changes owner.
+//
 // These are the limits, and a run near them can take minutes:
 //   --sites: 10000
 //   --crawlers, plus any joins and replacements that are given: 100
 //   --incidents: 1000
 //   --sites times --pages times --crawlers: 1000000
 //   a given incident's time: 24h
+//   --timeout: from 50ms to 10s
 data Options {
   given: List<Text>,
   seed: Int = 1,         // decides the sites, the faults and the invented incidents
@@ -39,10 +46,12 @@ data Options {
   late: Percent = 5,     // percent of them that are held up
   repeats: Percent = 5,  // percent of messages that arrive twice
   busy: Percent = 5,     // percent of requests that get a retry delay
-  brief: Bool,           // leave out the inventory and the timelines
+  // how long a crawler waits for an answer
+  timeout: Timeout = Duration.from_ms(simulation.default_timeout),
+  brief: Bool,  // leave out the inventory and the timelines
 } where given.is_empty() or incidents is none, "give either incidents or --incidents, and not both"
 
-Options is cli.Cli { given as "INCIDENT" }
+Options is cli.Cli { given as "INCIDENT", timeout as "--timeout TIME" }
 
 table Limit | subject: Str                             | most: Int {
   sites     | "--sites"                                | 10_000
@@ -125,6 +134,10 @@ claim before simulation.run(scenario) {
 
 fn main() -> u8 {
   options = cli.read<Options>("crawl") catch e {
+    if "{e.name}" == "--timeout" {
+      return io.report(2, "crawl: --timeout must be from 50ms to 10s")
+    }
+
     exceeded = limits_behind(e)
     return if exceeded.is_empty() { cli.report(e) } else { refuse(exceeded) }
   }
@@ -147,6 +160,8 @@ fn main() -> u8 {
     plan: chosen,
     faults: Faults { loss: options.loss, repeats: options.repeats, late: options.late },
     busy: options.busy,
+    // Answers come at whole milliseconds, so rounding up lets just the same ones count.
+    timeout: options.timeout.micros().ceil_div(1000),
   })
 
   for line in report.write(run, options.brief).lines() { Console.print(line) }

@@ -408,6 +408,200 @@ test "only a keeper can be replaced, and only once" with scenarios {
   })
 }
 
+test "a longer timeout gets the answers of a slow network" with scenarios {
+  with_tool(() => {
+    result = run_command(
+      "--timeout 2s --seed 3 --sites 1 --pages 3 --crawlers 1 --incidents 0 --loss 0 --late 100"
+    )
+    expect result.exit_code == 0
+    expect result.stdout == """
+      Inventory: 3 pages
+        docs.example/         4 links
+        docs.example/guide-1  2 links
+        docs.example/team-2   2 links
+
+      Timeline of docs.example, which requires a pause of 2.000s
+        1.521s           c1  takes over with 0 visited and 1 queued
+        1.942s           c1  GET / 200
+        4.303s  +2.361s  c1  GET /guide-1 200
+        6.898s  +2.595s  c1  GET /team-2 200
+
+      Requests, at 0.105s a column (> takeover, | request, ! retry delay)
+        docs.example  c1  ..............>...|.....................|........................|......
+
+      Sites
+        site          pages  requests   pause  shortest gap  owners
+        docs.example      3         3  2.000s        2.361s  c1
+
+      The crawl finished at 7.500s.
+      Every pause was kept, and no page is listed twice.
+      Of 0 acknowledged links, none was lost.
+
+      """
+  })
+}
+
+test "a lost request or answer costs the whole timeout" with scenarios {
+  with_tool(() => {
+    result =
+      run_command("--timeout 2s --sites 1 --pages 3 --crawlers 1 --incidents 0 --loss 30 --late 0")
+    expect result.exit_code == 0
+    expect result.stdout == """
+      Inventory: 3 pages
+        docs.example/         4 links
+        docs.example/guide-1  0 links
+        docs.example/team-2   1 link   also from docs.example/prices-3
+
+      Timeline of docs.example, which requires a pause of 2.000s
+         1.508s            c1  takes over with 0 visited and 1 queued
+         5.566s            c1  GET / 200
+         7.593s   +2.027s  c1  GET /guide-1 200
+        17.675s  +10.082s  c1  GET /prices-3 301 to docs.example/team-2
+        19.724s   +2.049s  c1  GET /team-2 200 (answer lost)
+        23.734s   +4.010s  c1  GET /team-2 200 (answer lost)
+        27.724s   +3.990s  c1  GET /team-2 200
+
+      Requests, at 0.389s a column (> takeover, | request, ! retry delay)
+        docs.example  c1  ...>..........|....|.........................|....|..........|.........|
+
+      Sites
+        site          pages  requests   pause  shortest gap  owners
+        docs.example      3         6  2.000s        2.027s  c1
+
+      The crawl finished at 28.000s.
+      Every pause was kept, and no page is listed twice.
+      Of 0 acknowledged links, none was lost.
+
+      """
+  })
+}
+
+test "a short timeout costs nothing while answers are in time" with scenarios {
+  with_tool(() => {
+    result = run_command(
+      "--timeout 250ms --seed 2 --sites 1 --pages 3 --crawlers 1 --incidents 0 --loss 0 --late 0"
+    )
+    expect result.exit_code == 0
+    expect result.stdout == """
+      Inventory: 3 pages
+        docs.example/         2 links
+        docs.example/guide-1  2 links
+        docs.example/team-2   0 links
+
+      Timeline of docs.example, which requires a pause of 0.250s
+        1.518s           c1  takes over with 0 visited and 1 queued
+        1.606s           c1  GET / 200
+        1.873s  +0.267s  c1  GET /guide-1 200
+        2.211s  +0.338s  c1  GET /team-2 429 retry after 3.250s
+        5.537s  +3.326s  c1  GET /team-2 200
+
+      Requests, at 0.084s a column (> takeover, | request, ! retry delay)
+        docs.example  c1  ..................>|..|...!......................................|......
+
+      Sites
+        site          pages  requests   pause  shortest gap  owners
+        docs.example      3         4  0.250s        0.267s  c1
+
+      The crawl finished at 6.000s.
+      Every pause was kept, and no page is listed twice.
+      Of 0 acknowledged links, none was lost.
+
+      """
+  })
+}
+
+test "a timeout of 500ms is the usual one" with scenarios {
+  with_tool(() => {
+    result =
+      run_command("--timeout 500ms --brief --sites 2 --pages 6 --late 40 crash:1@4s replace:1@5s")
+    expect result.exit_code == 0
+    expect result.stdout == """
+      Incidents
+        4.000s  c1 crashes
+        5.000s  c4 joins to replace c1
+
+      Replacements
+        c4 for c1: done at 6.322s
+
+      Requests, at 0.396s a column (> takeover, | request, ! retry delay)
+        docs.example  c3  ....|....|..............................................................
+                      c4  ................>....|.....|....|.....|......!....................|....|
+        shop.example  c1  .....>|.................................................................
+                      c3  ..................>|...|.....|....|...|...|...|...|.....................
+
+      Sites
+        site          pages  requests   pause  shortest gap  owners
+        docs.example      6         9  2.000s        2.035s  c3 c4
+        shop.example      6         9  1.500s        1.547s  c1 c3
+
+      The crawl finished at 28.500s.
+      Every pause was kept, and no page is listed twice.
+      Of 5 acknowledged links, none was lost.
+
+      """
+  })
+}
+
+test "the longest timeout doesn't put off giving a crawl up" with scenarios {
+  with_tool(() => {
+    result =
+      run_command("--timeout 10s --brief --sites 1 --pages 3 --crawlers 1 --incidents 0 --loss 100")
+    expect result.exit_code == 1
+    expect result.stdout == """
+      Requests, at 8.334s a column (> takeover, | request, ! retry delay)
+        docs.example  c1  >.......................................................................
+
+      Sites
+        site          pages  requests   pause  shortest gap  owners
+        docs.example      0         0  2.000s             -  c1
+
+      The crawl got stuck, and was given up at 600.000s. The inventory may be incomplete.
+      Enough keepers are up, but no new address was answered for ten minutes.
+      Every pause was kept, and no page is listed twice.
+
+      """
+  })
+}
+
+test "a timeout is written like an incident's time, and is 500ms by default" with scenarios {
+  with_tool(() => {
+    slow = "--sites 2 --pages 40 --incidents 0 --loss 0 --late 80"
+    usual = run_command(slow)
+    for time in ["500ms", "0.5s", "499ms1us"] {
+      expect run_command("{slow} --timeout {time}") == usual
+    }
+
+    expect run_command("{slow} --timeout 500ms1us") == run_command("{slow} --timeout 501ms")
+    expect usual.stdout.contains("(answer lost)")
+    expect not run_command("{slow} --timeout=1s").stdout.contains("(answer lost)")
+  })
+}
+
+test "a timeout is refused unless it's from 50ms to 10s" with scenarios {
+  with_tool(() => {
+    for time in ["50ms", "10s"] {
+      expect run_command("--sites 1 --timeout {time}").exit_code == 0
+    }
+
+    huge = "{"9".repeat(50)}h"
+    for time in [
+      "49ms",
+      "10001ms",
+      "soon",
+      "49999us",
+      "10s1us",
+      "0s",
+      "-1s",
+      "500",
+      "-x",
+      "",
+      huge,
+    ] {
+      expect run_command("--timeout {time}") == refusal("--timeout must be from 50ms to 10s")
+    }
+  })
+}
+
 test "a breach exits with 3" {
   var run = simulation.run(Scenario { seed: 1, site_count: 1, page_count: 1, plan: Plan.calm(1) })
   expect exit_code(run) == 0
@@ -482,6 +676,7 @@ test "the help gives every limit" with scenarios {
     help = run_command("--help").stdout
     for limit in Limit.all { expect help.contains(": {limit.most}\n") }
     expect help.contains(": {plan.latest_hours}h\n")
+    expect help.contains("--timeout: from 50ms to 10s\n")
   })
 }
 
