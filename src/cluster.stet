@@ -7,6 +7,7 @@
 // - A crawler that's down, cut off or yet to join just takes no steps. A restart keeps its disk.
 // - Each clock has its own offset, and runs at the true rate. Times here are true ones.
 // - A request reaches its site within `transit_limit`. One that's lost could only widen a gap.
+// - The timeout may be any length, so a crawler can give up on a request that's still on its way.
 //
 // The parts have the argument. Read cluster_pledges.stet for why a takeover is safe, and then
 // cluster_rosters.stet for why a replacement is.
@@ -57,6 +58,20 @@ pub proof fn requests_stay_apart(cluster: Cluster, site: Int, a: Int, b: Int) {
 
   takeover_waits(cluster.state, a, b)
   takeover_waits(cluster.state, b, a)
+}
+
+// No later owner sends a request while an earlier one could still be waiting for its answer, which
+// may bring a retry delay.
+pub proof fn takeovers_outwait_timeouts(cluster: Cluster, a: Int, b: Int) {
+  require 0 <= a < cluster.state.log.size, 0 <= b < cluster.state.log.size
+  claim if cluster.state.log[a].effect is :fetch(url, earlier)
+      and cluster.state.log[b].effect is :fetch(other_url, later)
+      and url.site == other_url.site
+      and earlier.is_before(later) {
+    cluster.state.log[a].time + cluster.state.setup.timeout <= cluster.state.log[b].time
+  }
+
+  takeover_waits(cluster.state, a, b)
 }
 
 // From the moment that an owner acknowledges a link, it can't be lost.
@@ -166,6 +181,11 @@ spec fn Entry.requests(self, site: Int) -> Bool { @effect is :fetch(url, _) and 
 
 spec fn Entry.arrival(self) -> Int { @time + @delay }
 
+// When a request has both arrived and run out of time.
+spec fn State.over_at(self, request: Entry) -> Int {
+  max(request.arrival(), request.time + @setup.timeout)
+}
+
 spec fn State.pause(self, site: Int) -> Int {
   if 0 <= site < @setup.pauses.size { @setup.pauses[site] } else { 0 }
 }
@@ -233,15 +253,21 @@ pub fn Cluster.deliver(edit self, at: Int) {
   proof step_keeps_rules(old @state, @state, id, input)
 }
 
-// The request at this position is answered or times out. That happens once, after it has arrived.
+// The request at this position is answered or times out. That happens once.
 pub fn Cluster.answer(edit self, at: Int, answer: Answer) {
   entry = @state.log[at]
   :fetch(url, term) = entry.effect else return
-  if @state.now < entry.time + entry.delay or @state.answered.has(at) { return }
+  if not @state.may_end(entry, answer) or @state.answered.has(at) { return }
   clock = @state.clock(entry.node)
   @state.answered.add(at)
   @state.nodes[entry.node].crawler.on_answer(url.site, term, answer, clock)
   proof step_keeps_rules(old @state, @state, entry.node, :answer(url.site, term, answer))
+}
+
+// A request can end before it has arrived only by running out of time.
+fn State.may_end(self, request: Entry, answer: Answer) -> Bool {
+  @now >= request.time + request.delay
+    or (answer is :timed_out and @now >= request.time + @setup.timeout)
 }
 
 fn State.has_copies(self, id: Int) -> Bool {

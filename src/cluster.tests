@@ -4,8 +4,8 @@
 const everyone: List<Int> = [0, 1, 2]
 
 // Three keepers, whose clocks are far apart. Each site has a pause of three seconds.
-fn three_keepers(site_count: Size) -> Cluster {
-  Cluster.new(Setup { pauses: List.filled(site_count, 3000), keeper_count: 3, timeout: 500 }, [
+fn three_keepers(site_count: Size, timeout: Millis = 500) -> Cluster {
+  Cluster.new(Setup { pauses: List.filled(site_count, 3000), keeper_count: 3, timeout }, [
     0, 70_000, 5,
   ])
 }
@@ -49,9 +49,19 @@ test "one owner can leave a gap of exactly the pause" {
   expect cluster.gap(first, cluster.run_to_request(everyone, 0)) == 3000
 }
 
+test "an owner that gives up on a request that's on its way can leave a gap of exactly the pause" {
+  var cluster = three_keepers(1, timeout: 50)
+  first = cluster.run_to_request(everyone, transit_limit)
+  cluster.wait(49)
+  cluster.answer(first, :timed_out)  // This is too early to happen.
+  cluster.wait(1)
+  cluster.answer(first, :timed_out)
+  expect cluster.gap(first, cluster.run_to_request(everyone, 0)) == 3000
+}
+
 test "a takeover or a restart can leave a gap of exactly the pause" {
   is_restarted = each(false, true)
-  var cluster = three_keepers(1)
+  var cluster = three_keepers(1, timeout: each(50, 500))
 
   // The request is sent at the very end of its turn, and is as slow as can be.
   _ = cluster.run_to(everyone, 0, effect => effect is :send(_, :reply(_, _, :saved(_))))

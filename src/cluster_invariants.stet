@@ -43,11 +43,11 @@ spec fn State.has_source(self, before: State, input: Input) -> Bool {
     :message(sender, message) => identical(@answered, before.answered) and any entry in before.log {
       entry.node == sender and entry.effect is :send(_, sent) and identical(sent, message)
     }
-    :answer(site, term, _) => any at, entry in before.log {
+    :answer(site, term, answer) => any at, entry in before.log {
       entry.effect is :fetch(url, asker)
         and url.site == site
         and asker == term
-        and entry.arrival() <= @now
+        and before.may_end(entry, answer)
         and not before.answered.has(at)
         and every other: Int {
           @answered.has(other) == (other == at or before.answered.has(other))
@@ -102,7 +102,7 @@ spec fn State.is_set_up(self) -> Bool {
     and (every id, node in @nodes {
       node.crawler.id == id and identical(node.crawler.setup, @setup)
     })
-    and every at in @answered { 0 <= at < @log.size and @log[at].arrival() <= @now }
+    and every at in @answered { 0 <= at < @log.size }
 }
 
 // Nothing in the log is from a time, a term or a round that's still to come. And a keeper has shut

@@ -66,7 +66,7 @@ spec fn State.stakes(self, entry: Entry, pledge: Pledge) -> Bool {
   match pledge.fact {
     :quiet_until(time) => entry.requests(pledge.site)
       and entry.tenure() == (pledge.site, pledge.term)
-      and time <= entry.arrival() + @pause(pledge.site)
+      and time <= @over_at(entry) + @pause(pledge.site)
     :link(url) => url.site == pledge.site and entry.acknowledges(pledge.term, url)
   }
 }
@@ -141,21 +141,21 @@ spec fn State.is_accounted_for(self, at: Int, pledge: Pledge) -> Bool {
     and if @log[at].defies(pledge) { is_most(@withholders(pledge.term.epoch, pledge)) }
 }
 
-// A later owner's request is sent only after an earlier owner's has arrived, and its pause is over.
+// A later owner's request is sent only after an earlier owner's is over, and so is its pause.
 proof fn takeover_waits(state: State, a: Int, b: Int) {
   require state.is_sound(), 0 <= a < state.log.size, 0 <= b < state.log.size
   claim if state.log[a].effect is :fetch(url, earlier)
       and state.log[b].effect is :fetch(other_url, later)
       and url.site == other_url.site
       and earlier.is_before(later) {
-    state.log[a].arrival() + state.pause(url.site) <= state.log[b].time
+    state.over_at(state.log[a]) + state.pause(url.site) <= state.log[b].time
   }
 
   if state.log[a].effect is :fetch(url, term) {
     pledge = Pledge {
       site: url.site,
       term,
-      fact: :quiet_until(state.log[a].arrival() + state.pause(url.site)),
+      fact: :quiet_until(state.over_at(state.log[a]) + state.pause(url.site)),
     }
 
     prove state.honors(pledge)

@@ -6,6 +6,7 @@ spec fn is_own(tenure: Tenure, site: Int, id: Int, setup: Setup, term_number: In
     and tenure.term.crawler == id
     and tenure.term.number <= term_number
     and setup.pauses.get(site) == tenure.mandate.pause
+    and tenure.mandate.timeout == setup.timeout
     and tenure.mandate.promised_by.size == tenure.mandate.saved_by.size == setup.keeper_count
 }
 

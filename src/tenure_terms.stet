@@ -29,8 +29,8 @@ spec fn Tenure.is_saved_by_this_round(self, url: Url) -> Bool {
   @relies_on(:link(url)) or @is_saving(:link(url))
 }
 
-// A wait until this time needs no more saving. The pause after an answer never does, since it was
-// reserved along with the request.
+// A wait until this time needs no more saving. The pause after an answer or a timeout never does,
+// since it was reserved along with the request.
 pub spec fn Tenure.has_saved_wait(self, time: Int) -> Bool {
   time <= @mandate.reserved_until or time <= @paused_until
 }
@@ -69,6 +69,7 @@ pub spec fn Tenure.follows(self, before: Tenure, cause: Cause) -> Bool {
   @site == before.site
     and @term == before.term
     and @mandate.pause == before.mandate.pause
+    and @mandate.timeout == before.mandate.timeout
     and (every fact: Fact {
       if before.knows(fact) { @knows(fact) }
     })
@@ -76,8 +77,14 @@ pub spec fn Tenure.follows(self, before: Tenure, cause: Cause) -> Bool {
     and @counts_saves(before, cause)
     and @saves_its_wait(before, cause)
     and if before.mandate.is_requesting and not @mandate.is_requesting {
-      cause is :answer(_, now) and @knows(:quiet_until(now + @mandate.pause))
+      cause is :answer(answer, now)
+        and @knows(:quiet_until(now + @transit_left(answer) + @mandate.pause))
     }
+}
+
+// How much longer a request that has just ended this way may take to reach its site.
+spec fn Tenure.transit_left(self, answer: Answer) -> Int {
+  if answer is :timed_out { max(mandate.transit_limit - @mandate.timeout, 0) } else { 0 }
 }
 
 // A keeper's vote counts only if it promised, and the owner then knows all that the promise
@@ -143,7 +150,7 @@ pub spec fn Tenure.allows(self, effect: Effect, now: Int) -> Bool {
       and @mandate.is_elected()
       and @mandate.is_requesting
       and @mandate.not_before <= now
-      and now + mandate.transit_limit + @mandate.pause <= @mandate.reserved_until
+      and now + mandate.request_span(@mandate.timeout) + @mandate.pause <= @mandate.reserved_until
     :took_over(takeover) => takeover.site == @site
       and takeover.term == @term
       and @mandate.is_elected()
