@@ -5,6 +5,8 @@ set -eu
 
 "$PROGRAM" --brief --crawlers 99 join@1s > out
 "$PROGRAM" --brief --incidents 1000 > out
+"$PROGRAM" --brief --incidents 1000 --timeout 50ms > out
+"$PROGRAM" --brief --incidents 1000 --timeout 10s > out
 "$PROGRAM" --brief crash:1@1s crash:2@1s restart:1@24h > out
 grep -q '86400.000s  c1 restarts' out
 
