@@ -1,9 +1,9 @@
 # Notes
 
 ## Open questions
-- Does an answer count as *used* if it's in time, but its crawler has been shut out of the site since
-  asking? The crawler gets it, and obeys a retry delay in it, but can't save the visit, so the page
-  is requested again. That's so at 500ms too, where the output mustn't change, so it's left as it is.
+- Is an answer *used* if it's in time, but its crawler has been shut out of the site since asking?
+  The crawler gets it, and obeys a retry delay in it, but can't save the visit, so the page is
+  requested again. That's so at 500ms too, where the output mustn't change, so it's left as it is.
 
 ## Rules that must always hold
 1. A site never gets two requests closer together than its required pause, whoever sends them.
@@ -22,9 +22,9 @@
    or as dead, endless or not reached.
 7. A replaced keeper is never needed again. From the moment that a replacement is done, each
    acknowledged link is on most of the present keepers' disks, however late an old message arrives.
-8. An answer that's back less than `--timeout` after its request was sent is used, unless its crawler
-   has crashed since asking. A later one never is. The timeout changes nothing in the sites or the
-   network, so a request that reaches its site is in the timeline even if it was given up on.
+8. An answer that's back less than `--timeout` after its request was sent is used, unless its
+   crawler has crashed since asking. A later one never is. The timeout changes nothing in the sites
+   or the network, so a request that reaches its site is in the timeline even if it was given up on.
 
 ## Other rules
 - The crawlers that start the crawl are its first *keepers*, and each has a copy of every site's

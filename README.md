@@ -12,6 +12,7 @@ rules. The same options always give the same run.
     tmp/main --brief --sites 4 join@6s crash:2@14s   # your own incidents, and just the overview
     tmp/main --brief split:1@5s heal@20s             # c1 can reach its sites, but not its peers
     tmp/main --brief crash:1@5s replace:1@8s         # c4 becomes a keeper in place of c1
+    tmp/main --late 80 --timeout 2s                  # wait longer for a slow network's answers
     tmp/main --brief --seed 7 --crawlers 5 --incidents 20 --loss 30 --late 20
     tmp/main --help
 
@@ -32,16 +33,31 @@ A run that's over one of these limits is refused before it starts, with exit 2. 
 take minutes. Each newcomer adds a copy of the lists, which stays on its disk even if it's replaced
 in turn. So 99 replacements take about 1.7 GB with 100,000 pages, and more in proportion.
 
-| What | At most |
+| What | Limit |
 |-|-|
 | `--sites` | 10000 |
 | `--crawlers`, plus any joins and replacements that are given | 100 |
 | `--incidents` | 1000 |
 | `--sites` times `--pages` times `--crawlers` | 1000000 |
 | A given incident's time | 24h |
+| `--timeout` | from 50ms to 10s |
 
 A stuck crawl still lists all that the keepers saved, and says whether too few of them were up and
 in touch, or whether there were enough but no new address was answered for ten minutes.
+
+## Choosing a timeout
+`--timeout TIME` says how long every crawler waits for an answer. TIME is like `2s` or `750ms`, and
+is 500ms by default. An answer counts if it's back less than TIME after its request was sent.
+Otherwise the crawler gives up at TIME, and the address is asked for again later. The sites and the
+network don't change, so a request that reaches its site is in the timeline either way, with
+"(answer lost)" if its answer didn't count.
+
+- **A short timeout wastes answers.** With `--incidents 0 --loss 0 --late 80`, 55 of 164 requests
+  are wasted at 500ms, 339 of 447 at 250ms, and none at 1s. If hardly any are in time, the crawl is
+  given up as stuck. Giving up before 500 ms doesn't bring the next request forward, since the last
+  one may be on its way for that long, and the pause is counted from then.
+- **A long timeout wastes time.** A lost request or answer holds its site up for all of it. So can
+  a change of owner, since the new one can't know whether the old one is still waiting.
 
 ## How a handover works
 There's no coordinator, and the crawlers' clocks don't agree. The crawlers that start the crawl are
@@ -87,10 +103,13 @@ up and in touch.
 
 ## What's proved
 src/cluster.stet runs the same Crawler as the command does, and proves the first three rules for any
-number of crawlers and sites, through any joins, replacements, crashes, restarts and splits, however
-messages are lost, delayed or repeated. A *later* owner is one whose term the keepers rank higher.
+number of crawlers and sites, and any timeout, through any joins, replacements, crashes, restarts
+and splits, however messages are lost, delayed or repeated. A *later* owner is one whose term the
+keepers rank higher.
 
-- **Requests to a site stay at least its pause apart,** whoever sends them.
+- **Requests to a site stay at least its pause apart,** whoever sends them, and even if one
+  arrives after its crawler gave up. A later owner also sends nothing until the timeout of each
+  earlier owner's request has passed.
 - **An acknowledged link is never lost.** From then on most of the present keepers have it on disk,
   and every later owner takes over with it and keeps it. From the moment that a replacement is done,
   that counts the newcomer and not the keeper that it replaced. An owner has each of its links
@@ -102,31 +121,32 @@ messages are lost, delayed or repeated. A *later* owner is one whose term the ke
 - **An owner saves a retry delay promptly,** whether it's on its own disk or noted from a heartbeat.
   At its next tick it begins a round that carries the delay, or if one is under way, at the first
   tick after that ends. It doesn't choose to let the site go until most keepers have saved it. This
-  leaves out a delay that ends within the pause after the owner's own latest answer. That such a
-  delay is covered by the request's reservation is only tested. So is that an owner whose term a
-  replacement ends stays until the new keepers have saved the delay.
+  leaves out a delay that ends within the pause after the owner's own latest answer or timeout. That
+  such a delay is covered by the request's reservation is only tested. So is that an owner whose
+  term a replacement ends stays until the new keepers have saved the delay.
 - **Each page is in the inventory once.** `compile` takes one recorded visit for each visited
   address in the sites' lists, and lists it once if it gave a page. Every other address in them
   appears once, where its chain of redirects really ends: under its page, or as dead, endless or not
   reached.
 - **No run is started with too many sites, starting crawlers or pages,** whatever the command line
-  says. The limits on joins, replacements, incidents and times, and that a run within the limits is
-  accepted, are only tested.
+  says. The limits on joins, replacements, incidents, times and the timeout, and that a run within
+  the limits is accepted, are only tested.
 
 ### Where the proofs stop
 - They assume that clocks run at the same rate, that a disk is written before any message leaves and
   survives a restart, and that messages aren't forged. A request has to arrive within 500 ms or
-  never, and to be answered or time out at most once, not before it arrives. A replacement begins
-  only when the one before is done, with a newcomer that has no copies. That the simulation is such
-  a world, and tells the crawlers each site's true pause and only real rosters, is only tested.
+  never, and to be answered or time out at most once. It can end before it arrives only by timing
+  out, once the whole timeout has passed. A replacement begins only when the one before is done,
+  with a newcomer that has no copies. That the simulation is such a world, and tells the crawlers
+  each site's true pause, the true timeout and only real rosters, is only tested.
 - They say what never happens, so a crawler that did nothing would meet them. That a crawl finishes,
   that each link is in the end acknowledged and visited, that a round of saving ends, and that a
   replacement gets done, are only tested. So is the absence of panics and endless loops.
 - That a new owner or a newcomer gets the visited list, and that heartbeats pass on a retry delay
   that wasn't saved, are only tested. A delay can be missed if the only crawler that knows of it
   fails or is cut off.
-- Recording what a site's answer said, gathering the lists from the keepers' disks, saying why a
-  crawl got stuck, and printing the report are only tested.
+- Deciding whether an answer is in time, recording what it said, gathering the lists from the
+  keepers' disks, saying why a crawl got stuck, and printing the report are only tested.
 
 ## What's checked on every run, and tested
 An audit (src/audit.stet) watches each run from outside. It checks every gap between requests, that
@@ -140,6 +160,9 @@ expect each crawl to finish. In others that lose most keepers, they expect the r
 address on any keeper's disk once. Hundreds more have replacements, and a model says from the
 incidents which keepers are up and in touch. If most are, the crawl has to finish. If the newcomer
 is with them on a faultless network, it has to be done within five seconds.
+
+Over a hundred more have timeouts from 50ms to 10s. One burst of requests is also sent under many
+timeouts. The site has to see the same each time, and just the answers that are in time count.
 
 Other tests keep those honest. They make a crawler misbehave in a real run, and expect the audit to
 name each kind of breach. They check that clocks disagree, that messages are lost, repeated and
