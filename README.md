@@ -108,26 +108,25 @@ and splits, however messages are lost, delayed or repeated. A *later* owner is o
 keepers rank higher.
 
 - **Requests to a site stay at least its pause apart,** whoever sends them, and even if one
-  arrives after its crawler gave up. A later owner also sends nothing until the timeout of each
-  earlier owner's request has passed.
+  arrives after its crawler gave up. A later owner also leaves the site alone until each earlier
+  owner's request has had its whole timeout.
 - **An acknowledged link is never lost.** From then on most of the present keepers have it on disk,
   and every later owner takes over with it and keeps it. From the moment that a replacement is done,
   that counts the newcomer and not the keeper that it replaced. An owner has each of its links
   queued until its lists say that the link was visited or passed on.
-- **A saved retry delay binds every later owner,** from when the owner that was told has heard most
-  keepers save it. Each step of a Crawler is also proved to put a delay on its own disk, to keep it
-  there, and to send the site nothing until it's over. Whenever it owns the site again, that delay
-  is part of the wait that it saves.
-- **An owner saves a retry delay promptly,** whether it's on its own disk or noted from a heartbeat.
-  At its next tick it begins a round that carries the delay, or if one is under way, at the first
-  tick after that ends. It doesn't choose to let the site go until most keepers have saved it. This
-  leaves out a delay that ends within the pause after the owner's own latest answer or timeout. That
-  such a delay is covered by the request's reservation is only tested. So is that an owner whose
-  term a replacement ends stays until the new keepers have saved the delay.
-- **Each page is in the inventory once.** `compile` takes one recorded visit for each visited
-  address in the sites' lists, and lists it once if it gave a page. Every other address in them
-  appears once, where its chain of redirects really ends: under its page, or as dead, endless or not
-  reached.
+- **A saved retry delay binds every later owner.** It counts as saved once the owner that was told
+  of it has heard that most keepers have it.
+- **A crawler obeys a retry delay that it was told of.** It keeps the delay on its own disk, and
+  sends the site nothing until it's over.
+- **An owner saves a retry delay promptly,** whether it's from its own disk or from a heartbeat. It
+  sends the delay to the keepers at its next tick, or if it's already saving something, at the first
+  tick after that. This leaves out a delay that ends within the pause after its own last request,
+  since that pause is already reserved. An owner should also keep the site until the delay is saved,
+  unless the keepers shut it out. It's proved not to let go sooner at a tick. That no message or
+  replacement makes it let go sooner, and that the reserved pause is enough, are only tested.
+- **Each page is in the inventory once,** if the sites' lists record a visit to it. Every other
+  address in those lists appears once, where its chain of redirects ends: under its page, or as
+  dead, endless or not reached.
 - **No run is started with too many sites, starting crawlers or pages,** whatever the command line
   says. The limits on joins, replacements, incidents, times and the timeout, and that a run within
   the limits is accepted, are only tested.
@@ -143,8 +142,10 @@ keepers rank higher.
   that each link is in the end acknowledged and visited, that a round of saving ends, and that a
   replacement gets done, are only tested. So is the absence of panics and endless loops.
 - That a new owner or a newcomer gets the visited list, and that heartbeats pass on a retry delay
-  that wasn't saved, are only tested. A delay can be missed if the only crawler that knows of it
-  fails or is cut off.
+  that wasn't saved, are only tested.
+- A site can still get a request during a retry delay. If the answer with the delay is lost, or
+  comes after the timeout, no crawler learns of it. A delay can also be missed if the only crawler
+  that knows of it fails or is cut off. The site's required pause holds either way.
 - Deciding whether an answer is in time, recording what it said, gathering the lists from the
   keepers' disks, saying why a crawl got stuck, and printing the report are only tested.
 
@@ -152,8 +153,9 @@ keepers rank higher.
 An audit (src/audit.stet) watches each run from outside. It checks every gap between requests, that
 each acknowledged link is on most keepers' disks, reaches every later owner and is in the report's
 lists, and that a finished inventory has exactly the invented pages. It counts each link's copies
-again whenever a replacement is done. A request during a retry delay is a breach if the site gave
-that crawler the delay, or it was saved. Otherwise it's only counted.
+again whenever a replacement is done. A request during a retry delay is a breach if that crawler
+was told of the delay, or it was saved. If only another crawler was told, the request is counted in
+the verdict. If the answer with the delay was lost or too late, it isn't counted at all.
 
 The tests run the audit over hundreds of mixes of joins, crashes, splits and network faults, and
 expect each crawl to finish. In others that lose most keepers, they expect the report to show each
