@@ -53,3 +53,66 @@ These look deliberate, but could hurt a user.
 - In a scratch copy, I made a crawler drop a site at the heartbeat that reassigns it, without
   saving its retry delay. Every claim was still proved, and a test failed. So that rule is partly
   only tested, and I'm correcting README.md to say so.
+
+## 2027-01-07, a second review, at 656145e
+I found two bugs: more runs that take far too long, and an answer that's in time but is thrown away.
+I saw no wrong inventory, lost link, broken pause or panic.
+
+### Bug 1: runs that are well inside the limits take a quarter of an hour, or longer
+README.md and `--help` warn only that a run *near* the limits can take minutes. The runs in the
+review above have 100 crawlers. These start with the default three, and have from 3% to 30% of the
+most pages that are allowed. Like their neighbors in the last column, they should take seconds, or
+a few minutes at worst. They print nothing while they run.
+
+| Input, with `--brief` | What the program did | For comparison |
+|-|-|-|
+| `--sites 1 --pages 10000 --incidents 1000` | Still running at 25 minutes, when I stopped it | 1.3 s with the default incidents |
+| `--sites 10000 --pages 1 crash:1@2s crash:2@2s restart:1@24h` | Still running at 25 minutes, when I stopped it | See the next row |
+| `--sites 1000 --pages 10 crash:1@5s crash:2@5s restart:1@24h` | Finished in 7 minutes | 0.6 s with `restart:1@1m` |
+| `--sites 1 --pages 100000 --late 100` | Finished in 15 minutes | 52 s with `--sites 100 --pages 1000` |
+| `--sites 1 --pages 100000 --loss 40` | Finished in 11 minutes | 17 s with the default loss |
+
+In the two outages, the crawl stands still for nearly all of the run. With `--loss 40`, the time
+grows with about the square of the pages: 27 s for 20,000, and 100 s for 40,000. Each was timed
+once, with other runs on the other cores.
+
+### Bug 2: a site's owner throws away an answer that's in time
+`--seed 585 --incidents 30 --timeout 2s --late 30` has this in help.example's timeline:
+
+    12.586s            c3  takes over with 12 visited and 5 queued, and must wait 2.813s
+    12.745s   +0.833s  c3  GET /report-4 200
+    15.452s   +2.707s  c3  GET /report-4 200
+
+The first answer is in time, and c3 hasn't crashed. So TICKET.md and rule 8 of NOTES.md say that
+it's used, and /report-4 should be requested once. It's requested twice. The open question in
+NOTES.md excuses a crawler that can't save the visit, and output that mustn't change at 500ms. But
+c3 owns the site when the answer comes, and the timeout is 2s. It costs one request, and is rare.
+
+The same lines also seem to show a broken wait: c3 "must wait 2.813s", and its request comes 0.159 s
+later. The site's pause is kept, but nothing tells a reader that the request was already on its way.
+
+### For the owner to decide
+1. **Should a run that needs over 12 GB be accepted?** `--crawlers 1 --sites 1000 --pages 1000`
+   takes 1.2 GB. With `replace:1@4000s` to `replace:99@4000s`, it passed 12 GB within a minute, and
+   I stopped it. From smaller runs I estimate 17 GB. README.md implies this, but `--help` doesn't,
+   and the limits were added so that a command line couldn't fill the memory.
+2. **Should the verdict count a request that the timeline shows after a retry delay?** `--seed 279`
+   says that 3 requests came during one. Its timeline has "retry after 3.500s" at 16.079s, and then
+   requests at 18.140s, 19.135s and 19.710s, so a reader counts 2. NOTES.md counts a delay from the
+   answer, but the report doesn't show when that came.
+3. **Question 4 above needs no incident.** With `--incidents 0 --loss 0 --late 80 --timeout 2s`, a
+   page whose answer was in time is requested again in 41 of the first 500 seeds, such as `--seed
+   20`. Nothing crashes, is cut off or is lost there, and the timeline gives no reason.
+
+### What I tried
+- 19,925 runs in which each incident was aimed at a request, a retry delay, a takeover or the end of
+  a replacement in the run before, often to the millisecond. Each ended with every crawler up and in
+  touch. All finished, with just the inventory of a faultless crawl of the same sites.
+- About 12,700 more with slow or lossy networks, or invented incidents. No retry delay that a
+  crawler had heard was missed in a run that had no crash or split.
+- In all of those, a separate script checked the pauses, and compared the chart, the table of sites,
+  the takeovers' waits and visited counts, and the verdict's count with the timelines. It found only
+  what's above.
+- About 45 timed runs, mostly of middling size, with up to 100 crawlers, long outages and bad
+  networks. 21 ways to write a time, in both `--timeout` and an incident. Repeated options, the
+  extreme seeds, and a full or closed output.
