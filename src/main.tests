@@ -1,3 +1,5 @@
+import clock { FakeClock }
+import system { FakeEnv, FakeLog, FakeStdout }
 import server/scenarios { CommandResult, run_command }
 
 fn with_tool(scene: fn()) { scenarios.run(main, autostart: false, scene) }
@@ -600,6 +602,78 @@ test "a timeout is refused unless it's from 50ms to 10s" with scenarios {
       expect run_command("--timeout {time}") == refusal("--timeout must be from 50ms to 10s")
     }
   })
+}
+
+data Observed { exit_code: u8, stdout: Text, stderr: List<Text>, took: Duration }
+
+// Runs the command on a computer that's so slow that `step` passes between two looks at the clock.
+fn run_slowly(arguments: Str, step: Duration) -> Observed {
+  environment = FakeEnv {
+    arguments: arguments.words().map(word => copy word),
+    trusts_arguments: true,
+  }
+
+  with Env = take environment,
+      Clock = FakeClock { ms: 0, step: step.ms() },
+      Log = FakeLog.new(),
+      Stdout, Console = FakeStdout.new() {
+    exit_code = main()
+    stdout = Stdout.out.utf8_lossy()
+    Observed { exit_code, stdout, stderr: Log.lines, took: Duration.from_ms(Clock.ms) }
+  }
+}
+
+// Reads a time such as 1.500s.
+fn read_millis(text: Str) -> Int {
+  text.trim_suffix("s").replace(".", "").to_int() else panic("it's a time")
+}
+
+// When each page was first requested with success, by a full report's timelines.
+fn answer_times(stdout: Str) -> List<Int> {
+  var times = Map<(Int, Text), Int>()
+  for site, timeline in stdout.split_text("Timeline of ").list() {
+    for line in timeline.lines() {
+      (start, some(rest)) = line.cut_text(" GET ") else continue
+      (path, some(answer)) = rest.cut(' ') else panic("a request has an answer")
+      if not answer.starts_with("200") or answer.contains("(answer lost)") { continue }
+      _ = times.get_or_insert((site, "{path}"), read_millis(start.trim().cut(' ').0))
+    }
+  }
+
+  times.values()
+}
+
+test "any run says how far it is every ten seconds, and reports the same on any computer" {
+  seed = each(0..12)
+  var rng = random.new(seed)
+  incidents: Text = match seed % 3 {
+    0 => "--incidents {rng.below(20)}"
+    1 => "crash:1@3s crash:2@3s restart:1@2m"
+    else => "crash:1@5s crash:2@5s"
+  }
+
+  arguments = "--seed {seed} --sites 3 --pages 10 --loss {rng.below(40)} {incidents}"
+  quick = run_slowly(arguments, 0s)
+  step = each(250ms, 1s)
+  slow = run_slowly(arguments, step)
+  expect quick.stderr == [] and (slow.exit_code, slow.stdout) == (quick.exit_code, quick.stdout)
+
+  // The first look at the clock is the start.
+  expect slow.took > 20s and slow.stderr.size == (slow.took - step).ms() / 10_000
+
+  requested_at = answer_times(slow.stdout)
+  var previous = 0
+  for line in slow.stderr {
+    words = line.words().list()
+    (time, count) = (words[4].trim_suffix(","), words[6].to_int() else panic("it's a count"))
+    expect line == "crawl: still running at {time}, with {count} of 30 pages answered"
+
+    now = read_millis(time)
+    expect report.seconds(now) == time and now >= replace(edit previous, now)
+
+    // An answer that counts is back within the timeout.
+    expect requested_at.count(at => at + 500 <= now) <= count <= requested_at.count(at => at < now)
+  }
 }
 
 test "a breach exits with 3" {

@@ -1,6 +1,6 @@
 #!/bin/sh
-# Runs the built program, $PROGRAM, on a crawl that takes far longer than this waits, and reads what
-# it says meanwhile on the real clock.
+# Runs the built program, $PROGRAM, on crawls that take far longer than this waits, and reads what
+# they say meanwhile on the real clock.
 set -eu
 
 # Expects a line at about ten seconds and another at about twenty, and nothing else.
@@ -19,4 +19,13 @@ expect_progress() {
   fi
 }
 
-expect_progress 10000 --sites 1 --pages 10000 --incidents 1000
+# Each is slow for another reason: many incidents, many crawlers, an outage, or a bad network.
+runs=
+expect_progress 10000 --sites 1 --pages 10000 --incidents 1000 & runs="$runs $!"
+expect_progress 10000 --sites 1 --pages 10000 --crawlers 100 & runs="$runs $!"
+expect_progress 10000 --sites 10000 --pages 1 crash:1@2s crash:2@2s restart:1@24h & runs="$runs $!"
+expect_progress 100000 --sites 1 --pages 100000 --loss 40 & runs="$runs $!"
+
+status=0
+for run in $runs; do wait "$run" || status=1; done
+exit $status
