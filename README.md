@@ -29,9 +29,15 @@ The second one's chart shows docs.example moving to the newcomer, and blog.examp
 It exits with 0 if the crawl finished, 1 if it got stuck, 2 for a wrong command line, and 3 if a rule
 was broken. If its output can't be written, it exits with 101, or with 141 for a closed pipe.
 
-A run that's over one of these limits is refused before it starts, with exit 2. A run near them can
-take minutes. Each newcomer adds a copy of the lists, which stays on its disk even if it's replaced
-in turn. So 99 replacements take about 1.7 GB with 100,000 pages, and more in proportion.
+An accepted run can take hours or days. Many crawlers, long outages and bad networks make it slow,
+even well inside the limits. While it's simulating, it writes a line to standard error about every
+ten seconds, with the simulated time and how many different pages a crawler has got a 200 for:
+
+    crawl: still running at 1234.500s, with 310 of 10000 pages answered
+
+A run that's over one of these limits is refused before it starts, with exit 2. Each newcomer adds a
+copy of the lists, which stays on its disk even if it's replaced in turn. So 99 replacements take
+about 1.7 GB with 100,000 pages, and more in proportion.
 
 | What | Limit |
 |-|-|

@@ -10,6 +10,7 @@ import ./simulation { Run, Scenario }
 import ./sites { Count }
 
 const default_incident_count = 4
+const status_interval = 10s
 
 type Timeout = Duration where 50ms <= it <= 10s
 
@@ -28,7 +29,10 @@ type Timeout = Duration where 50ms <= it <= 10s
 // crawler gives up, and asks again later. A short timeout wastes answers, and a long one makes a
 // site wait longer after a lost request, or when it changes owner.
 //
-// These are the limits, and a run near them can take minutes:
+// An accepted run can take hours or days. Many crawlers, long outages and bad networks make it
+// slow. While it's simulating, it says how far it is on standard error, about every ten seconds.
+//
+// These are the limits:
 //   --sites: 10000
 //   --crawlers, plus any joins and replacements that are given: 100
 //   --incidents: 1000
@@ -121,12 +125,27 @@ fn explain(impossible: Impossible) -> Text {
   "the incident at {report.seconds(impossible.incident.time)} {problem}"
 }
 
+// Simulates the scenario, and says how far it is every so often, by the real clock.
+fn run_aloud(scenario: Scenario) -> Run {
+  page_count = scenario.site_count * scenario.page_count
+  var due = Clock.monotonic() + status_interval
+  simulation.run(scenario, status => {
+    now = Clock.monotonic()
+    if now < due { return }
+    due = now + status_interval
+    time = report.seconds(status.time)
+    Log.line(
+      "crawl: still running at {time}, with {status.pages_answered} of {page_count} pages answered"
+    )
+  })
+}
+
 fn exit_code(run: Run) -> u8 {
   if not run.audit.breaches.is_empty() { 3 } else if run.is_finished { 0 } else { 1 }
 }
 
 // Whatever the command line says, nothing larger than this is simulated.
-claim before simulation.run(scenario) {
+claim before simulation.run(scenario, _) {
   scenario.site_count <= 10_000
     and scenario.plan.keeper_count <= 100
     and scenario.site_count * scenario.page_count * scenario.plan.keeper_count <= 1_000_000
@@ -153,7 +172,7 @@ fn main() -> u8 {
     }
   }
 
-  run = simulation.run(Scenario {
+  run = run_aloud(Scenario {
     seed: options.seed,
     site_count: options.sites,
     page_count: options.pages,

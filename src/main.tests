@@ -654,7 +654,7 @@ test "any run says how far it is every ten seconds, and reports the same on any 
 
   arguments = "--seed {seed} --sites 3 --pages 10 --loss {rng.below(40)} {incidents}"
   quick = run_slowly(arguments, 0s)
-  step = each(250ms, 1s)
+  step = each(1s, 2500ms)
   slow = run_slowly(arguments, step)
   expect quick.stderr == [] and (slow.exit_code, slow.stdout) == (quick.exit_code, quick.stdout)
 
@@ -751,6 +751,14 @@ test "the help gives every limit" with scenarios {
     for limit in Limit.all { expect help.contains(": {limit.most}\n") }
     expect help.contains(": {plan.latest_hours}h\n")
     expect help.contains("--timeout: from 50ms to 10s\n")
+  })
+}
+
+test "the help warns of slow runs" with scenarios {
+  with_tool(() => {
+    help = run_command("--help").stdout.words().list().join(" ")
+    expect help.contains("An accepted run can take hours or days.")
+    expect help.contains("Many crawlers, long outages and bad networks make it slow.")
   })
 }
 

@@ -14,6 +14,10 @@ import ./sites { Answer, Count, Millis, Url, Web }
 const tick_interval: Millis = 25
 const check_interval: Millis = 500
 
+// A watcher is called after this many events. Most take less time than reading the real clock, but
+// in a large run one can take a good part of a second, and many fall in the same millisecond.
+const events_per_status = 64
+
 // A run gives up after this long without progress, once its last incident is past.
 pub const patience: Millis = 600_000
 
@@ -49,6 +53,9 @@ pub data Run {
   ended_at: Millis,
   is_finished: Bool,
 }
+
+// How far a run that's under way has come.
+pub data Status { time: Millis, pages_answered: Int }
 
 // A request that's on its way, or whose answer is.
 data Fetch {
@@ -97,15 +104,19 @@ type World {
   scheduled_count: Int = 0,
   now: Millis = 0,
   answered: Set<Url> = Set(),
+  pages_answered: Int = 0,  // How many of those addresses are pages.
   progress_at: Millis,
   loose_ends: List<(Int, Url)> = [],  // Addresses that were waiting in a site's book.
   outcome: Outcome? = none,
 }
 
-pub fn run(scenario: Scenario) -> Run {
+// `watch` is called very often. It can't affect the run, which has no other way to the outside.
+pub fn run(scenario: Scenario, watch: fn(Status) = ignore) -> Run uses nothing {
   var world = World.start(scenario)
-  world.run_to_end()
+  world.run_to_end(watch)
 }
+
+pub fn ignore(_status: Status) {}
 
 fn World.start(scenario: Scenario) -> World {
   var rng = random.stream(scenario.seed, 0)
@@ -136,8 +147,15 @@ fn World.start(scenario: Scenario) -> World {
   world
 }
 
-fn World.run_to_end(edit self) -> Run {
-  while @outcome is none { @advance() }
+fn World.run_to_end(edit self, watch: fn(Status) = ignore) -> Run {
+  var event_count = 0
+  while @outcome is none {
+    @advance()
+    event_count += 1
+    if event_count % events_per_status == 0 {
+      watch(Status { time: @now, pages_answered: @pages_answered })
+    }
+  }
 
   is_finished = @outcome is some(:finished)
   books = @merge_books(includes_down: not is_finished)
@@ -345,7 +363,10 @@ fn World.deliver_answer(edit self, fetch: Fetch, answer: Answer) {
   }
 
   match answer {
-    :content(_) => if @answered.add(fetch.url) { @progress_at = max(@progress_at, @now) }
+    :content(content) => if @answered.add(fetch.url) {
+      @progress_at = max(@progress_at, @now)
+      if content is :page(_) { @pages_answered += 1 }
+    }
     :busy(retry_after) => @audit.on_delay(fetch.url.site, fetch.term, @now + retry_after)
     :timed_out => {}
   }
