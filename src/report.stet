@@ -177,6 +177,9 @@ fn draw_row(timeline: Timeline, owner: Int, column_length: Millis) -> Text {
 
 fn summarize_sites(run: Run) -> Text {
   var rows: List<List<Text>> = [["site", "pages", "requests", "pause", "shortest gap", "owners"]]
+  var page_counts = List.filled(run.timelines.size, 0)
+  for page in run.inventory.pages { page_counts[page.url.site] += 1 }
+
   for site, timeline in run.timelines {
     requests = timeline.requests
     gaps = List.filled_by(
@@ -185,7 +188,7 @@ fn summarize_sites(run: Run) -> Text {
     )
     rows.push([
       site_name(site),
-      "{run.inventory.pages.count(page => page.url.site == site)}",
+      "{page_counts[site]}",
       "{requests.size}",
       seconds(run.web.sites[site].pause),
       gaps.min().map(gap => seconds(gap)) else "-",
