@@ -791,6 +791,23 @@ test "a size is accepted just when it's within every limit" {
 
 expect is_accepted("--crawlers 98 join@1s replace:1@2s")
 
+const too_many_copies = "--sites times --pages times the given replacements can be at most 1000000"
+
+// Each newcomer is replaced by the next.
+fn chain_of_replacements(count: Size) -> Text {
+  List.filled_by(count, id => "replace:{id + 1}@4000s").join(" ")
+}
+
+test "a run whose replacements would fill the memory is refused" with scenarios {
+  arguments: Text = each(
+    "--crawlers 1 --sites 1000 --pages 1000 {chain_of_replacements(99)}",
+    "--crawlers 1 --sites 1 --pages 500001 replace:1@1s replace:2@2s",
+  )
+
+  expect not is_accepted(arguments)  // Otherwise the next line would run it.
+  with_tool(() => { expect run_command(arguments) == refusal(too_many_copies) })
+}
+
 test "up to 1000 incidents are invented, whose joins aren't counted as crawlers" {
   count = each(0, 1000, 1001)
   expect is_accepted("--crawlers 100 --incidents {count}") == (count <= 1000)
