@@ -149,6 +149,7 @@ claim before simulation.run(scenario, _) {
   scenario.site_count <= 10_000
     and scenario.plan.keeper_count <= 100
     and scenario.site_count * scenario.page_count * scenario.plan.keeper_count <= 1_000_000
+    and scenario.site_count * scenario.page_count * scenario.plan.replacement_count() <= 1_000_000
 }
 
 fn main() -> u8 {

@@ -808,6 +808,16 @@ test "a run whose replacements would fill the memory is refused" with scenarios 
   with_tool(() => { expect run_command(arguments) == refusal(too_many_copies) })
 }
 
+test "replacements are accepted just when their copies are within the limit, whatever else joins" {
+  (site_count, page_count) = (each(1, 100, 10_000), each(1, 2, 100, 101, 102, 500_000, 500_001))
+  (keeper_count, join_count) = (each(1, 2), each(0, 9))
+  count = each(0, 1, 2, 3, 50, 51, 89, 99)
+  size = "--sites {site_count} --pages {page_count} --crawlers {keeper_count}"
+  expect is_accepted("{size} {"join@5000s ".repeat(join_count)} {chain_of_replacements(count)}")
+    == (keeper_count + join_count + count <= 100
+      and site_count * page_count * max(keeper_count, count) <= 1_000_000)
+}
+
 test "up to 1000 incidents are invented, whose joins aren't counted as crawlers" {
   count = each(0, 1000, 1001)
   expect is_accepted("--crawlers 100 --incidents {count}") == (count <= 1000)

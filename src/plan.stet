@@ -88,6 +88,10 @@ pub type Plan {
   is_split: Bool = false,
 }
 
+pub spec fn Plan.replacement_count(self) -> Int {
+  @incidents.count(incident => incident.action is :replace(_))
+}
+
 pub fn Plan.calm(keeper_count: Count) -> Plan {
   Plan { keeper_count, is_up: List.filled(keeper_count, true), roster: Roster.first(keeper_count) }
 }
