@@ -36,8 +36,8 @@ ten seconds, with the simulated time and how many different pages a crawler has 
     crawl: still running at 1234.500s, with 310 of 10000 pages answered
 
 A run that's over one of these limits is refused before it starts, with exit 2. Each newcomer adds a
-copy of the lists, which stays on its disk even if it's replaced in turn. So 99 replacements take
-about 1.7 GB with 100,000 pages, and more in proportion.
+copy of the lists, which stays on its disk even if it's replaced in turn, so replacements are limited
+as starting crawlers are. A crawler that only joins keeps no copy, and isn't counted there.
 
 | What | Limit |
 |-|-|
@@ -45,6 +45,7 @@ about 1.7 GB with 100,000 pages, and more in proportion.
 | `--crawlers`, plus any joins and replacements that are given | 100 |
 | `--incidents` | 1000 |
 | `--sites` times `--pages` times `--crawlers` | 1000000 |
+| `--sites` times `--pages` times the given replacements | 1000000 |
 | A given incident's time | 24h |
 | `--timeout` | from 50ms to 10s |
 
@@ -134,8 +135,9 @@ keepers rank higher.
   address in those lists appears once, where its chain of redirects ends: under its page, or as
   dead, endless or not reached.
 - **No run is started with too many sites, starting crawlers or pages,** whatever the command line
-  says. The limits on joins, replacements, incidents, times and the timeout, and that a run within
-  the limits is accepted, are only tested.
+  says, or with too many replacements for its pages. That joins and replacements count toward the
+  100 crawlers, the limits on incidents, times and the timeout, and that a run within the limits is
+  accepted, are only tested.
 
 ### Where the proofs stop
 - They assume that clocks run at the same rate, that a disk is written before any message leaves and

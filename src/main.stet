@@ -37,6 +37,7 @@ type Timeout = Duration where 50ms <= it <= 10s
 //   --crawlers, plus any joins and replacements that are given: 100
 //   --incidents: 1000
 //   --sites times --pages times --crawlers: 1000000
+//   --sites times --pages times the given replacements: 1000000
 //   a given incident's time: 24h
 //   --timeout: from 50ms to 10s
 data Options {
@@ -57,20 +58,23 @@ data Options {
 
 Options is cli.Cli { given as "INCIDENT", timeout as "--timeout TIME" }
 
-table Limit | subject: Str                             | most: Int {
-  sites     | "--sites"                                | 10_000
-  crawlers  | "--crawlers plus any given joins"        | 100
-  incidents | "--incidents"                            | 1000
-  product   | "--sites times --pages times --crawlers" | 1_000_000
+table Limit    | subject: Str                             | most: Int {
+  sites        | "--sites"                                | 10_000
+  crawlers     | "--crawlers plus any given joins"        | 100
+  incidents    | "--incidents"                            | 1000
+  product      | "--sites times --pages times --crawlers" | 1_000_000
+  replacements | "--sites times --pages times the given replacements" | 1_000_000
 }
 
 // The subtraction and the divisions keep huge numbers from overflowing.
-fn Options.exceeds(self, limit: Limit, join_count: Size) -> Bool {
+fn Options.exceeds(self, limit: Limit, given: [Incident]) -> Bool {
   match limit {
     :sites => @sites > limit.most
-    :crawlers => @crawlers > limit.most - join_count
+    :crawlers => @crawlers > limit.most - given.count(incident => incident.action.adds_crawler())
     :incidents => @incidents is some(count) and count > limit.most
     :product => @sites > limit.most / @pages / @crawlers
+    :replacements =>
+      given.count(incident => incident.action is :replace(_)) > limit.most / @pages / @sites
   }
 }
 
@@ -80,7 +84,12 @@ fn limits_behind(e: cli.Error) -> List<Limit> {
   option = "{e.name}"
   digits = Env.args()[position].trim_prefix("{option}=").trim_prefix("+")
   number = digits.parse_size_clamped() else return []
-  Limit.all.filter(limit => limit.subject.words().has(option) and number > limit.most)
+  has_replacement = Env.args().any(argument => argument.starts_with("replace:"))
+  Limit.all.filter(limit => {
+    limit.subject.words().has(option)
+      and number > limit.most
+      and (limit is not :replacements or has_replacement)
+  })
 }
 
 fn refuse(exceeded: [Limit]) -> u8 {
@@ -94,15 +103,23 @@ fn refuse(exceeded: [Limit]) -> u8 {
 type Unreadable { text: Text }
 type Oversized { exceeded: List<Limit> }
 
+spec fn is_within_limits(site_count: Int, page_count: Int, chosen: Plan) -> Bool {
+  site_count <= 10_000
+    and chosen.keeper_count <= 100
+    and site_count * page_count * chosen.keeper_count <= 1_000_000
+    and site_count * page_count * chosen.replacement_count() <= 1_000_000
+}
+
 fn choose_plan(options: Options) -> Plan {
+  claim if succeeds { is_within_limits(options.sites, options.pages, result) }
+
   var incidents = List<Incident>()
   for text in options.given {
     incidents.push(plan.parse(text) else fail Unreadable { text })
   }
 
   // This has to come first, since even a plan takes memory for each crawler and incident.
-  join_count = incidents.count(incident => incident.action.adds_crawler())
-  exceeded = Limit.all.filter(limit => options.exceeds(limit, join_count))
+  exceeded = Limit.all.filter(limit => options.exceeds(limit, incidents))
   if not exceeded.is_empty() { fail Oversized { exceeded } }
 
   if incidents.is_empty() {
@@ -146,10 +163,7 @@ fn exit_code(run: Run) -> u8 {
 
 // Whatever the command line says, nothing larger than this is simulated.
 claim before simulation.run(scenario, _) {
-  scenario.site_count <= 10_000
-    and scenario.plan.keeper_count <= 100
-    and scenario.site_count * scenario.page_count * scenario.plan.keeper_count <= 1_000_000
-    and scenario.site_count * scenario.page_count * scenario.plan.replacement_count() <= 1_000_000
+  is_within_limits(scenario.site_count, scenario.page_count, scenario.plan)
 }
 
 fn main() -> u8 {

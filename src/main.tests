@@ -733,6 +733,10 @@ test "the message gives the limit however huge a number is" with scenarios {
     expect_refused("--incidents {huge}", "--incidents 1000")
     expect_refused("--sites {huge} --pages {huge} --crawlers {huge}", "--pages 1000000")
     expect_refused("join@{huge}h", "join@{huge}h 24h")
+    for option in ["--sites", "--pages"] {
+      expect run_command("{option} {huge} replace:1@1s").stderr.contains(too_many_copies)
+      expect not run_command("{option} {huge} join@1s").stderr.contains("replacements")
+    }
   })
 }
 
@@ -749,6 +753,7 @@ test "the help gives every limit" with scenarios {
   with_tool(() => {
     help = run_command("--help").stdout
     for limit in Limit.all { expect help.contains(": {limit.most}\n") }
+    expect help.contains("--sites times --pages times the given replacements: 1000000\n")
     expect help.contains(": {plan.latest_hours}h\n")
     expect help.contains("--timeout: from 50ms to 10s\n")
   })

@@ -98,6 +98,11 @@ pub fn Plan.calm(keeper_count: Count) -> Plan {
 
 // Incidents that have the same time happen in the order given.
 pub fn Plan.of(keeper_count: Count, incidents: [Incident]) -> Plan {
+  claim if succeeds {
+    result.keeper_count == keeper_count
+      and result.replacement_count() == incidents.count(incident => incident.action is :replace(_))
+  }
+
   var plan = Plan.calm(keeper_count)
   for incident in incidents.sorted_by(incident => incident.time) {
     if plan.mistake_in(incident.action) is some(mistake) { fail Impossible { incident, mistake } }
@@ -137,6 +142,8 @@ fn Plan.add(edit self, time: Millis, action: Action) {
 // Invents `count` incidents, starting with a join and a crash. It then adds whatever repairs the
 // crawl needs to finish, and any other crawler that's down stays down.
 pub fn Plan.invent(keeper_count: Count, count: Size, edit rng: Rng) -> Plan {
+  claim result.keeper_count == keeper_count and result.replacement_count() == 0
+
   var plan = Plan.calm(keeper_count), now = 2000
   for index in 0..count {
     now += invent_gap(edit rng)

@@ -13,3 +13,11 @@ grep -q '86400.000s  c1 restarts' out
 # Each newcomer is replaced by the next.
 "$PROGRAM" --brief --crawlers 1 --pages 30 $(seq -f 'replace:%g@0s' 99) > out
 test "$(grep -c ': done at ' out)" -eq 99
+
+# The most pages that two replacements allow. Nothing gets through, so it's soon stuck, with exit 1.
+status=0
+"$PROGRAM" --brief --crawlers 1 --sites 1 --pages 500000 --loss 100 \
+  replace:1@1s replace:2@2s join@3s > out || status=$?
+test $status -eq 1
+test "$(grep -c ': not done' out)" -eq 2
+grep -q '^The crawl got stuck, and was given up at 603.000s' out
