@@ -604,6 +604,201 @@ test "a timeout is refused unless it's from 50ms to 10s" with scenarios {
   })
 }
 
+test "the verdict counts requests during a delay whose answer was lost" with scenarios {
+  with_tool(() => {
+    result = run_command("--brief --seed 3")
+    expect result.exit_code == 0
+    expect result.stdout == """
+      Incidents
+         6.900s  c4 joins
+        11.400s  c1 crashes
+        15.200s  c1 restarts
+        16.700s  c3 crashes
+
+      Requests, at 0.848s a column (> takeover, | request, ! retry delay)
+        docs.example  c3  .!......................................................................
+                      c4  .........>..|..|.|..|.!.....|.....|.|..|.|..|.|.|..|.!.........|..|..|.|
+        shop.example  c1  .|.|..|!...||.......|..|.|.||.|.|.!.|.|.|.|.|...........................
+                      c3  ...............|........................................................
+        blog.example  c2  .||||||||.|||!......|||||...............................................
+        help.example  c3  .>....|.|.|.|.||.|.|....................................................
+                      c1  ......................!..|.|.|.|.|.|.||.................................
+        jobs.example  c2  .|.|||.!........>|...>|||.|||||.|..|||..................................
+                      c3  ........>.........>.....................................................
+        news.example  c1  .|.|||.|................................................................
+                      c4  ..........||.|.|||.!.||.||||.|..........................................
+
+      Sites
+        site          pages  requests   pause  shortest gap  owners
+        docs.example     12        20  2.000s        2.044s  c3 c4
+        shop.example     12        20  1.500s        1.540s  c1 c3 c1
+        blog.example     12        22  0.500s        0.540s  c2
+        help.example     12        17  1.500s        1.534s  c3 c1
+        jobs.example     12        18  1.000s        1.049s  c2 c3 c2 c3 c2
+        news.example     12        19  1.000s        1.038s  c1 c4
+
+      The crawl finished at 61.000s.
+      Every pause was kept, and no page is listed twice.
+      Of 26 acknowledged links, none was lost.
+      2 requests came during a retry delay whose answer was lost.
+
+      """
+  })
+}
+
+test "a delay is counted from when the site gave it" with scenarios {
+  with_tool(() => {
+    result = run_command("--brief --seed 279")
+    expect result.exit_code == 0
+    expect result.stdout == """
+      Incidents
+         4.400s  c4 joins
+         6.800s  c3 crashes
+         9.400s  c3 restarts
+        16.200s  the network cuts off c2, c4
+        20.500s  the network heals
+
+      Requests, at 0.702s a column (> takeover, | request, ! retry delay)
+        docs.example  c3  ..||.|...................|.||...........................................
+                      c4  ........||||..||||..||!......>.|........................................
+        shop.example  c1  ..||.||..||.||.||.|.||.|!......>...||.||.|..|.||........................
+                      c2  .............................>..........................................
+        blog.example  c2  ..|...|....|...|...|..........>|...|....|...|....|...|...|....|....|...|
+                      c1  .........................|..............................................
+        help.example  c3  ..|..||.!......>...||.||.||.|>..|.|.|.||.||.|.|!..|.||..................
+                      c1  ............>...........................................................
+        jobs.example  c2  ..||||......>...........................................................
+                      c3  ......>|||.....>...|||!....||.>||!.....!....||..........................
+                      c4  .............................>..........................................
+        news.example  c1  ..|!.....................||.............................................
+                      c4  ........>|..||||||.||||......>..........................................
+
+      Sites
+        site          pages  requests   pause  shortest gap  owners
+        docs.example     12        24  0.500s        0.538s  c3 c4 c3 c4
+        shop.example     12        23  1.000s        1.032s  c1 c2 c1
+        blog.example     12        16  3.000s        3.033s  c2 c1 c2
+        help.example     12        24  1.000s        1.025s  c3 c1 c3 c3
+        jobs.example     12        21  0.500s        0.541s  c2 c3 c2 c3 c4 c3
+        news.example     12        18  0.500s        0.531s  c1 c4 c1 c4
+
+      The crawl finished at 50.500s.
+      Every pause was kept, and no page is listed twice.
+      Of 33 acknowledged links, none was lost.
+      2 requests came during a retry delay that the last owner hadn't managed to save.
+
+      """
+  })
+}
+
+test "a request during a lost delay and an unsaved one counts once, as unsaved" with scenarios {
+  with_tool(() => {
+    result =
+      run_command("--seed 7780 --sites 1 --pages 4 --incidents 8 --late 50 --busy 40 --loss 15")
+    expect result.exit_code == 0
+    expect result.stdout == """
+      Inventory: 4 pages
+        docs.example/          3 links
+        docs.example/guide-1   1 link
+        docs.example/team-2    1 link
+        docs.example/prices-3  1 link
+
+      Timeline of docs.example, which requires a pause of 0.250s
+         1.525s           c3  takes over with 0 visited and 1 queued
+         1.817s           c3  GET / 200
+         2.255s  +0.438s  c3  GET /guide-1 200
+         7.512s           c4  takes over with 2 visited and 2 queued
+         9.226s  +6.971s  c4  GET /team-2 200 (answer lost)
+        10.671s  +1.445s  c4  GET /team-2 200 (answer lost)
+        11.377s  +0.706s  c4  GET /team-2 429 retry after 4.250s (answer lost)
+        12.285s  +0.908s  c4  GET /team-2 429 retry after 6.250s (answer lost)
+        12.984s  +0.699s  c4  GET /team-2 429 retry after 5.250s
+        13.501s           c3  takes over with 2 visited and 2 queued, and must wait 0.209s
+        15.176s  +2.192s  c3  GET /team-2 429 retry after 6.250s (answer lost)
+        16.433s  +1.257s  c3  GET /team-2 200
+        16.742s  +0.309s  c3  GET /prices-3 429 retry after 2.250s
+        19.186s  +2.444s  c3  GET /prices-3 200
+
+      Incidents
+         2.200s  c4 joins
+         3.200s  c1 crashes
+         4.000s  c2 crashes
+         7.100s  c2 restarts
+        10.200s  c1 restarts
+        12.500s  the network cuts off c2, c3
+        17.400s  c5 joins
+
+      Requests, at 0.271s a column (> takeover, | request, ! retry delay)
+        docs.example  c3  .....>|.|........................................>......!...|!........|.
+                      c4  ...........................>......|....|.!...!.!........................
+
+      Sites
+        site          pages  requests   pause  shortest gap  owners
+        docs.example      4        11  0.250s        0.309s  c3 c4 c3
+
+      The crawl finished at 19.500s.
+      Every pause was kept, and no page is listed twice.
+      Of 0 acknowledged links, none was lost.
+      3 requests came during a retry delay that the last owner hadn't managed to save.
+      3 requests came during a retry delay whose answer was lost.
+
+      """
+  })
+}
+
+test "a request that comes just as a delay ends isn't counted" with scenarios {
+  with_tool(() => {
+    result =
+      run_command("--seed 11434 --sites 1 --pages 4 --incidents 8 --late 50 --busy 40 --loss 15")
+    expect result.exit_code == 0
+    expect result.stdout == """
+      Inventory: 4 pages
+        docs.example/          1 link
+        docs.example/guide-1   1 link
+        docs.example/team-2    3 links  also from docs.example/story-4
+        docs.example/prices-3  0 links
+
+      Timeline of docs.example, which requires a pause of 2.000s
+         1.709s           c3  takes over with 0 visited and 1 queued
+         2.087s           c3  GET / 429 retry after 4.000s (answer lost)
+         4.505s  +2.418s  c3  GET / 200
+         6.665s  +2.160s  c3  GET /guide-1 200
+         9.091s           c4  takes over with 2 visited and 1 queued, and must wait 1.656s
+        15.128s  +8.463s  c4  GET /story-4 301 to docs.example/team-2 (answer lost)
+        21.437s  +6.309s  c4  GET /story-4 429 retry after 8.000s (answer lost)
+        24.140s  +2.703s  c4  GET /story-4 429 retry after 7.000s (answer lost)
+        29.067s  +4.927s  c4  GET /story-4 301 to docs.example/team-2
+        34.319s  +5.252s  c4  GET /team-2 200
+        37.873s  +3.554s  c4  GET /prices-3 429 retry after 4.000s (answer lost)
+        41.873s  +4.000s  c4  GET /prices-3 200
+
+      Incidents
+         7.500s  c4 joins
+        13.300s  c2 crashes
+        16.700s  c2 restarts
+        22.200s  c1 crashes
+        25.400s  c5 joins
+        26.200s  c1 restarts
+        30.500s  c3 crashes
+        37.300s  c3 restarts
+
+      Requests, at 0.584s a column (> takeover, | request, ! retry delay)
+        docs.example  c3  ..>!...|...|............................................................
+                      c4  ...............>.........|..........!....!.......|........|.....!......|
+
+      Sites
+        site          pages  requests   pause  shortest gap  owners
+        docs.example      4        10  2.000s        2.160s  c3 c4
+
+      The crawl finished at 42.000s.
+      Every pause was kept, and no page is listed twice.
+      Of 0 acknowledged links, none was lost.
+      3 requests came during a retry delay whose answer was lost.
+
+      """
+  })
+}
+
 data Observed { exit_code: u8, stdout: Text, stderr: List<Text>, took: Duration }
 
 // Runs the command on a computer that's so slow that `step` passes between two looks at the clock.
