@@ -1,6 +1,7 @@
 import clock { FakeClock }
 import system { FakeEnv, FakeLog, FakeStdout }
 import server/scenarios { CommandResult, run_command }
+import ./reader { read_millis, read_timelines }
 
 fn with_tool(scene: fn()) { scenarios.run(main, autostart: false, scene) }
 
@@ -818,20 +819,14 @@ fn run_slowly(arguments: Str, step: Duration) -> Observed {
   }
 }
 
-// Reads a time such as 1.500s.
-fn read_millis(text: Str) -> Int {
-  text.trim_suffix("s").replace(".", "").to_int() else panic("it's a time")
-}
-
 // When each page was first requested with success, by a full report's timelines.
 fn answer_times(stdout: Str) -> List<Int> {
   var times = Map<(Int, Text), Int>()
-  for site, timeline in stdout.split_text("Timeline of ").list() {
-    for line in timeline.lines() {
-      (start, some(rest)) = line.cut_text(" GET ") else continue
-      (path, some(answer)) = rest.cut(' ') else panic("a request has an answer")
-      if not answer.starts_with("200") or answer.contains("(answer lost)") { continue }
-      _ = times.get_or_insert((site, "{path}"), read_millis(start.trim().cut(' ').0))
+  for site, lines in read_timelines(stdout) {
+    for line in lines {
+      if line.deed is :request(request) and request.status == "200" and not request.is_lost() {
+        _ = times.get_or_insert((site, request.path), line.time)
+      }
     }
   }
 

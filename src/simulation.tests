@@ -3,6 +3,7 @@ import ./keeper { Promise, Save }
 import ./mandate { transit_limit }
 import ./messages { Batch }
 import ./peers
+import ./reader { read_timelines }
 import ./report
 
 type Few = Int where 1 <= it <= 5
@@ -966,4 +967,69 @@ test "on a faultless network, a newcomer that's with most keepers is done within
       }
     }
   }
+}
+
+// A small crawl with many incidents and a bad network, so that its timelines are hard to follow.
+// One in five loses its keepers, and gets stuck.
+fn draw_turmoil(seed: Int) -> Scenario {
+  var rng = random.new(seed)
+  Scenario {
+    seed,
+    site_count: 3,
+    page_count: 6,
+    plan: if seed % 5 == 0 { draw_ruin(edit rng) } else { Plan.invent(3, 20, edit rng) },
+    faults: Faults { loss: rng.below(20), late: rng.between(30, 80) },
+    busy: rng.below(50),
+    timeout: [250, 500, 2000][seed % 3],
+  }
+}
+
+// The lines that a reader of the timelines expects the verdict to end with.
+fn expected_counts(printed: Str) -> List<Text> {
+  var unsaved = 0, lost = 0
+  for lines in read_timelines(printed) {
+    for at, line in lines {
+      if line.deed is not :request(_) { continue }
+      causes = lines[..at].filter_map(above => match above.deed {
+        :request(request) if request.status == "429" and line.time - above.time < request.delay =>
+          request
+        else => none
+      })
+
+      if causes.is_empty() { continue }
+      if causes.all(cause => cause.is_lost()) { lost += 1 } else { unsaved += 1 }
+    }
+  }
+
+  var expected = List<Text>()
+  for (count, ending) in [
+    (unsaved, "that the last owner hadn't managed to save"),
+    (lost, "whose answer was lost"),
+  ] {
+    noun = if count == 1 { "request" } else { "requests" }
+    if count > 0 {
+      expected.push("{count} {noun} came during a retry delay {ending}.")
+    }
+  }
+
+  expected
+}
+
+test "the verdict's counts are what a reader gets from the timelines" {
+  set_time_limit(120s)
+  var kinds = Set<(Bool, Int)>()
+  for seed in 0..200 {
+    crawl = run(draw_turmoil(seed))
+    expected = expected_counts(report.write(crawl, false))
+    expect crawl.audit.breaches == []
+    kinds.add((crawl.is_finished, expected.size))
+    for is_brief in [false, true] {
+      printed = report.write(crawl, is_brief)
+      expect printed.count("came during") == expected.size
+      expect printed.lines().last_items(expected.size).map(line => copy line) == expected
+    }
+  }
+
+  // Finished and stuck crawls have each had neither line, one of them, and both.
+  expect kinds.size == 6
 }
