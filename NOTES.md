@@ -25,6 +25,9 @@
 8. An answer that's back less than `--timeout` after its request was sent is used, unless its
    crawler has crashed since asking. A later one never is. The timeout changes nothing in the sites
    or the network, so a request that reaches its site is in the timeline even if it was given up on.
+9. In a run that breaks no rule, the verdict's two counts of requests during a retry delay are
+   exactly what a reader gets from the timelines.
+10. Standard output never depends on the computer's speed. Only the lines of progress do.
 
 ## Other rules
 - The crawlers that start the crawl are its first *keepers*, and each has a copy of every site's
@@ -43,6 +46,8 @@
   saved. So the timelines show it taking them over again.
 - A retry delay may be missed if the only crawler that knows of it fails or is cut off. The verdict
   counts those requests (`--seed 279`). The site's required pause holds either way.
+- A request that's a breach of a retry delay has its own line in the verdict, and is in neither
+  count. For a breach, a delay runs from when its crawler got the answer.
 - Every crawler knows the sites, their home pages and their pauses in advance.
 - A pause is counted from the answer, or from the timeout, so gaps are a little longer than required.
   A request can take up to 500 ms to arrive, so after a shorter timeout it's counted from then.

@@ -52,6 +52,16 @@ as starting crawlers are. A crawler that only joins keeps no copy, and isn't cou
 A stuck crawl still lists all that the keepers saved, and says whether too few of them were up and
 in touch, or whether there were enough but no new address was answered for ten minutes.
 
+## Reading the report
+The verdict counts requests during a retry delay as the site sees them: those that come after a 429
+in its timeline, by less than that delay. Each counts once, in the first of these lines if a crawler
+got the answer with any such delay, and otherwise in the second. A count of 0 is left out.
+
+    1 request came during a retry delay that the last owner hadn't managed to save.
+    2 requests came during a retry delay whose answer was lost.
+
+Neither breaks a rule, or changes the exit code.
+
 ## Choosing a timeout
 `--timeout TIME` says how long every crawler waits for an answer. TIME is like `2s` or `750ms`, and
 is 500ms by default. An answer counts if it's back less than TIME after its request was sent.
@@ -134,6 +144,8 @@ keepers rank higher.
 - **Each page is in the inventory once,** if the sites' lists record a visit to it. Every other
   address in those lists appears once, where its chain of redirects ends: under its page, or as
   dead, endless or not reached.
+- **Each of a timeline's requests is rightly found to be during a retry delay or not,** and under
+  the right one of the verdict's two lines. Adding those up and printing them are only tested.
 - **No run is started with too many sites, starting crawlers or pages,** whatever the command line
   says, or with too many replacements for its pages. That joins and replacements count toward the
   100 crawlers, the limits on incidents, times and the timeout, and that a run within the limits is
@@ -162,8 +174,7 @@ An audit (src/audit.stet) watches each run from outside. It checks every gap bet
 each acknowledged link is on most keepers' disks, reaches every later owner and is in the report's
 lists, and that a finished inventory has exactly the invented pages. It counts each link's copies
 again whenever a replacement is done. A request during a retry delay is a breach if that crawler
-was told of the delay, or it was saved. If only another crawler was told, the request is counted in
-the verdict. If the answer with the delay was lost or too late, it isn't counted at all.
+was told of the delay, or it was saved. Otherwise it's only counted in the verdict.
 
 The tests run the audit over hundreds of mixes of joins, crashes, splits and network faults, and
 expect each crawl to finish. In others that lose most keepers, they expect the report to show each

@@ -27,7 +27,6 @@ pub type Audit {
   keeper_count: Int,
   watches: List<Watch>,  // There's one for each site.
   pub readonly breaches: List<Breach> = [],
-  pub readonly unsaved_delays_missed: Int = 0,  // These break no rule, but are worth knowing of.
 }
 
 pub fn Audit.new(web: Web, keeper_count: Int) -> Audit {
@@ -38,11 +37,13 @@ pub fn Audit.acknowledged_count(self) -> Int { @watches.sum(watch => watch.ackno
 
 // A request has reached a site.
 pub fn Audit.on_request(edit self, site: Int, crawler: Int, now: Millis) {
-  // A request during any number of retry delays is reported once, and no other is.
-  claim @breaches.count_of(:ignored_delay(site, now)) + @unsaved_delays_missed
+  // A request during any number of retry delays that bind its crawler is one breach. No other is.
+  claim @breaches.count_of(:ignored_delay(site, now))
     == (old @breaches).count_of(:ignored_delay(site, now))
-      + old @unsaved_delays_missed
-      + Int((old @watches)[site].delays.any(delay => now < delay.until))
+      + Int((old @watches)[site].delays.any(delay => {
+        now < delay.until
+          and (delay.term.crawler == crawler or 2 * delay.saved_by.size > @keeper_count)
+      }))
 
   edit watch = @watches[site]
   if watch.last_request is some(last) and now - last < watch.pause {
@@ -54,11 +55,7 @@ pub fn Audit.on_request(edit self, site: Int, crawler: Int, now: Millis) {
   is_bound = watch.delays.any(
     delay => delay.term.crawler == crawler or 2 * delay.saved_by.size > @keeper_count
   )
-  if is_bound {
-    @breaches.push(:ignored_delay(site, now))
-  } else if not watch.delays.is_empty() {
-    @unsaved_delays_missed += 1
-  }
+  if is_bound { @breaches.push(:ignored_delay(site, now)) }
 }
 
 // A crawler has been told to stay away from a site.

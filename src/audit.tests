@@ -32,15 +32,14 @@ test "a retry delay binds others once most keepers have saved a later round" {
   audit.on_request(0, 2, 1000)
   audit.on_message(0, :reply(0, term(1), :saved(8)))
   audit.on_request(0, 2, 2000)
-  expect audit.unsaved_delays_missed == 1 and audit.breaches == [:ignored_delay(0, 2000)]
+  expect audit.breaches == [:ignored_delay(0, 2000)]
 }
 
-test "a request during two retry delays is counted once" {
+test "a request during two retry delays is at most one breach" {
   (first, second, is_bound) = each((1, 2, false), (3, 3, true), (1, 3, true))
   var audit = Audit.new(web, 3)
   for told in [first, second] { audit.on_delay(0, term(told), 5000) }
   audit.on_request(0, 3, 4000)
-  expect audit.unsaved_delays_missed == if is_bound { 0 } else { 1 }
   expect audit.breaches == if is_bound { [:ignored_delay(0, 4000)] } else { [] }
 }
 

@@ -117,9 +117,28 @@ test "a breach takes the place of the all-clear" {
     """
 }
 
+fn busy(time: Millis, delay: Millis, is_heard: Bool = false) -> Request {
+  Request { time, crawler: 0, url: url(0), answer: :busy(delay), is_heard }
+}
+
+test "a short delay doesn't end a longer one, and a request just at the end isn't during it" {
+  requests = [
+    busy(0, 5000),
+    busy(1000, 2000, is_heard: true),
+    busy(2000, 500, is_heard: true),
+    busy(2999, 1),
+    busy(3000, 1),
+    busy(4999, 1),
+    busy(5000, 1),
+  ]
+
+  expect find_misses(requests) == [none, :lost, :unsaved, :unsaved, :lost, :lost, none]
+}
+
 test "every breach is named, and so are requests during a delay that wasn't saved" {
   var run = sample()
   term = Term { number: 1, crawler: 0 }
+  run.timelines[0].requests = [busy(0, 9000, is_heard: true), busy(1000, 1), busy(2000, 1)]
   run.audit.on_delay(0, term, 9000)
   run.audit.on_request(0, 0, 1000)
   run.audit.on_request(0, 1, 2000)

@@ -102,10 +102,12 @@ fn run_with(incidents: Str, seed: Int, busy: Percent = 0) -> Run {
 
 fn Run.requests(self) -> List<Request> { @timelines.flat_map(timeline => timeline.requests) }
 
+fn Run.has_missed_delay(self) -> Bool { report.write(self, true).contains("came during") }
+
 test "joins move sites without a repeated request or a missed retry delay" {
   crawl = run_with("join@5s join@9s join@13s", each(0..10), busy: 30)
   expect_complete(crawl)
-  expect crawl.audit.unsaved_delays_missed == 0
+  expect not crawl.has_missed_delay()
   expect crawl.requests().count(request => request.answer is :content(_))
     == reachable(crawl.web).size
 
@@ -124,7 +126,7 @@ test "joins move sites without a repeated request or a missed retry delay" {
 test "an owner that's replaced as a split heals still hands its retry delay on" {
   crawl = run_with("split:{each(1..=3)}@4s heal@8600ms", 0, busy: 30)
   expect_complete(crawl)
-  expect crawl.audit.unsaved_delays_missed == 0
+  expect not crawl.has_missed_delay()
 }
 
 test "a crash costs each site at most the request that was under way" {
@@ -379,7 +381,11 @@ test "the audit sees a request during a retry delay, and knows whom the delay bi
   world.run_for(800)
   time = world.force_request(sender)
   expect world.audit.breaches.has(:ignored_delay(0, time)) == is_bound
-  expect world.audit.unsaved_delays_missed == if is_bound { 0 } else { 1 }
+
+  world.outcome = :stuck
+  printed = report.write(world.run_to_end(), true)
+  expect printed.count("came during") == Int(not is_bound)
+  expect is_bound or printed.contains("\n1 request came during a retry delay that the last owner")
 }
 
 test "the audit knows when a retry delay ends" {
@@ -795,7 +801,7 @@ test "a crawl outlives all of its first keepers, whether they're up, down or cut
 test "replacements cost no repeated request and no missed retry delay" {
   crawl = run_with("replace:1@5s replace:2@5s replace:4@9s replace:3@13s", each(0..20), busy: 30)
   expect_complete(crawl)
-  expect crawl.audit.unsaved_delays_missed == 0
+  expect not crawl.has_missed_delay()
   expect crawl.requests().count(request => request.answer is :content(_))
     == reachable(crawl.web).size
 }
@@ -969,17 +975,33 @@ test "on a faultless network, a newcomer that's with most keepers is done within
   }
 }
 
-// A small crawl with many incidents and a bad network, so that its timelines are hard to follow.
-// One in five loses its keepers, and gets stuck.
+// A small crawl on a bad network, in which one keeper after another is cut off or crashes, so that
+// its timelines are hard to follow. One in five then loses its keepers, and gets stuck.
 fn draw_turmoil(seed: Int) -> Scenario {
-  var rng = random.new(seed)
+  var rng = random.new(seed), incidents = List<Incident>(), time = 0
+  for _ in 0..10 {
+    (keeper, is_crash) = (rng.below(3), rng.chance(0.5))
+    time += rng.between(2000, 5000)
+    incidents.push(Incident {
+      time,
+      action: if is_crash { :crash(keeper) } else { :split([keeper]) },
+    })
+
+    time += rng.below(5000)
+    incidents.push(Incident { time, action: if is_crash { :restart(keeper) } else { :heal } })
+  }
+
+  if seed % 5 == 0 {
+    for keeper in 0..2 { incidents.push(Incident { time, action: :crash(keeper) }) }
+  }
+
   Scenario {
     seed,
     site_count: 3,
     page_count: 6,
-    plan: if seed % 5 == 0 { draw_ruin(edit rng) } else { Plan.invent(3, 20, edit rng) },
-    faults: Faults { loss: rng.below(20), late: rng.between(30, 80) },
-    busy: rng.below(50),
+    plan: Plan.of(3, incidents),
+    faults: Faults { loss: rng.below(20), late: rng.below(70) },
+    busy: rng.below(60),
     timeout: [250, 500, 2000][seed % 3],
   }
 }
