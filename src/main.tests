@@ -800,6 +800,138 @@ test "a request that comes just as a delay ends isn't counted" with scenarios {
   })
 }
 
+test "a timeline says why a new owner seems not to wait, and then repeats a page" with scenarios {
+  with_tool(() => {
+    result = run_command("--seed 1275 --sites 1 --pages 4 --incidents 10 --late 60 --timeout 2s")
+    expect result.exit_code == 0
+    expect result.stdout == """
+      Inventory: 4 pages
+        docs.example/          5 links
+        docs.example/guide-1   3 links  also from docs.example/events-5
+        docs.example/team-2    2 links
+        docs.example/prices-3  1 link
+
+      Dead links
+        docs.example/story-4
+
+      Timeline of docs.example, which requires a pause of 0.250s
+         1.576s            c3  takes over with 0 visited and 1 queued
+         1.693s            c3  GET / 200 (answer lost)
+         6.566s            c4  takes over with 0 visited and 1 queued
+        19.736s            c6  takes over with 0 visited and 1 queued, and must wait 2.271s
+        24.705s  +23.012s  c6  GET / 200
+        27.004s   +2.299s  c6  GET /guide-1 200
+        28.787s            c6  takes over with 2 visited and 4 queued, and must wait 2.576s
+        28.840s   +1.836s  c6  GET /team-2 200 (sent before the takeover)
+        32.278s   +3.438s  c6  GET /team-2 200 (earlier visit not saved in time)
+        32.793s   +0.515s  c6  GET /prices-3 200
+        34.646s   +1.853s  c6  GET /story-4 404
+        37.510s   +2.864s  c6  GET /events-5 429 retry after 4.250s
+        42.151s   +4.641s  c6  GET /events-5 301 to docs.example/guide-1
+
+      Incidents
+         3.100s  c4 joins
+         3.500s  c1 crashes
+         8.000s  c1 restarts
+         8.300s  the network cuts off c2
+        10.900s  c5 joins
+        16.700s  c6 joins
+        22.800s  c5 crashes
+        28.200s  the network heals
+        31.800s  c5 restarts
+        33.300s  the network cuts off c5
+        34.000s  the network heals
+
+      Requests, at 0.591s a column (> takeover, | request, ! retry delay)
+        docs.example  c3  ..|.....................................................................
+                      c4  ...........>............................................................
+                      c6  .................................>.......|...|..|.....||..|....!.......|
+
+      Sites
+        site          pages  requests   pause  shortest gap  owners
+        docs.example      4         9  0.250s        0.515s  c3 c4 c6 c6
+
+      The crawl finished at 42.500s.
+      Every pause was kept, and no page is listed twice.
+      Of 0 acknowledged links, none was lost.
+
+      """
+  })
+}
+
+test "a request can be both from before another's takeover, and a repeat" with scenarios {
+  with_tool(() => {
+    result = run_command("--seed 9673 --sites 1 --pages 4 --incidents 10 --late 60 --timeout 2s")
+    expect result.exit_code == 0
+    expect result.stdout == """
+      Inventory: 4 pages
+        docs.example/          4 links
+        docs.example/guide-1   3 links
+        docs.example/team-2    3 links
+        docs.example/prices-3  0 links
+
+      Dead links
+        docs.example/faq-6
+        docs.example/report-7
+
+      Endless redirects
+        docs.example/story-4
+        docs.example/events-5
+
+      Timeline of docs.example, which requires a pause of 0.500s
+         1.561s           c3  takes over with 0 visited and 1 queued
+         2.679s           c3  GET / 200
+         5.962s           c4  takes over with 1 visited and 3 queued, and must wait 2.334s
+         9.583s  +6.904s  c4  GET /guide-1 200
+        10.391s  +0.808s  c4  GET /team-2 200
+        12.927s  +2.536s  c4  GET /story-4 301 to docs.example/events-5
+        15.462s  +2.535s  c4  GET /prices-3 200
+        17.337s  +1.875s  c4  GET /faq-6 404
+        17.895s  +0.558s  c4  GET /report-7 404
+        20.463s           c3  takes over with 6 visited and 2 queued, and must wait 1.050s
+        21.580s           c4  takes over with 7 visited and 1 queued, and must wait 2.822s
+        22.005s  +4.110s  c3  GET /report-7 404 (sent before the takeover) (earlier visit not saved in time)
+        24.462s  +2.457s  c4  GET /events-5 429 retry after 2.500s
+        27.481s  +3.019s  c4  GET /events-5 301 to docs.example/story-4
+
+      Incidents
+         3.500s  c4 joins
+         9.400s  c1 crashes
+        16.000s  c1 restarts
+        18.000s  the network cuts off c2, c3
+        21.200s  the network heals
+        27.100s  c5 joins
+
+      Requests, at 0.389s a column (> takeover, | request, ! retry delay)
+        docs.example  c3  ....>.|.............................................>...|...............
+                      c4  ...............>........|.|......|.....|....|.|........>......!.......|.
+
+      Sites
+        site          pages  requests   pause  shortest gap  owners
+        docs.example      4        10  0.500s        0.558s  c3 c4 c3 c4
+
+      The crawl finished at 28.000s.
+      Every pause was kept, and no page is listed twice.
+      Of 0 acknowledged links, none was lost.
+
+      """
+  })
+}
+
+test "the timeline explains a wait that seems broken, in a crawl of the usual size" with scenarios {
+  with_tool(() => {
+    result = run_command("--seed 585 --incidents 30 --timeout 2s --late 30")
+    expect result.stdout.words()
+      .list()
+      .join(" ")
+      .contains(
+        "12.586s c3 takes over with 12 visited and 5 queued, and must wait 2.813s"
+          + " 12.745s +0.833s c3 GET /report-4 200 (sent before the takeover)"
+          + " 15.452s +2.707s c3 GET /report-4 200 (earlier visit not saved in time)"
+      )
+  })
+}
+
 data Observed { exit_code: u8, stdout: Text, stderr: List<Text>, took: Duration }
 
 // Runs the command on a computer that's so slow that `step` passes between two looks at the clock.
