@@ -1055,3 +1055,54 @@ test "the verdict's counts are what a reader gets from the timelines" {
   // Finished and stuck crawls have each had neither line, one of them, and both.
   expect kinds.size == 6
 }
+
+// Runs a crawl, and also returns when each site's requests were sent, in the order that they came.
+fn run_noting_departures(scenario: Scenario) -> (Run, List<List<Millis>>) {
+  var world = World.start(scenario), sent_at = List.filled(scenario.site_count, List<Millis>())
+  while world.outcome is none {
+    if world.agenda.peek()?.event is some(:arrival(fetch)) {
+      sent_at[fetch.url.site].push(fetch.sent_at)
+    }
+
+    world.advance()
+  }
+
+  (world.run_to_end(), sent_at)
+}
+
+test "each request's line ends with just the notes that apply, in order" {
+  set_time_limit(120s)
+  var kinds = Set<List<Text>>()
+  for seed in 0..200 {
+    (crawl, sent_at) = run_noting_departures(draw_turmoil(seed))
+    for site, lines in read_timelines(report.write(crawl, false)) {
+      for at, line in lines {
+        :request(request) = line.deed else continue
+        above = lines[..at]
+        position = above.count(other => other.deed is :request(_))
+        takeover = above.last_where(other => other.deed is :takeover(_)) else panic("it's owned")
+        is_repeat = above.any(other => {
+          other.deed is :request(earlier)
+            and earlier.path == request.path
+            and earlier.status != "429"
+            and not earlier.is_lost()
+        })
+
+        var notes = List<Text>()
+        if not crawl.timelines[site].requests[position].is_heard { notes.push("answer lost") }
+        if sent_at[site][position] < takeover.time { notes.push("sent before the takeover") }
+        if is_repeat { notes.push("earlier visit not saved in time") }
+        expect request.notes == notes
+        kinds.add(notes)
+
+        // No crawler seems to break its own wait without a reason.
+        if takeover.deed is :takeover(wait) and takeover.crawler == line.crawler {
+          expect line.time >= takeover.time + wait or request.notes.has("sent before the takeover")
+        }
+      }
+    }
+  }
+
+  // Each note has come alone, and with each of the others.
+  expect kinds.count(notes => notes.size <= 2) == 7
+}
