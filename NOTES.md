@@ -61,6 +61,8 @@
   endless redirects are listed apart from the pages.
 - A timeline has the requests that reached the site, at the time when they reached it. An answer is
   shown as lost unless its crawler got it, even if a crash or the end of the run was the cause.
+- A takeover is above a request that arrives in the same millisecond, and an *earlier* request is
+  one that's higher in the timeline, whenever its answer came.
 - A takeover's counts are of the site's own addresses. Links that are yet to be passed on move too.
 - A crawler listens for 1.5 s before it takes any site, and takes a peer for failed after 1.5 s of
   silence. Sites are shared evenly, so a join or a crash can also move some between other crawlers.

@@ -53,6 +53,14 @@ A stuck crawl still lists all that the keepers saved, and says whether too few o
 in touch, or whether there were enough but no new address was answered for ten minutes.
 
 ## Reading the report
+A request's line in a timeline ends with each of these that applies, in this order:
+
+- **(answer lost):** its crawler didn't get the answer.
+- **(sent before the takeover):** it was sent in an earlier millisecond than the nearest takeover
+  above it, whoever took over. It was already on its way, so it can come during the new owner's wait.
+- **(earlier visit not saved in time):** a crawler got an answer other than 429 to an earlier
+  request for that address.
+
 The verdict counts requests during a retry delay as the site sees them: those that come after a 429
 in its timeline, by less than that delay. Each counts once, in the first of these lines if a crawler
 got the answer with any such delay, and otherwise in the second. A count of 0 is left out.

@@ -69,6 +69,7 @@ fn list_timeline(run: Run, site: Int) -> Text {
     )
   }
 
+  var visited = Set<Url>()
   for index, request in timeline.requests {
     gap = if index == 0 {
       ""
@@ -76,18 +77,26 @@ fn list_timeline(run: Run, site: Int) -> Text {
       "+{seconds(request.time - timeline.requests[index - 1].time)}"
     }
 
-    rows.push(
-      (
-        request.time,
-        [seconds(request.time), gap, crawler_name(request.crawler), describe_request(request)],
-      )
-    )
+    var text = describe_request(request)
+    if is_from_before_takeover(request, timeline.handovers) {
+      text.add(" (sent before the takeover)")
+    }
+
+    if visited.has(request.url) { text.add(" (earlier visit not saved in time)") }
+    if request.is_heard and request.answer is :content(_) { visited.add(request.url) }
+    rows.push((request.time, [seconds(request.time), gap, crawler_name(request.crawler), text]))
   }
 
   rows.sort_by(row => row.0)
   title =
     "Timeline of {site_name(site)}, which requires a pause of {seconds(run.web.sites[site].pause)}"
   section(title, rows.map(row => row.1), [:right, :right])
+}
+
+// This goes by the nearest takeover above it. One in the millisecond that it arrived is above it.
+fn is_from_before_takeover(request: Request, handovers: [Handover]) -> Bool {
+  above = handovers[..handovers.partition_point(handover => handover.time <= request.time)]
+  above.last() is some(nearest) and request.sent_at < nearest.time
 }
 
 fn describe_handover(handover: Handover) -> Text {

@@ -14,20 +14,36 @@ fn sample() -> Run {
   requests: List<Request> = [
     Request {
       time: 1600,
+      sent_at: 1580,
       crawler: 0,
       url: url(0),
       answer: :content(web.content(url(0))),
       is_heard: true,
     },
-    Request { time: 2150, crawler: 0, url: url(1), answer: :busy(8000), is_heard: true },
+    Request {
+      time: 2150,
+      sent_at: 2130,
+      crawler: 0,
+      url: url(1),
+      answer: :busy(8000),
+      is_heard: true,
+    },
     Request {
       time: 10_200,
+      sent_at: 10_180,
       crawler: 1,
       url: url(1),
       answer: :content(:redirect(url(0))),
       is_heard: true,
     },
-    Request { time: 10_725, crawler: 1, url: url(2), answer: :content(:missing), is_heard: false },
+    Request {
+      time: 10_725,
+      sent_at: 10_705,
+      crawler: 1,
+      url: url(2),
+      answer: :content(:missing),
+      is_heard: false,
+    },
   ]
   handovers: List<Handover> = [
     Handover { time: 1500, crawler: 0, visited: 0, queued: 1, wait: 0 },
@@ -82,6 +98,26 @@ test "a full report" {
     """
 }
 
+// The second takeover is at 4000.
+test "a request is from before a takeover if it left in an earlier millisecond, and is below it" {
+  (sent_at, time, is_noted) =
+    each((3990, 3999, false), (3990, 4000, true), (3999, 4010, true), (4000, 4010, false))
+
+  var run = sample()
+  run.timelines[0].requests = [Request { ..busy(time, 1000), sent_at }]
+  last_line = list_timeline(run, 0).lines().last() else panic("it has a title")
+  expect last_line.ends_with("(answer lost) (sent before the takeover)") == is_noted
+  expect list_timeline(run, 0).count("(sent before") == Int(is_noted)
+}
+
+test "a line can have every note, even a 429's" {
+  var run = sample()
+  run.timelines[0].requests[1] = Request { ..busy(4010, 1000), sent_at: 3990 }
+  expect list_timeline(run, 0).contains(
+    "GET / 429 retry after 1.000s (answer lost) (sent before the takeover) (earlier visit not saved in time)\n"
+  )
+}
+
 test "replacements follow the incidents, and their newcomers are numbered along with the joins" {
   var run = sample()
   for keeper in [0, 2] {
@@ -118,7 +154,7 @@ test "a breach takes the place of the all-clear" {
 }
 
 fn busy(time: Millis, delay: Millis, is_heard: Bool = false) -> Request {
-  Request { time, crawler: 0, url: url(0), answer: :busy(delay), is_heard }
+  Request { time, sent_at: time - 20, crawler: 0, url: url(0), answer: :busy(delay), is_heard }
 }
 
 test "a short delay doesn't end a longer one, and a request just at the end isn't during it" {

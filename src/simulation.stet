@@ -34,7 +34,14 @@ pub data Scenario {
 }
 
 // A request as its site saw it. `is_heard` says whether its crawler got the answer.
-pub data Request { time: Millis, crawler: Int, url: Url, answer: Answer, is_heard: Bool }
+pub data Request {
+  time: Millis,
+  sent_at: Millis,
+  crawler: Int,
+  url: Url,
+  answer: Answer,
+  is_heard: Bool,
+}
 
 pub data Handover { time: Millis, crawler: Int, visited: Int, queued: Int, wait: Millis }
 pub data Timeline { requests: List<Request> = [], handovers: List<Handover> = [] }
@@ -345,6 +352,7 @@ fn World.serve(edit self, fetch: Fetch) {
   @audit.on_request(site, sender, @now)
   @timelines[site].requests.push(Request {
     time: @now,
+    sent_at: fetch.sent_at,
     crawler: sender,
     url: fetch.url,
     answer,

@@ -1103,6 +1103,6 @@ test "each request's line ends with just the notes that apply, in order" {
     }
   }
 
-  // Each note has come alone, and with each of the others.
-  expect kinds.count(notes => notes.size <= 2) == 7
+  // Each note has come alone, and after "answer lost". src/report.tests has all three at once.
+  expect kinds.size == 6
 }
