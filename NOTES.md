@@ -1,9 +1,7 @@
 # Notes
 
 ## Open questions
-- Is an answer *used* if it's in time, but its crawler has been shut out of the site since asking?
-  The crawler gets it, and obeys a retry delay in it, but can't save the visit, so the page is
-  requested again. That's so at 500ms too, where the output mustn't change, so it's left as it is.
+None.
 
 ## Rules that must always hold
 1. A site never gets two requests closer together than its required pause, whoever sends them.
@@ -23,8 +21,10 @@
 7. A replaced keeper is never needed again. From the moment that a replacement is done, each
    acknowledged link is on most of the present keepers' disks, however late an old message arrives.
 8. An answer that's back less than `--timeout` after its request was sent is used, unless its
-   crawler has crashed since asking. A later one never is. The timeout changes nothing in the sites
-   or the network, so a request that reaches its site is in the timeline even if it was given up on.
+   crawler has crashed since asking. A later one never is. A crawler that has been shut out of the
+   site since asking gets the answer and obeys any retry delay in it, but doesn't keep the visit,
+   even if it owns the site again. The timeout changes nothing in the sites or the network, so a
+   request that reaches its site is in the timeline even if it was given up on.
 9. In a run that breaks no rule, the verdict's two counts of requests during a retry delay are
    exactly what a reader gets from the timelines.
 10. Standard output never depends on the computer's speed. Only the lines of progress do.
@@ -37,7 +37,8 @@
   an earlier replacement's newcomer, that no earlier replacement names. None is ever invented.
 - Replacements go one at a time, in the incidents' order, so one that's never done holds up the
   rest. It's done when the newcomer has the copies of most keepers, of whom cN may be one. A
-  newcomer that crashes carries on when it restarts.
+  newcomer that crashes carries on when it restarts. A replacement can't be called off, so one that
+  fails can stop a crawl that would otherwise have finished.
 - A newcomer that has to wait is told when its turn comes, along with who the keepers are, or at its
   restart if it's down.
 - Only the newcomer is told of a replacement, and the others hear of it over the network. But a
@@ -56,7 +57,8 @@
   So a long timeout also makes a new owner wait longer, even if the last request was answered.
 - Time passes in whole milliseconds. With a timeout such as 50.5ms, an answer that's back at 50 ms
   counts, and the crawler gives up at 51 ms.
-- A page may be requested again if its answer was lost, or its owner failed before saving the visit.
+- A page may be requested again if its answer was lost, or if its owner failed or was shut out
+  before saving the visit. A slow network is enough for that.
 - A redirect takes a request of its own, and its target is queued like any link. Dead links and
   endless redirects are listed apart from the pages.
 - A timeline has the requests that reached the site, at the time when they reached it. An answer is
@@ -76,6 +78,8 @@
 - The limits in README.md count only what's given. Invented joins can take a run past 100 crawlers,
   and repairs past 1000 incidents. Any number of incidents can be given by hand. A replacement
   counts as a join.
+- No run is refused or stopped for taking long in real time. Lines of progress come only while it's
+  simulating, and one that can't be written is dropped.
 - A run ends when no address is left to visit, even if a replacement isn't done, and later incidents
   don't happen. It's given up as stuck after ten simulated minutes with no new address answered,
   once its last incident is past. That goes for a crawl that's only very slow too, as with

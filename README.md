@@ -36,8 +36,8 @@ ten seconds, with the simulated time and how many different pages a crawler has 
     crawl: still running at 1234.500s, with 310 of 10000 pages answered
 
 A run that's over one of these limits is refused before it starts, with exit 2. Each newcomer adds a
-copy of the lists, which stays on its disk even if it's replaced in turn, so replacements are limited
-as starting crawlers are. A crawler that only joins keeps no copy, and isn't counted there.
+copy of the lists, which stays on its disk even if it's replaced in turn, so replacements are
+limited as starting crawlers are. A crawler that only joins keeps no copy, and isn't counted there.
 
 | What | Limit |
 |-|-|
@@ -57,7 +57,7 @@ A request's line in a timeline ends with each of these that applies, in this ord
 
 - **(answer lost):** its crawler didn't get the answer.
 - **(sent before the takeover):** it was sent in an earlier millisecond than the nearest takeover
-  above it, whoever took over. It was already on its way, so it can come during the new owner's wait.
+  above it, whoever took over. It was already on its way, so it can come during that owner's wait.
 - **(earlier visit not saved in time):** a crawler got an answer other than 429 to an earlier
   request for that address.
 
@@ -76,6 +76,9 @@ is 500ms by default. An answer counts if it's back less than TIME after its requ
 Otherwise the crawler gives up at TIME, and the address is asked for again later. The sites and the
 network don't change, so a request that reaches its site is in the timeline either way, with
 "(answer lost)" if its answer didn't count.
+
+A crawler that has been shut out of a site since asking gets the answer and obeys any retry delay in
+it, but doesn't keep the visit, even if it owns the site again. So that address is asked for again.
 
 - **A short timeout wastes answers.** With `--incidents 0 --loss 0 --late 80`, 55 of 164 requests
   are wasted at 500ms, 339 of 447 at 250ms, and none at 1s. If hardly any are in time, the crawl is
@@ -193,10 +196,15 @@ is with them on a faultless network, it has to be done within five seconds.
 Over a hundred more have timeouts from 50ms to 10s. One burst of requests is also sent under many
 timeouts. The site has to see the same each time, and just the answers that are in time count.
 
+A separate reader goes through the printed timelines of 200 troubled crawls. The verdict's counts
+and each line's notes have to be what it works out. On a fake slow computer, a run has to say how
+far it is every ten seconds, and print the same report as on a quick one.
+
 Other tests keep those honest. They make a crawler misbehave in a real run, and expect the audit to
 name each kind of breach. They check that clocks disagree, that messages are lost, repeated and
 reordered, and that crashes and splits take effect. And they show histories that the proofs cover in
 which a gap is exactly the pause, and a link has just enough copies.
 
-Scripts run the built program at its limits. The largest crawls take a few minutes in all, so the
-gate leaves them out: run `PROGRAM=tmp/main slow/largest.sh`.
+Scripts run the built program at its limits, and time the lines of progress of four slow runs. The
+largest crawls take a few minutes in all, even with the usual network and few incidents, so the gate
+leaves them out: run `PROGRAM=tmp/main slow/largest.sh`.

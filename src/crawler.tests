@@ -70,6 +70,17 @@ test "a crawler that's replaced during a request still obeys the retry delay tha
   expect crawler.run_alone(1530, 12_000) == [(9530, term(7))]
 }
 
+test "a crawler that was shut out since asking obeys a delay but keeps no visit, though it's the owner again" {
+  is_busy = each(false, true)
+  var crawler = requesting(10_000)
+  _ = crawler.respond(0, :reply(0, term(1), :refused(Term { number: 6, crawler: 1 })), 1530)
+  expect crawler.run_alone(1530, 2000) == [] and crawler.tenures[0].mandate.is_elected()
+
+  crawler.on_answer(0, term(1), if is_busy { :busy(20_000) } else { :content(:missing) }, 2000)
+  expect crawler.run_alone(2000, 23_000) == [(if is_busy { 22_000 } else { 13_110 }, term(7))]
+  expect not crawler.disk.replicas[0].book.is_done(sites.home(0))
+}
+
 test "a crawler that restarts before it has saved a retry delay saves it in its next term" {
   var crawler = requesting()
   crawler.on_answer(0, term(1), :busy(8000), 1530)
