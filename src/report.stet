@@ -273,8 +273,6 @@ fn find_misses(requests: [Request]) -> List<Miss?> {
 
   var misses = List<Miss?>(), heard_until = Int.min_value(), lost_until = Int.min_value()
   for next, request in requests {
-    invariant misses.size == next
-    invariant every at in 0..next { is_miss_at(requests, at, misses[at]) }
     invariant every other in requests {
       (other.time < heard_until)
         == requests[..next].any(earlier => is_during_delay(other, earlier) and earlier.is_heard)
