@@ -208,6 +208,8 @@ test "a wrong command line exits with 2" with scenarios {
       == refusal("leave isn't an incident, such as join@8s or crash:2@15s")
     expect run_command("crash:4@1s")
       == refusal("the incident at 1.000s names a crawler that hasn't joined")
+    expect run_command("split:1@1s heal@2s heal@3s")
+      == refusal("the incident at 3.000s heals a network that isn't split")
     for arguments in [
       "--sites 0",
       "--pages 0",
@@ -256,6 +258,16 @@ test "the message gives the limit however huge a number is" with scenarios {
       expect run_command("{option} {huge} replace:1@1s").stderr.contains(too_many_copies)
       expect not run_command("{option} {huge} join@1s").stderr.contains("replacements")
     }
+  })
+}
+
+test "a number that's too large to hold is refused for each limit that it's over" with scenarios {
+  huge = "99999999999999999999"
+  with_tool(() => {
+    expect run_command("--pages {huge} replace:1@1s") == refusal(
+      "--sites times --pages times --crawlers can be at most 1000000\ncrawl: {too_many_copies}"
+    )
+    expect run_command("join@{huge}h") == refusal("the time of \"join@{huge}h\" can be at most 24h")
   })
 }
 

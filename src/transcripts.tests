@@ -11,6 +11,18 @@ fn expect_transcript(name: Str, exit_code: u8, arguments: Str) {
   })
 }
 
+test "the help is as written" with scenarios {
+  expect_transcript("help", exit_code: 0, arguments: "--help")
+}
+
+test "a long crawl fits the chart, and its large counts have commas" with scenarios {
+  expect_transcript(
+    "long-crawl",
+    exit_code: 0,
+    arguments: "--brief --sites 12 --pages 300 --crawlers 1 --incidents 0 --loss 30 --busy 40",
+  )
+}
+
 // Stuck crawls
 
 test "a stuck crawl lists the pages that were saved, though every keeper is down" with scenarios {
@@ -88,6 +100,15 @@ test "a replacement that comes after the crawl has finished doesn't happen" with
   )
 }
 
+test "a newcomer that was down at its turn is done soon after it restarts" with scenarios {
+  expect_transcript(
+    "newcomer-restarts",
+    exit_code: 0,
+    arguments: "--sites 2 --pages 5"
+      + " replace:1@3s replace:2@3s crash:5@3s restart:5@7s crash:1@9s crash:2@10s",
+  )
+}
+
 // Timeouts
 
 test "a longer timeout gets the answers of a slow network" with scenarios {
@@ -130,6 +151,15 @@ test "the longest timeout doesn't put off giving a crawl up" with scenarios {
   )
 }
 
+test "a timeout may end in a fraction of a millisecond" with scenarios {
+  expect_transcript(
+    "timeout-fraction",
+    exit_code: 0,
+    arguments: "--seed 70 --timeout 50.5ms --sites 1 --pages 3 --crawlers 1"
+      + " --incidents 0 --loss 0 --late 30 --busy 0",
+  )
+}
+
 // Retry delays
 
 // c3 is told to wait until 10.620s. c1 learns that from a heartbeat, and then forgets it in a
@@ -165,6 +195,14 @@ test "a request that comes just as a delay ends isn't counted" with scenarios {
     "delay-just-over",
     exit_code: 0,
     arguments: "--seed 11434 --sites 1 --pages 4 --incidents 8 --late 50 --busy 40 --loss 15",
+  )
+}
+
+test "a count of one is in the singular" with scenarios {
+  expect_transcript(
+    "delay-one-of-each",
+    exit_code: 0,
+    arguments: "--seed 3819 --sites 2 --pages 3 --incidents 10 --late 50 --busy 40 --loss 10",
   )
 }
 
