@@ -3,16 +3,15 @@ import cli
 import io
 import random
 import system
+import ./limits { Demand, Exceeded, Limit, Timeout }
 import ./network { Faults, Percent }
-import ./plan { Impossible, Incident, Plan, TooLate }
+import ./plan { Impossible, Incident, Plan }
 import ./report
 import ./simulation { Run, Scenario }
 import ./sites { Count }
 
 const default_incident_count = 4
 const status_interval = 10s
-
-type Timeout = Duration where 50ms <= it <= 10s
 
 // Simulates crawlers that hand websites over to each other without flooding them.
 //
@@ -58,51 +57,14 @@ data Options {
 
 Options is cli.Cli { given as "INCIDENT", timeout as "--timeout TIME" }
 
-table Limit    | subject: Str                             | most: Int {
-  sites        | "--sites"                                | 10_000
-  crawlers     | "--crawlers plus any given joins"        | 100
-  incidents    | "--incidents"                            | 1000
-  product      | "--sites times --pages times --crawlers" | 1_000_000
-  replacements | "--sites times --pages times the given replacements" | 1_000_000
-}
-
-// The subtraction and the divisions keep huge numbers from overflowing.
-fn Options.exceeds(self, limit: Limit, given: [Incident]) -> Bool {
-  match limit {
-    :sites => @sites > limit.most
-    :crawlers => @crawlers > limit.most - given.count(incident => incident.action.adds_crawler())
-    :incidents => @incidents is some(count) and count > limit.most
-    :product => @sites > limit.most / @pages / @crawlers
-    :replacements =>
-      given.count(incident => incident.action is :replace(_)) > limit.most / @pages / @sites
-  }
-}
-
-// std/cli refuses a number that's too large to hold, but can't say which limits it's over.
-fn limits_behind(e: cli.Error) -> List<Limit> {
-  (:invalid | :bad_number, some(position)) = (e.reason, e.position) else return []
-  option = "{e.name}"
-  digits = Env.args()[position].trim_prefix("{option}=").trim_prefix("+")
-  number = digits.parse_size_clamped() else return []
-  has_replacement = Env.args().any(argument => argument.starts_with("replace:"))
-  Limit.all.filter(limit => {
-    limit.subject.words().has(option)
-      and number > limit.most
-      and (limit is not :replacements or has_replacement)
-  })
-}
-
 fn refuse(exceeded: [Limit]) -> u8 {
-  for limit in exceeded {
-    Log.line("crawl: {system.unquoted_line(limit.subject)} can be at most {limit.most}")
-  }
-
+  for limit in exceeded { Log.line("crawl: {limit.message()}") }
   2
 }
 
 type Unreadable { text: Text }
-type Oversized { exceeded: List<Limit> }
 
+// This checks src/limits.stet, so it has its own numbers and its own arithmetic.
 spec fn is_within_limits(site_count: Int, page_count: Int, chosen: Plan) -> Bool {
   site_count <= 10_000
     and chosen.keeper_count <= 100
@@ -115,12 +77,20 @@ fn choose_plan(options: Options) -> Plan {
 
   var incidents = List<Incident>()
   for text in options.given {
-    incidents.push(plan.parse(text) else fail Unreadable { text })
+    (time, action) = plan.parse(text) else fail Unreadable { text }
+    limits.check_time(text, time)
+    incidents.push(Incident { time: time.ms(), action })
   }
 
   // This has to come first, since even a plan takes memory for each crawler and incident.
-  exceeded = Limit.all.filter(limit => options.exceeds(limit, incidents))
-  if not exceeded.is_empty() { fail Oversized { exceeded } }
+  limits.check_size(Demand {
+    sites: options.sites,
+    pages: options.pages,
+    crawlers: options.crawlers,
+    invented_incidents: options.incidents else 0,
+    added_crawlers: incidents.count(incident => incident.action.adds_crawler()),
+    replacements: incidents.count(incident => incident.action is :replace(_)),
+  })
 
   if incidents.is_empty() {
     var rng = random.new(options.seed)
@@ -168,11 +138,7 @@ claim before simulation.run(scenario, _) {
 
 fn main() -> u8 {
   options = cli.read<Options>("crawl") catch e {
-    if "{e.name}" == "--timeout" {
-      return io.report(2, "crawl: --timeout must be from 50ms to 10s")
-    }
-
-    exceeded = limits_behind(e)
+    exceeded = limits.behind(e)
     return if exceeded.is_empty() { cli.report(e) } else { refuse(exceeded) }
   }
 
@@ -180,9 +146,7 @@ fn main() -> u8 {
     return match e {
       Unreadable(bad) =>
         io.report(2, "crawl: {bad.text} isn't an incident, such as join@8s or crash:2@15s")
-      TooLate(late) =>
-        io.report(2, "crawl: the time of {late.text} can be at most {plan.latest_hours}h")
-      Oversized(oversized) => refuse(oversized.exceeded)
+      Exceeded(exceeded) => refuse(exceeded.limits)
       Impossible(impossible) => io.report(2, "crawl: {system.unquoted_line(explain(impossible))}")
     }
   }

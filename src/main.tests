@@ -283,9 +283,17 @@ test "a number that's wrong in another way isn't said to be over a limit" with s
 test "the help gives every limit" with scenarios {
   with_tool(() => {
     help = run_command("--help").stdout
-    for limit in Limit.all { expect help.contains(": {limit.most}\n") }
+    for most in [
+      limits.most_sites,
+      limits.most_crawlers,
+      limits.most_incidents,
+      limits.most_copies,
+    ] {
+      expect help.contains(": {most}\n")
+    }
+
     expect help.contains("--sites times --pages times the given replacements: 1000000\n")
-    expect help.contains(": {plan.latest_hours}h\n")
+    expect help.contains(": {limits.latest_hours}h\n")
     expect help.contains("--timeout: from 50ms to 10s\n")
   })
 }

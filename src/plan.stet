@@ -23,13 +23,11 @@ pub type Mistake = no_such_crawler | not_keeper | already_down | not_down | not_
 
 pub data Impossible { incident: Incident, mistake: Mistake }
 
-pub data TooLate { text: Text }
+// The longest Duration, which stands for any longer time.
+const endless = Duration.from_ms(Int.max_value())
 
-// Idle time is simulated too, so a run with a much later incident would seem to hang.
-pub const latest_hours = 24
-
-// Reads text such as "join@8s", "crash:2@15s" or "split:1,4@1m". Fails if its time is too late.
-pub fn parse(text: Str) -> Incident? {
+// Reads text such as "join@8s", "crash:2@15s" or "split:1,4@1m". Its time may be of any length.
+pub fn parse(text: Str) -> (Duration, Action)? {
   (what, some(when)) = text.cut('@') else return none
   action: Action = match what.cut(':') {
     ("join", none) => :join
@@ -45,18 +43,20 @@ pub fn parse(text: Str) -> Incident? {
     else => return none
   }
 
-  after = time.parse_duration(when) else {
-    // If it can be read with smaller numbers, then it's only too long for a Duration.
-    if time.parse_duration(shrink_numbers(when)) is some(less) and less > 0s {
-      fail TooLate { text }
-    }
+  (try parse_time(when), action)
+}
 
-    return none
+// Whether the text is meant as a replacement, even if the rest of it can't be read.
+pub fn is_replacement(text: Str) -> Bool { text.cut(':') is ("replace", some(_)) }
+
+fn parse_time(text: Str) -> Duration? {
+  if time.parse_duration(text) is some(length) {
+    return if length < 0s { none } else { length }
   }
 
-  if after < 0s { return none }
-  if after > 1h * latest_hours { fail TooLate { text } }
-  Incident { time: after.ms(), action }
+  // If it can be read with smaller numbers, then it's only too long for a Duration.
+  shorter = try time.parse_duration(shrink_numbers(text))
+  if shorter > 0s { endless } else { none }
 }
 
 // Replaces each run of digits with a 1.

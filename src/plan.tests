@@ -1,11 +1,11 @@
 type Few = Int where 1 <= it <= 7
 
-expect parse("join@8s") == Incident { time: 8000, action: :join }
-expect parse("crash:2@1.5s") == Incident { time: 1500, action: :crash(1) }
-expect parse("restart:c1@0s") == Incident { time: 0, action: :restart(0) }
-expect parse("split:1,4@1m") == Incident { time: 60_000, action: :split([0, 3]) }
-expect parse("replace:c2@8s") == Incident { time: 8000, action: :replace(1) }
-expect parse("heal@250ms") == Incident { time: 250, action: :heal }
+expect parse("join@8s") == (8s, Action.join)
+expect parse("crash:2@1.5s") == (1.5s, Action.crash(1))
+expect parse("restart:c1@0s") == (0s, Action.restart(0))
+expect parse("split:1,4@1m") == (1m, Action.split([0, 3]))
+expect parse("replace:c2@8s") == (8s, Action.replace(1))
+expect parse("heal@250ms") == (250ms, Action.heal)
 
 test "text that isn't an incident is refused" {
   text = each(
@@ -31,11 +31,14 @@ test "text that isn't an incident is refused" {
 
 test "a time that's too large to hold is too late, and not unreadable" {
   text = each("join@99999999999h", "heal@99999999999999999999.5s", "crash:1@P99999999999D")
-  expect parse(text) fails TooLate { .. }
+  expect parse(text) is some((length, _)) and length > 24h
 }
 
 fn plan_of(text: Str) -> Plan {
-  Plan.of(2, text.words().map(word => parse(word) else panic("the test's incidents can be read")))
+  Plan.of(2, text.words().map(word => {
+    (length, action) = parse(word) else panic("the test's incidents can be read")
+    Incident { time: length.ms(), action }
+  }))
 }
 
 expect plan_of("crash:3@2s join@1s").incidents.map(incident => incident.time) == [1000, 2000]

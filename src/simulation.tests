@@ -96,7 +96,11 @@ test "a run gives up if nothing gets through" {
 
 // Six sites and three keepers, on a network that has no faults but these incidents.
 fn run_with(incidents: Str, seed: Int, busy: Percent = 0) -> Run {
-  parsed = incidents.words().map(word => plan.parse(word) else panic("the incidents can be read"))
+  parsed = incidents.words().map(word => {
+    (time, action) = plan.parse(word) else panic("the incidents can be read")
+    Incident { time: time.ms(), action }
+  })
+
   run(Scenario { seed, site_count: 6, page_count: 20, plan: Plan.of(3, parsed), busy })
 }
 
