@@ -1,3 +1,5 @@
+// The command line, the exit codes and the lines of progress. See also src/limits.tests, and
+// src/transcripts.tests for whole reports.
 import clock { FakeClock }
 import system { FakeEnv, FakeLog, FakeStdout }
 import server/scenarios { CommandResult, run_command }
@@ -5,9 +7,17 @@ import ./reader { read_millis, read_timelines }
 
 pub fn with_tool(scene: fn()) { scenarios.run(main, autostart: false, scene) }
 
-fn refusal(message: Str) -> CommandResult {
+pub fn refusal(message: Str) -> CommandResult {
   CommandResult { exit_code: 2, stderr: "crawl: {message}\n" }
 }
+
+// Whether the command would go on to simulate this.
+pub fn is_accepted(arguments: Str) -> Bool {
+  _ = choose_plan(cli.parse<Options>("crawl", arguments.words().list())) catch _ { return false }
+  true
+}
+
+// Options and incidents
 
 test "the default run has a join and a crash, and the same seed repeats it" with scenarios {
   with_tool(() => {
@@ -17,14 +27,6 @@ test "the default run has a join and a crash, and the same seed repeats it" with
     expect result.stdout.contains("c4 joins") and result.stdout.contains(" crashes")
     expect run_command("--seed 1") == result
     expect run_command("--seed 2").stdout != result.stdout
-  })
-}
-
-test "a brief report has the given incidents, in order of time" with scenarios {
-  with_tool(() => {
-    result = run_command("--brief crash:4@9s join@4s")
-    expect result.exit_code == 0
-    expect result.stdout.starts_with("Incidents\n  4.000s  c4 joins\n  9.000s  c4 crashes\n\n")
   })
 }
 
@@ -57,11 +59,25 @@ test "each option reaches the simulation, and by default there's some of every f
   })
 }
 
-test "a crawl that gets stuck exits with 1" with scenarios {
+test "a timeout is written like an incident's time, and is 500ms by default" with scenarios {
   with_tool(() => {
-    result = run_command("crash:1@4s crash:2@4s")
-    expect result.exit_code == 1
-    expect result.stdout.contains("Not reached") and result.stdout.contains("got stuck")
+    slow = "--sites 2 --pages 40 --incidents 0 --loss 0 --late 80"
+    usual = run_command(slow)
+    for time in ["500ms", "0.5s", "499ms1us"] {
+      expect run_command("{slow} --timeout {time}") == usual
+    }
+
+    expect run_command("{slow} --timeout 500ms1us") == run_command("{slow} --timeout 501ms")
+    expect usual.stdout.contains("(answer lost)")
+    expect not run_command("{slow} --timeout=1s").stdout.contains("(answer lost)")
+  })
+}
+
+test "a brief report has the given incidents, in order of time" with scenarios {
+  with_tool(() => {
+    result = run_command("--brief crash:4@9s join@4s")
+    expect result.exit_code == 0
+    expect result.stdout.starts_with("Incidents\n  4.000s  c4 joins\n  9.000s  c4 crashes\n\n")
   })
 }
 
@@ -79,6 +95,38 @@ test "a crawl goes on through replacements, which all get done" with scenarios {
   })
 }
 
+// Exit codes and refusals
+
+test "a crawl that gets stuck exits with 1" with scenarios {
+  with_tool(() => {
+    result = run_command("crash:1@4s crash:2@4s")
+    expect result.exit_code == 1
+    expect result.stdout.contains("Not reached") and result.stdout.contains("got stuck")
+  })
+}
+
+test "a wrong command line exits with 2" with scenarios {
+  with_tool(() => {
+    expect run_command("leave")
+      == refusal("leave isn't an incident, such as join@8s or crash:2@15s")
+    expect run_command("crash:4@1s")
+      == refusal("the incident at 1.000s names a crawler that hasn't joined")
+    expect run_command("split:1@1s heal@2s heal@3s")
+      == refusal("the incident at 3.000s heals a network that isn't split")
+    for arguments in [
+      "--sites 0",
+      "--pages 0",
+      "--crawlers 0",
+      "--loss 101",
+      "--incidents -1",
+      "--incidents 2 join@1s",
+    ] {
+      result = run_command(arguments)
+      expect result.exit_code == 2 and result.stdout == ""
+    }
+  })
+}
+
 test "only a keeper can be replaced, and only once" with scenarios {
   with_tool(() => {
     expect run_command("join@2s replace:4@5s")
@@ -90,44 +138,33 @@ test "only a keeper can be replaced, and only once" with scenarios {
   })
 }
 
-test "a timeout is written like an incident's time, and is 500ms by default" with scenarios {
-  with_tool(() => {
-    slow = "--sites 2 --pages 40 --incidents 0 --loss 0 --late 80"
-    usual = run_command(slow)
-    for time in ["500ms", "0.5s", "499ms1us"] {
-      expect run_command("{slow} --timeout {time}") == usual
-    }
+test "a breach exits with 3" {
+  var run = simulation.run(Scenario { seed: 1, site_count: 1, page_count: 1, plan: Plan.calm(1) })
+  expect exit_code(run) == 0
+  run.audit.on_request(0, 0, run.timelines[0].requests[0].time)
+  expect exit_code(run) == 3
+}
 
-    expect run_command("{slow} --timeout 500ms1us") == run_command("{slow} --timeout 501ms")
-    expect usual.stdout.contains("(answer lost)")
-    expect not run_command("{slow} --timeout=1s").stdout.contains("(answer lost)")
+// The help
+
+test "the help warns of slow runs" with scenarios {
+  with_tool(() => {
+    help = run_command("--help").stdout.words().list().join(" ")
+    expect help.contains("An accepted run can take hours or days.")
+    expect help.contains("Many crawlers, long outages and bad networks make it slow.")
   })
 }
 
-test "a timeout is refused unless it's from 50ms to 10s" with scenarios {
+test "the help's example of replacements works" with scenarios {
   with_tool(() => {
-    for time in ["50ms", "10s"] {
-      expect run_command("--sites 1 --timeout {time}").exit_code == 0
-    }
-
-    huge = "{"9".repeat(50)}h"
-    for time in [
-      "49ms",
-      "10001ms",
-      "soon",
-      "49999us",
-      "10s1us",
-      "0s",
-      "-1s",
-      "500",
-      "-x",
-      "",
-      huge,
-    ] {
-      expect run_command("--timeout {time}") == refusal("--timeout must be from 50ms to 10s")
-    }
+    help = run_command("--help").stdout
+    example = help.lines().first_where(line => line.contains("replace:1@")) else panic("it has one")
+    result = run_command(example.trim().trim_prefix("crawl "))
+    expect result.exit_code == 0 and result.stdout.count(": done at ") == 2
   })
 }
+
+// Lines of progress
 
 data Observed { exit_code: u8, stdout: Text, stderr: List<Text>, took: Duration }
 
@@ -193,189 +230,4 @@ test "any run says how far it is every ten seconds, and reports the same on any 
     // An answer that counts is back within the timeout.
     expect requested_at.count(at => at + 500 <= now) <= count <= requested_at.count(at => at < now)
   }
-}
-
-test "a breach exits with 3" {
-  var run = simulation.run(Scenario { seed: 1, site_count: 1, page_count: 1, plan: Plan.calm(1) })
-  expect exit_code(run) == 0
-  run.audit.on_request(0, 0, run.timelines[0].requests[0].time)
-  expect exit_code(run) == 3
-}
-
-test "a wrong command line exits with 2" with scenarios {
-  with_tool(() => {
-    expect run_command("leave")
-      == refusal("leave isn't an incident, such as join@8s or crash:2@15s")
-    expect run_command("crash:4@1s")
-      == refusal("the incident at 1.000s names a crawler that hasn't joined")
-    expect run_command("split:1@1s heal@2s heal@3s")
-      == refusal("the incident at 3.000s heals a network that isn't split")
-    for arguments in [
-      "--sites 0",
-      "--pages 0",
-      "--crawlers 0",
-      "--loss 101",
-      "--incidents -1",
-      "--incidents 2 join@1s",
-    ] {
-      result = run_command(arguments)
-      expect result.exit_code == 2 and result.stdout == ""
-    }
-  })
-}
-
-// Expects exit 2, no report, and each of `words` as a whole word of the message.
-fn expect_refused(arguments: Str, words: Str) {
-  result = run_command(arguments)
-  expect result.exit_code == 2 and result.stdout == ""
-  said = result.stderr.split_in(ascii_set(" ,\"\n"))
-  for word in words.words() { expect said.has(word) }
-}
-
-test "a run that's over a limit is refused, and the message says which" with scenarios {
-  with_tool(() => {
-    expect_refused("--sites 1 --pages 1 join@86400001ms", "join@86400001ms 24h")
-    expect_refused("--sites 1 --pages 1 --incidents 1001", "--incidents 1000")
-    expect_refused("--sites 99999999999", "--sites 10000")
-    expect_refused("--sites 1000 --pages 334", "--sites --pages --crawlers 1000000")
-    expect_refused("--crawlers 99 join@1s join@2s", "--crawlers joins 100")
-    expect_refused("--crawlers 99 join@1s replace:1@2s", "--crawlers joins 100")
-    expect_refused("crash:1@1s crash:2@1s restart:1@1000h", "restart:1@1000h 24h")
-    expect run_command("--sites 10001") == refusal("--sites can be at most 10000")
-  })
-}
-
-test "the message gives the limit however huge a number is" with scenarios {
-  huge = each("4294967296", "9223372036854775807", "9223372036854775808", "+{"9".repeat(50)}")
-  with_tool(() => {
-    expect_refused("--sites {huge}", "--sites 10000")
-    expect_refused("--pages={huge}", "--sites --pages --crawlers 1000000")
-    expect_refused("--crawlers {huge} join@1s", "--crawlers 100")
-    expect_refused("--incidents {huge}", "--incidents 1000")
-    expect_refused("--sites {huge} --pages {huge} --crawlers {huge}", "--pages 1000000")
-    expect_refused("join@{huge}h", "join@{huge}h 24h")
-    for option in ["--sites", "--pages"] {
-      expect run_command("{option} {huge} replace:1@1s").stderr.contains(too_many_copies)
-      expect not run_command("{option} {huge} join@1s").stderr.contains("replacements")
-    }
-  })
-}
-
-test "a number that's too large to hold is refused for each limit that it's over" with scenarios {
-  huge = "99999999999999999999"
-  with_tool(() => {
-    expect run_command("--pages {huge} replace:1@1s") == refusal(
-      "--sites times --pages times --crawlers can be at most 1000000\ncrawl: {too_many_copies}"
-    )
-    expect run_command("join@{huge}h") == refusal("the time of \"join@{huge}h\" can be at most 24h")
-  })
-}
-
-test "a number that's wrong in another way isn't said to be over a limit" with scenarios {
-  with_tool(() => {
-    expect run_command("--sites 0") == refusal("--sites must be at least 1 (see --help)")
-    expect run_command("--pages -{"9".repeat(50)}")
-      == refusal("--pages is out of range (see --help)")
-    expect run_command("--loss 99999999") == refusal("--loss must be 0 to 100 (see --help)")
-  })
-}
-
-test "the help gives every limit" with scenarios {
-  with_tool(() => {
-    help = run_command("--help").stdout
-    for most in [
-      limits.most_sites,
-      limits.most_crawlers,
-      limits.most_incidents,
-      limits.most_copies,
-    ] {
-      expect help.contains(": {most}\n")
-    }
-
-    expect help.contains("--sites times --pages times the given replacements: 1000000\n")
-    expect help.contains(": {limits.latest_hours}h\n")
-    expect help.contains("--timeout: from 50ms to 10s\n")
-  })
-}
-
-test "the help warns of slow runs" with scenarios {
-  with_tool(() => {
-    help = run_command("--help").stdout.words().list().join(" ")
-    expect help.contains("An accepted run can take hours or days.")
-    expect help.contains("Many crawlers, long outages and bad networks make it slow.")
-  })
-}
-
-test "the help's example of replacements works" with scenarios {
-  with_tool(() => {
-    help = run_command("--help").stdout
-    example = help.lines().first_where(line => line.contains("replace:1@")) else panic("it has one")
-    result = run_command(example.trim().trim_prefix("crawl "))
-    expect result.exit_code == 0 and result.stdout.count(": done at ") == 2
-  })
-}
-
-// Whether the command would go on to simulate this.
-fn is_accepted(arguments: Str) -> Bool {
-  _ = choose_plan(cli.parse<Options>("crawl", arguments.words().list())) catch _ { return false }
-  true
-}
-
-test "a size is accepted just when it's within every limit" {
-  site_count = each(1, 100, 10_000, 10_001, 1 << 32, Int.max_value())
-  page_count = each(1, 100, 101, 10_000, 1_000_000, 1_000_001, 1 << 32, Int.max_value())
-  (keeper_count, join_count) =
-    each((1, 0), (1, 99), (1, 100), (99, 1), (100, 0), (100, 1), (101, 0))
-  size = "--sites {site_count} --pages {page_count} --crawlers {keeper_count}"
-  expect is_accepted("{size} crash:1@1s {"join@1s ".repeat(join_count)}")
-    == (site_count <= 10_000
-      and keeper_count + join_count <= 100
-      and F64(site_count) * F64(page_count) * F64(keeper_count) <= 1_000_000.0)
-}
-
-expect is_accepted("--crawlers 98 join@1s replace:1@2s")
-
-const too_many_copies = "--sites times --pages times the given replacements can be at most 1000000"
-
-// Each newcomer is replaced by the next.
-fn chain_of_replacements(count: Size) -> Text {
-  List.filled_by(count, id => "replace:{id + 1}@4000s").join(" ")
-}
-
-test "a run whose replacements would fill the memory is refused" with scenarios {
-  arguments: Text = each(
-    "--crawlers 1 --sites 1000 --pages 1000 {chain_of_replacements(99)}",
-    "--crawlers 1 --sites 1 --pages 500001 replace:1@1s replace:2@2s",
-  )
-
-  expect not is_accepted(arguments)  // Otherwise the next line would run it.
-  with_tool(() => { expect run_command(arguments) == refusal(too_many_copies) })
-}
-
-test "replacements are accepted just when their copies are within the limit, whatever else joins" {
-  (site_count, page_count) = (each(1, 100, 10_000), each(1, 2, 100, 101, 102, 500_000, 500_001))
-  (keeper_count, join_count) = (each(1, 2), each(0, 9))
-  count = each(0, 1, 2, 3, 50, 51, 89, 99)
-  size = "--sites {site_count} --pages {page_count} --crawlers {keeper_count}"
-  expect is_accepted("{size} {"join@5000s ".repeat(join_count)} {chain_of_replacements(count)}")
-    == (keeper_count + join_count + count <= 100
-      and site_count * page_count * max(keeper_count, count) <= 1_000_000)
-}
-
-test "up to 1000 incidents are invented, whose joins aren't counted as crawlers" {
-  count = each(0, 1000, 1001)
-  expect is_accepted("--crawlers 100 --incidents {count}") == (count <= 1000)
-}
-
-test "an incident of any kind is accepted just when it's within 24h" {
-  action = each("join", "replace:1", "crash:2", "restart:1", "split:2", "heal")
-  (time, is_within) = each(
-    ("24h", true),
-    ("1d", true),
-    ("86400000ms", true),
-    ("86400001ms", false),
-    ("24h1us", false),
-    ("1000h", false),
-  )
-  expect is_accepted("crash:1@1s {action}@{time} split:1@1s") == is_within
 }
