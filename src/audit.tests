@@ -1,4 +1,5 @@
 // The simulation's tests trust the audit, so these show that it notices each kind of breach.
+import ./helpers { book_with }
 import ./inventory { Page }
 import ./keeper { Save }
 import ./sites { Site }
@@ -47,10 +48,8 @@ test "a link is lost if too few keepers have it, or a later owner lacks it" {
   var audit = Audit.new(web, 4)
   audit.on_acknowledged(home, term(2), 2)
   audit.on_acknowledged(dead, term(2), 3)
-  var book = Book.new()
-  book.note(home, :waiting)
   for number in [1, 3] {
-    audit.on_takeover(Takeover { site: 0, term: term(number), book, wait: 0 })
+    audit.on_takeover(Takeover { site: 0, term: term(number), book: book_with(home), wait: 0 })
   }
 
   expect audit.breaches == [:lost_link(home), :lost_link(dead)]

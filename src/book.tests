@@ -1,6 +1,6 @@
-type Path = Int where 0 <= it <= 3
+import ./helpers { url }
 
-fn url(path: Int) -> Url { Url { site: 0, path } }
+type Path = Int where 0 <= it <= 3
 
 fn book_of(notes: [(Path, Bool)]) -> Book {
   var book = Book.new()

@@ -1,7 +1,7 @@
 import ./book { Book }
+import ./helpers { book_with, url }
 import ./keeper { Promise, Save }
 import ./messages { Batch }
-import ./sites { Url }
 
 // One keeper, and one site with a pause of a second.
 const setup = Setup { pauses: [1000], keeper_count: 1, timeout: 500 }
@@ -43,7 +43,7 @@ test "after a timeout, the pause runs from when the request can no longer be on 
 
 test "after an answer, the pause runs from that answer, whatever the timeout" {
   var crawler = requesting(each(50, 500, 10_000))
-  crawler.on_answer(0, term(1), :content(:page([Url { site: 0, path: 1 }])), 1530)
+  crawler.on_answer(0, term(1), :content(:page([url(1)])), 1530)
   expect crawler.run_alone(1530, 5000) == [(2530, term(1))]
 }
 
@@ -165,11 +165,11 @@ test "a crawler lets go only once its request is answered and the retry delay is
 }
 
 test "an idle owner finds a link that was given to another owner behind its back" {
-  var crawler = requesting(), out = List<Effect>(), changes = Book.new()
+  var crawler = requesting(), out = List<Effect>()
   crawler.on_answer(0, term(1), :content(:page([])), 1530)
   expect crawler.run_alone(1530, 5000) == []
 
-  changes.note(Url { site: 0, path: 1 }, :waiting)
+  changes = book_with(url(1))
   usurper = Term { number: 5, crawler: 1 }
   crawler.receive(1, :ask(0, usurper, :save(Save { round: 1, changes, wait: 0 })), 5000, edit out)
   expect crawler.run_alone(5000, 8000).map(request => request.1) == [term(6)]
@@ -187,7 +187,7 @@ test "a crawler that should let go takes no more links, which could keep it busy
   is_leaving = each(false, true)
   var crawler = requesting(), out = List<Effect>()
   rival = find_rival(is_preferred: is_leaving)
-  link = Url { site: 0, path: 1 }
+  link = url(1)
   crawler.receive(rival, :heartbeat(Heartbeat { known: [], held: [] }), 1530, edit out)
   crawler.receive(rival, :links(Batch { from_site: 1, to_site: 0, urls: [link] }), 1530, edit out)
   _ = crawler.run_alone(1530, 1600)
@@ -275,12 +275,6 @@ fn Crawler.asked_for_copies(edit self, now: Millis) -> List<Int> {
   out.filter_map(effect => if effect is :send(to, :ask_for_copies(1)) { to } else { none })
 }
 
-fn copy_with(path: Int, wait: Millis) -> Message {
-  var book = Book.new()
-  book.note(Url { site: 0, path }, :waiting)
-  :copies(1, [Promise { book, wait }])
-}
-
 test "a newcomer votes only once it has most keepers' copies, and carries on after a restart" {
   four = Setup { pauses: [1000], keeper_count: 4, timeout: 500 }
   take_over = Message.ask(0, Term { epoch: 1, number: 1, crawler: 1 }, :take_over)
@@ -290,16 +284,17 @@ test "a newcomer votes only once it has most keepers' copies, and carries on aft
 
   // Neither a repeat nor a stranger makes up the number, and half isn't enough.
   for sender in [0, 2, 2, 5] {
-    _ = crawler.respond(sender, copy_with(sender, 900 * sender), 100)
+    copies: List<Promise> = [Promise { book: book_with(url(sender)), wait: 900 * sender }]
+    _ = crawler.respond(sender, :copies(1, copies), 100)
   }
 
   expect crawler.respond(1, take_over, 100) == []
 
   crawler = Crawler.start(7, four, crawler.disk, 200)
   expect crawler.asked_for_copies(200) == [1, 3]
-  _ = crawler.respond(3, copy_with(3, 0), 300)
+  _ = crawler.respond(3, :copies(1, [Promise { book: book_with(url(3)), wait: 0 }]), 300)
   expect crawler.asked_for_copies(500) == []
   [:send(1, :reply(_, _, :promised(promise)))] =
     crawler.respond(1, take_over, 500) else panic("it's a keeper now")
-  expect promise.book.waiting().map(url => url.path) == [0, 2, 3] and promise.wait == 1400
+  expect promise.book.waiting() == [url(0), url(2), url(3)] and promise.wait == 1400
 }

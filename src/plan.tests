@@ -1,3 +1,5 @@
+import ./helpers { plan_of }
+
 type Few = Int where 1 <= it <= 7
 
 expect parse("join@8s") == (8s, Action.join)
@@ -34,23 +36,16 @@ test "a time that's too large to hold is too late, and not unreadable" {
   expect parse(text) is some((length, _)) and length > 24h
 }
 
-fn plan_of(text: Str) -> Plan {
-  Plan.of(2, text.words().map(word => {
-    (length, action) = parse(word) else panic("the test's incidents can be read")
-    Incident { time: length.ms(), action }
-  }))
-}
-
-expect plan_of("crash:3@2s join@1s").incidents.map(incident => incident.time) == [1000, 2000]
-expect plan_of("crash:3@1s join@2s") fails Impossible { mistake: :no_such_crawler, .. }
-expect plan_of("split:1,3@1s") fails Impossible { mistake: :no_such_crawler, .. }
-expect plan_of("crash:1@1s crash:1@2s") fails Impossible { mistake: :already_down, .. }
-expect plan_of("restart:1@1s") fails Impossible { mistake: :not_down, .. }
-expect plan_of("split:1@1s heal@2s heal@3s") fails Impossible { mistake: :not_split, .. }
-expect plan_of("join@1s replace:1@1s replace:4@1s crash:5@1s").incidents.size == 4
-expect plan_of("replace:3@1s") fails Impossible { mistake: :no_such_crawler, .. }
-expect plan_of("join@1s replace:3@2s") fails Impossible { mistake: :not_keeper, .. }
-expect plan_of("replace:1@1s replace:1@9s") fails Impossible { mistake: :not_keeper, .. }
+expect plan_of(2, "crash:3@2s join@1s").incidents.map(incident => incident.time) == [1000, 2000]
+expect plan_of(2, "crash:3@1s join@2s") fails Impossible { mistake: :no_such_crawler, .. }
+expect plan_of(2, "split:1,3@1s") fails Impossible { mistake: :no_such_crawler, .. }
+expect plan_of(2, "crash:1@1s crash:1@2s") fails Impossible { mistake: :already_down, .. }
+expect plan_of(2, "restart:1@1s") fails Impossible { mistake: :not_down, .. }
+expect plan_of(2, "split:1@1s heal@2s heal@3s") fails Impossible { mistake: :not_split, .. }
+expect plan_of(2, "join@1s replace:1@1s replace:4@1s crash:5@1s").incidents.size == 4
+expect plan_of(2, "replace:3@1s") fails Impossible { mistake: :no_such_crawler, .. }
+expect plan_of(2, "join@1s replace:3@2s") fails Impossible { mistake: :not_keeper, .. }
+expect plan_of(2, "replace:1@1s replace:1@9s") fails Impossible { mistake: :not_keeper, .. }
 
 test "an invented plan is possible, and leaves most keepers up and in touch" (
   seed: u32,

@@ -1,10 +1,9 @@
 import ./audit { Audit }
 import ./gate { Term }
+import ./helpers { url }
 import ./inventory { Inventory, Page }
 import ./plan { Incident }
 import ./sites { Site, Web }
-
-fn url(path: Int) -> Url { Url { site: 0, path } }
 
 fn sample() -> Run {
   web = Web {

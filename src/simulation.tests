@@ -1,5 +1,5 @@
-import ./helpers { reachable }
-import ./keeper { Promise, Save }
+import ./helpers { book_with, plan_of, reachable }
+import ./keeper { Ask, Promise, Save }
 import ./mandate { transit_limit }
 import ./messages { Batch }
 import ./peers
@@ -96,12 +96,7 @@ test "a run gives up if nothing gets through" {
 
 // Six sites and three keepers, on a network that has no faults but these incidents.
 fn run_with(incidents: Str, seed: Int, busy: Percent = 0) -> Run {
-  parsed = incidents.words().map(word => {
-    (time, action) = plan.parse(word) else panic("the incidents can be read")
-    Incident { time: time.ms(), action }
-  })
-
-  run(Scenario { seed, site_count: 6, page_count: 20, plan: Plan.of(3, parsed), busy })
+  run(Scenario { seed, site_count: 6, page_count: 20, plan: plan_of(3, incidents), busy })
 }
 
 fn Run.requests(self) -> List<Request> { @timelines.flat_map(timeline => timeline.requests) }
@@ -343,18 +338,11 @@ fn World.force(edit self, id: Int, effect: Effect) {
 
 const rogue = Term { number: 1, crawler: 0 }
 const link = Url { site: 0, path: 1 }
-
-fn save_of_link(round: Int) -> Save {
-  var changes = Book.new()
-  changes.note(link, :waiting)
-  Save { round, changes, wait: 0 }
-}
+const save_of_link = Ask.save(Save { round: 1, changes: book_with(link), wait: 0 })
 
 // Has `keepers` save the link for the rogue, with no wait.
-fn World.force_save(edit self, keepers: [Int], round: Int) {
-  for keeper in keepers {
-    @force(0, :send(keeper, :ask(0, rogue, :save(save_of_link(round)))))
-  }
+fn World.force_save(edit self, keepers: [Int]) {
+  for keeper in keepers { @force(0, :send(keeper, :ask(0, rogue, save_of_link))) }
 
   @run_for(100)
 }
@@ -381,7 +369,7 @@ test "the audit sees a request during a retry delay, and knows whom the delay bi
   (sender, saved_by, is_bound) = each((0, 0, true), (1, 1, false), (1, 2, true))
   var world = small_world(busy: 100)
   world.force_request(0)
-  world.force_save([0, 1].first_items(saved_by), 1)
+  world.force_save([0, 1].first_items(saved_by))
   world.run_for(800)
   time = world.force_request(sender)
   expect world.audit.breaches.has(:ignored_delay(0, time)) == is_bound
@@ -409,14 +397,14 @@ test "the audit knows when a retry delay ends" {
 test "the audit sees a link acknowledged before most keepers have it" {
   copies = each(0..=3)
   var world = small_world()
-  world.force_save([2, 1, 0].first_items(copies), 1)
+  world.force_save([2, 1, 0].first_items(copies))
   world.force_acknowledgment()
   expect world.audit.breaches == if copies < 2 { [:lost_link(link)] } else { [] }
 }
 
 test "the audit sees a new owner that lacks an acknowledged link" {
   var world = small_world()
-  world.force_save([0, 1], 1)
+  world.force_save([0, 1])
   world.force_acknowledgment()
   term = Term { number: 2, crawler: 1 }
   world.force(1, :took_over(Takeover { site: 0, term, book: Book.new(), wait: 0 }))
@@ -571,7 +559,7 @@ test "a crashed crawler does nothing, and restarts with only its disk" {
 test "only a stuck crawl's inventory is read from the disk of a keeper that's down" {
   (outcome, is_down) = (each(Outcome.all), each(false, true))
   var world = small_world()
-  world.force_save([1], 1)
+  world.force_save([1])
   if is_down { world.apply(:crash(1)) }
   world.outcome = outcome
   expect world.run_to_end().inventory.unsettled.has(link) == (outcome is :stuck or not is_down)
@@ -842,7 +830,7 @@ test "only the newcomer is told of a replacement, and who the keepers are is tol
 
 test "the audit sees a replacement that leaves an acknowledged link with too few keepers" {
   var world = small_world()
-  world.force_save([0, 1], 1)
+  world.force_save([0, 1])
   world.force_acknowledgment()
   world.apply(:replace(0))
   empty = Message.copies(1, [Promise { book: Book.new(), wait: 0 }])
@@ -856,9 +844,9 @@ test "the audit doesn't count a replaced keeper's copy" {
   world.apply(:split([0]))
   world.apply(:replace(0))
   world.run_for(1000)
-  world.force_save([0], 1)
+  world.force_save([0])
   renewed = Term { ..rogue, epoch: 1 }
-  world.force(1, :send(1, :ask(0, renewed, :save(save_of_link(1)))))
+  world.force(1, :send(1, :ask(0, renewed, save_of_link)))
   world.run_for(100)
   expect world.machines.map(machine => machine.book(0).has(link)) == [true, true, false, false]
   world.force_acknowledgment()
@@ -873,7 +861,7 @@ test "a save from before a replacement can't get a majority after it, however la
   world.run_for(1000)
   expect world.roster.keepers == [3, 1, 2]
   for keeper in 0..3 {
-    world.force(keeper, :send(keeper, :ask(0, rogue, :save(save_of_link(1)))))
+    world.force(keeper, :send(keeper, :ask(0, rogue, save_of_link)))
   }
 
   world.run_for(100)
@@ -882,7 +870,7 @@ test "a save from before a replacement can't get a majority after it, however la
 
 test "a link that only the old keeper and one other saved reaches the newcomer" {
   var world = small_world()
-  world.force_save([0, 1], 1)
+  world.force_save([0, 1])
   world.apply(:crash(each(0..3)))
   world.apply(:replace(0))
   world.run_for(1000)
@@ -895,14 +883,12 @@ test "the lists come from a newcomer that's under way, and never from a replaced
   world.apply(:split([0]))
   world.apply(:replace(0))
   world.run_for(1000)
-  world.force_save([0], 1)
+  world.force_save([0])
 
   // Crawler 4 gets one keeper's copies, with a link that nobody else has.
   other_link = Url { site: 0, path: 2 }
-  var book = Book.new()
-  book.note(other_link, :waiting)
   world.apply(:replace(1))
-  world.force(1, :send(4, :copies(2, [Promise { book, wait: 0 }])))
+  world.force(1, :send(4, :copies(2, [Promise { book: book_with(other_link), wait: 0 }])))
   world.run_for(60)
 
   world.outcome = outcome

@@ -1,3 +1,4 @@
+import ./helpers { url }
 import ./keeper { Replica }
 
 // Site 0, which has a pause of a second, with three keepers that answer at once.
@@ -8,8 +9,6 @@ type Bench {
   fetched: List<(Int, Millis)> = [],  // Each request's path and time.
   acknowledged: List<Batch> = [],
 }
-
-fn url(path: Int) -> Url { Url { site: 0, path } }
 
 fn Bench.take_over(edit self, number: Int) -> Tenure {
   var out = List<Effect>()
