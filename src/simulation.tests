@@ -1,59 +1,14 @@
-import ./helpers { book_with, plan_of, reachable }
+import ./draws { Rate, draw_ruin, draw_turmoil, draw_turnover, run_with }
+import ./helpers { book_with, reachable }
 import ./keeper { Ask, Promise, Save }
 import ./mandate { transit_limit }
 import ./messages { Batch }
+import ./models { all_requests, expect_complete, has_missed_delay, largest_group }
 import ./peers
 import ./reader { read_timelines }
 import ./report
 
 type Few = Int where 1 <= it <= 5
-type Rate = Int where 0 <= it <= 30
-
-// Expects a finished crawl that kept the rules. It checks again what it can without the audit.
-fn expect_complete(run: Run) {
-  expect run.is_finished
-  expect run.audit.breaches == []
-  for site, timeline in run.timelines {
-    for index in 1..timeline.requests.size {
-      expect timeline.requests[index].time - timeline.requests[index - 1].time
-        >= run.web.sites[site].pause
-    }
-
-    // Whatever a new owner is said to have visited or queued is on the timeline somewhere.
-    requested = Set.of(timeline.requests.map(request => request.url))
-    for handover in timeline.handovers {
-      expect handover.visited + handover.queued <= requested.size
-    }
-  }
-
-  addresses = reachable(run.web).keys().sorted_by(url => (url.site, url.path))
-  expect run.inventory.pages.map(page => page.url)
-    == addresses.filter(url => run.web.content(url) is :page(_))
-  expect run.inventory.unsettled == []
-  others = run.inventory.pages.flat_map(page => page.redirects)
-    + run.inventory.dead
-    + run.inventory.looping
-  expect others.sorted_by(url => (url.site, url.path))
-    == addresses.filter(url => run.web.content(url) is not :page(_))
-
-  expect run.inventory.dead.all(url => run.web.content(run.web.end_of(url)) is :missing)
-  expect run.inventory.looping.all(url => run.web.content(run.web.end_of(url)) is :redirect(_))
-  for page in run.inventory.pages {
-    expect page.redirects.all(url => run.web.end_of(url) == page.url)
-    expect page.link_count == run.web.content(page.url).leads_to().size
-  }
-}
-
-// Follows the web's own redirects, for longer than any chain that ends.
-fn Web.end_of(self, start: Url) -> Url {
-  var url = start
-  for _ in 0..@sites.sum(site => site.contents.size) {
-    :redirect(to) = @content(url) else break
-    url = to
-  }
-
-  url
-}
 
 test "without faults, each site has one owner and each address is requested once" (
   seed: u32,
@@ -94,20 +49,11 @@ test "a run gives up if nothing gets through" {
   expect crawl.audit.breaches == [] and crawl.inventory.pages == []
 }
 
-// Six sites and three keepers, on a network that has no faults but these incidents.
-fn run_with(incidents: Str, seed: Int, busy: Percent = 0) -> Run {
-  run(Scenario { seed, site_count: 6, page_count: 20, plan: plan_of(3, incidents), busy })
-}
-
-fn Run.requests(self) -> List<Request> { @timelines.flat_map(timeline => timeline.requests) }
-
-fn Run.has_missed_delay(self) -> Bool { report.write(self, true).contains("came during") }
-
 test "joins move sites without a repeated request or a missed retry delay" {
   crawl = run_with("join@5s join@9s join@13s", each(0..10), busy: 30)
   expect_complete(crawl)
-  expect not crawl.has_missed_delay()
-  expect crawl.requests().count(request => request.answer is :content(_))
+  expect not has_missed_delay(crawl)
+  expect all_requests(crawl).count(request => request.answer is :content(_))
     == reachable(crawl.web).size
 
   var owners = Set<Int>()
@@ -125,13 +71,13 @@ test "joins move sites without a repeated request or a missed retry delay" {
 test "an owner that's replaced as a split heals still hands its retry delay on" {
   crawl = run_with("split:{each(1..=3)}@4s heal@8600ms", 0, busy: 30)
   expect_complete(crawl)
-  expect not crawl.has_missed_delay()
+  expect not has_missed_delay(crawl)
 }
 
 test "a crash costs each site at most the request that was under way" {
   crawl = run_with("crash:2@6s", each(0..10))
   expect_complete(crawl)
-  expect not crawl.requests().any(request => request.crawler == 1 and request.time > 6050)
+  expect not all_requests(crawl).any(request => request.crawler == 1 and request.time > 6050)
   for site, timeline in crawl.timelines {
     expect timeline.requests.size <= crawl.web.sites[site].contents.size + 1
   }
@@ -140,7 +86,7 @@ test "a crash costs each site at most the request that was under way" {
 test "a crawler that's cut off from the others stops, though it can still reach its sites" {
   crawl = run_with("split:1@6s heal@20s", each(0..10))
   expect_complete(crawl)
-  during = crawl.requests().filter(request => 6700 < request.time < 20_000)
+  during = all_requests(crawl).filter(request => 6700 < request.time < 20_000)
   expect not during.is_empty() and during.all(request => request.crawler != 0)
 }
 
@@ -151,26 +97,8 @@ test "a crawl survives every crawler's crash, however long they're down" {
 test "a crawl that loses most keepers stops, and keeps what it found" {
   crawl = run_with("join@3s crash:1@8s crash:2@8s", 1)
   expect not crawl.is_finished and crawl.audit.breaches == []
-  expect crawl.requests().all(request => request.time < 8700)
+  expect all_requests(crawl).all(request => request.time < 8700)
   expect not crawl.inventory.pages.is_empty() and not crawl.inventory.unsettled.is_empty()
-}
-
-// Crashes at least half of 1 to 5 keepers in mid-crawl, and cuts some off, so their disks differ.
-fn draw_ruin(edit rng: Rng) -> Plan {
-  keeper_count = rng.between(1, 5)
-  var incidents: List<Incident> = [Incident { time: 2000, action: :join }]
-  for keeper in 0..keeper_count {
-    time = rng.between(3000, 12_000)
-    if rng.chance(0.3) {
-      incidents.push(Incident { time: time - 900, action: :split([keeper]) })
-    }
-
-    if 2 * keeper < keeper_count or rng.chance(0.5) {
-      incidents.push(Incident { time, action: :crash(keeper) })
-    }
-  }
-
-  Plan.of(keeper_count, incidents)
 }
 
 // The audit sees to it that these addresses include every acknowledged link.
@@ -205,43 +133,6 @@ test "a stuck crawl's report shows each address and each page on any keeper's di
   expect Set.of(crawl.inventory.pages.map(page => page.url)) == pages
 }
 
-// The most keepers that are up and in touch at `time`, and with each of `others`. It tries every
-// set of them.
-fn Run.largest_group(self, time: Millis, others: [Int] = []) -> Int {
-  var down = Set<Int>(), side = List<Int>(), largest = 0
-  var places = List.filled_by(@keeper_count, id => copy [id][..])
-  var crawler_count = @keeper_count, turn = 0, is_waiting = false
-  for incident in @incidents.filter(incident => incident.time <= time) {
-    match incident.action {
-      :join => crawler_count += 1
-      :replace(keeper) => {
-        is_done = @replacements[turn].done_at is some(done_at) and done_at <= time
-        if not is_waiting and places.find([keeper]) is some(place) {
-          places[place] = if is_done { [crawler_count] } else { [keeper, crawler_count] }
-        }
-
-        is_waiting = not is_done
-        turn += 1
-        crawler_count += 1
-      }
-      :crash(id) => down.add(id)
-      :restart(id) => down.swap_remove(id)
-      :split(cut_off) => side = cut_off
-      :heal => side = []
-    }
-  }
-
-  for bits in 0..(1 << @keeper_count) {
-    chosen = List.filled_by(@keeper_count, at => at).filter(at => (bits >> at) % 2 == 1)
-    group = chosen.flat_map(at => places[at]) + others
-    if group.all(a => not down.has(a) and group.all(b => side.has(a) == side.has(b))) {
-      largest = max(largest, chosen.size)
-    }
-  }
-
-  largest
-}
-
 // No request gets through, so each of these crawls is stuck. Its plan is cut off before the
 // repairs.
 test "a stuck crawl blames the keepers just when no majority of them is up and in touch" {
@@ -253,7 +144,7 @@ test "a stuck crawl blames the keepers just when no majority of them is up and i
   crawl =
     run(Scenario { seed: 1, site_count: 1, page_count: 1, plan, faults: Faults { loss: 100 } })
 
-  group = crawl.largest_group(crawl.ended_at)
+  group = largest_group(crawl, crawl.ended_at)
   needed = (keeper_count + 1).ceil_div(2)
   reason: Text = if group < needed {
     "Too few keepers are up and in touch: {group} of {keeper_count}, with {needed} needed."
@@ -697,7 +588,7 @@ test "with a long timeout, a slow network that loses nothing costs no repeated r
   })
 
   expect_complete(crawl)
-  expect crawl.requests().size == reachable(crawl.web).size
+  expect all_requests(crawl).size == reachable(crawl.web).size
 }
 
 test "every crawler has the timeout, though it joins, replaces a keeper or restarts" {
@@ -726,7 +617,7 @@ test "no timeout breaks a rule, or stops a crawl that has most keepers" {
   busy = rng.below(30)
   crawl = run(Scenario { seed, site_count: 4, page_count: 8, plan, faults, busy, timeout })
   expect crawl.audit.breaches == []
-  if crawl.is_finished or 2 * crawl.largest_group(crawl.ended_at) > plan.keeper_count {
+  if crawl.is_finished or 2 * largest_group(crawl, crawl.ended_at) > plan.keeper_count {
     expect_complete(crawl)
   }
 }
@@ -793,8 +684,8 @@ test "a crawl outlives all of its first keepers, whether they're up, down or cut
 test "replacements cost no repeated request and no missed retry delay" {
   crawl = run_with("replace:1@5s replace:2@5s replace:4@9s replace:3@13s", each(0..20), busy: 30)
   expect_complete(crawl)
-  expect not crawl.has_missed_delay()
-  expect crawl.requests().count(request => request.answer is :content(_))
+  expect not has_missed_delay(crawl)
+  expect all_requests(crawl).count(request => request.answer is :content(_))
     == reachable(crawl.web).size
 }
 
@@ -896,32 +787,6 @@ test "the lists come from a newcomer that's under way, and never from a replaced
   expect crawl.done_times() is [some(_), none] and crawl.inventory.unsettled == [other_link]
 }
 
-// Replacements among other incidents, many so close together that they interrupt one. Nothing is
-// repaired afterwards.
-fn draw_turnover(edit rng: Rng) -> Plan {
-  keeper_count = rng.between(1, 5)
-  var plan = Plan.calm(keeper_count), now = rng.below(4000)
-  for _ in 0..rng.between(2, 40) {
-    crawler_count = keeper_count + plan.incidents.count(incident => incident.action.adds_crawler())
-    crawlers = List.filled_by(crawler_count, id => id)
-    id = if rng.chance(0.3) { crawler_count - 1 } else { rng.below(crawler_count) }
-    action: Action = match rng.below(16) {
-      0 => :join
-      1..=4 => :replace(id)
-      5..=6 => :crash(id)
-      7..=11 => :restart(id)
-      12..=13 => :split(rng.sample(crawlers, rng.between(1, crawler_count)))
-      else => :heal
-    }
-
-    time = now + rng.below(if rng.chance(0.6) { 700 } else { 7000 })
-    plan = Plan.of(keeper_count, plan.incidents + [Incident { time, action }]) catch _ { continue }
-    now = time
-  }
-
-  plan
-}
-
 test "no mix of replacements and faults breaks a rule, or stops a crawl that has most keepers" {
   set_time_limit(120s)
   seed = each(0..150)
@@ -930,7 +795,7 @@ test "no mix of replacements and faults breaks a rule, or stops a crawl that has
   faults = Faults { loss: rng.below(40), repeats: rng.below(30), late: rng.below(40) }
   crawl = run(Scenario { seed, site_count: 4, page_count: 15, plan, faults, busy: rng.below(30) })
 
-  group = crawl.largest_group(crawl.ended_at)
+  group = largest_group(crawl, crawl.ended_at)
   expect crawl.audit.breaches == [] and crawl.keepers_in_touch == group
   if crawl.is_finished or 2 * group > plan.keeper_count { expect_complete(crawl) }
 }
@@ -958,41 +823,10 @@ test "on a faultless network, a newcomer that's with most keepers is done within
 
     for from in [start] + times.filter(time => time > start) {
       moments = [from] + times.filter(time => from < time <= from + 5000)
-      if moments.all(time => 2 * crawl.largest_group(time, [newcomer]) > plan.keeper_count) {
+      if moments.all(time => 2 * largest_group(crawl, time, [newcomer]) > plan.keeper_count) {
         expect done_at is some(time) and time <= from + 5000
       }
     }
-  }
-}
-
-// A small crawl on a bad network, in which one keeper after another is cut off or crashes, so that
-// its timelines are hard to follow. One in five then loses its keepers, and gets stuck.
-fn draw_turmoil(seed: Int) -> Scenario {
-  var rng = random.new(seed), incidents = List<Incident>(), time = 0
-  for _ in 0..10 {
-    (keeper, is_crash) = (rng.below(3), rng.chance(0.5))
-    time += rng.between(2000, 5000)
-    incidents.push(Incident {
-      time,
-      action: if is_crash { :crash(keeper) } else { :split([keeper]) },
-    })
-
-    time += rng.below(5000)
-    incidents.push(Incident { time, action: if is_crash { :restart(keeper) } else { :heal } })
-  }
-
-  if seed % 5 == 0 {
-    for keeper in 0..2 { incidents.push(Incident { time, action: :crash(keeper) }) }
-  }
-
-  Scenario {
-    seed,
-    site_count: 3,
-    page_count: 6,
-    plan: Plan.of(3, incidents),
-    faults: Faults { loss: rng.below(20), late: rng.below(70) },
-    busy: rng.below(60),
-    timeout: [250, 500, 2000][seed % 3],
   }
 }
 
