@@ -19,6 +19,17 @@ pub fn run_with(incidents: Str, seed: Int, busy: Percent = 0) -> Run {
   })
 }
 
+// A crawl of four sites that are sometimes busy, on a network with some of every fault.
+pub fn draw_trouble(seed: Int, plan: Plan, edit rng: Rng, loss_below: Percent = 40) -> Scenario {
+  faults = Faults { loss: rng.below(loss_below), repeats: rng.below(30), late: rng.below(40) }
+  Scenario { seed, site_count: 4, page_count: 15, plan, faults, busy: rng.below(30) }
+}
+
+// Incidents such as the command invents, with the repairs that a crawl needs to finish.
+pub fn draw_invented(edit rng: Rng) -> Plan {
+  Plan.invent(rng.between(1, 5), rng.between(2, 20), edit rng)
+}
+
 // Crashes at least half of 1 to 5 keepers in mid-crawl, and cuts some off, so their disks differ.
 pub fn draw_ruin(edit rng: Rng) -> Plan {
   keeper_count = rng.between(1, 5)

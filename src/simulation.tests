@@ -8,34 +8,6 @@ import ./peers
 import ./reader { read_timelines }
 import ./report
 
-type Few = Int where 1 <= it <= 5
-
-test "without faults, each site has one owner and each address is requested once" (
-  seed: u32,
-  site_count: Few,
-  keeper_count: Few,
-) {
-  crawl = run(Scenario { seed, site_count, page_count: 4, plan: Plan.calm(keeper_count) })
-  expect_complete(crawl)
-  for site, timeline in crawl.timelines {
-    expect timeline.handovers.size == 1
-    expect timeline.requests.size == crawl.web.sites[site].contents.size
-  }
-}
-
-test "a faulty network breaks no rule" (
-  seed: u32,
-  keeper_count: Few,
-  loss: Rate,
-  repeats: Rate,
-  late: Rate,
-  busy: Rate,
-) {
-  faults = Faults { loss, repeats, late }
-  plan = Plan.calm(keeper_count)
-  expect_complete(run(Scenario { seed, site_count: 3, page_count: 4, plan, faults, busy }))
-}
-
 test "a run gives up if nothing gets through" {
   crawl = run(Scenario {
     seed: 1,
@@ -47,51 +19,6 @@ test "a run gives up if nothing gets through" {
 
   expect not crawl.is_finished and crawl.ended_at == patience
   expect crawl.audit.breaches == [] and crawl.inventory.pages == []
-}
-
-test "joins move sites without a repeated request or a missed retry delay" {
-  crawl = run_with("join@5s join@9s join@13s", each(0..10), busy: 30)
-  expect_complete(crawl)
-  expect not has_missed_delay(crawl)
-  expect all_requests(crawl).count(request => request.answer is :content(_))
-    == reachable(crawl.web).size
-
-  var owners = Set<Int>()
-  for timeline in crawl.timelines {
-    for handover in timeline.handovers {
-      owners.add(handover.crawler)
-      earlier = timeline.requests.filter(request => request.time < handover.time)
-      expect handover.visited == earlier.count(request => request.answer is :content(_))
-    }
-  }
-
-  expect owners.size == 6
-}
-
-test "an owner that's replaced as a split heals still hands its retry delay on" {
-  crawl = run_with("split:{each(1..=3)}@4s heal@8600ms", 0, busy: 30)
-  expect_complete(crawl)
-  expect not has_missed_delay(crawl)
-}
-
-test "a crash costs each site at most the request that was under way" {
-  crawl = run_with("crash:2@6s", each(0..10))
-  expect_complete(crawl)
-  expect not all_requests(crawl).any(request => request.crawler == 1 and request.time > 6050)
-  for site, timeline in crawl.timelines {
-    expect timeline.requests.size <= crawl.web.sites[site].contents.size + 1
-  }
-}
-
-test "a crawler that's cut off from the others stops, though it can still reach its sites" {
-  crawl = run_with("split:1@6s heal@20s", each(0..10))
-  expect_complete(crawl)
-  during = all_requests(crawl).filter(request => 6700 < request.time < 20_000)
-  expect not during.is_empty() and during.all(request => request.crawler != 0)
-}
-
-test "a crawl survives every crawler's crash, however long they're down" {
-  expect_complete(run_with("crash:1@6s crash:2@6s crash:3@6s restart:3@20m restart:1@20m", 1))
 }
 
 test "a crawl that loses most keepers stops, and keeps what it found" {
@@ -158,48 +85,6 @@ test "a stuck crawl blames the keepers just when no majority of them is up and i
       lines.find_where(line => line.starts_with("The crawl got stuck")) else panic("it's stuck")
     expect lines[stuck_at + 1] == reason
   }
-}
-
-test "no mix of incidents and faults breaks a rule" {
-  set_time_limit(120s)
-  seed = each(0..200)
-  var rng = random.new(seed)
-  plan = Plan.invent(rng.between(1, 5), rng.between(2, 20), edit rng)
-  faults = Faults { loss: rng.below(40), repeats: rng.below(30), late: rng.below(40) }
-  expect_complete(run(Scenario {
-    seed,
-    site_count: 4,
-    page_count: 15,
-    plan,
-    faults,
-    busy: rng.below(30),
-  }))
-}
-
-test "a crawl finishes though one crawler is cut off for good, with pages in its queue" {
-  expect_complete(run_with("split:1@6s", 1))
-}
-
-test "a crawl finishes though its many owners are never all at rest together" {
-  faults = Faults { loss: 20, late: 20 }
-  expect_complete(run(Scenario {
-    seed: 1,
-    site_count: 200,
-    page_count: 1,
-    plan: Plan.calm(3),
-    faults,
-  }))
-}
-
-test "a crawl finishes though the keepers' replies take longer than a usual turn" {
-  faults = each(Faults { late: 100 }, Faults { loss: 45, late: 50 })
-  expect_complete(run(Scenario {
-    seed: 54,
-    site_count: 2,
-    page_count: 40,
-    plan: Plan.calm(5),
-    faults,
-  }))
 }
 
 // Real crawlers break no rule, so they can't show that the audit is watching. The next tests have a
@@ -577,20 +462,6 @@ test "a timeout decides which answers count, and changes nothing in the site or 
   expect requests.count(request => request.is_heard) == round_trips.count(time => time < timeout)
 }
 
-test "with a long timeout, a slow network that loses nothing costs no repeated request" {
-  crawl = run(Scenario {
-    seed: each(0..10),
-    site_count: 3,
-    page_count: 10,
-    plan: Plan.calm(1),
-    faults: Faults { late: 100 },
-    timeout: each(999, 10_000),
-  })
-
-  expect_complete(crawl)
-  expect all_requests(crawl).size == reachable(crawl.web).size
-}
-
 test "every crawler has the timeout, though it joins, replaces a keeper or restarts" {
   plan = Plan.calm(3)
   var world = World.start(Scenario { seed: 1, site_count: 5, page_count: 20, plan, timeout: 750 })
@@ -599,26 +470,6 @@ test "every crawler has the timeout, though it joins, replaces a keeper or resta
   world.run_for(5000)
   for machine in world.machines {
     expect machine.crawler.tenures.values().map(owner => owner.mandate.timeout) == [750]
-  }
-}
-
-test "no timeout breaks a rule, or stops a crawl that has most keepers" {
-  set_time_limit(120s)
-  seed = each(0..120)
-  timeout = [50, 120, 499, 750, 2000, 10_000][seed % 6]
-  var rng = random.new(seed)
-  plan = if rng.chance(0.5) {
-    draw_turnover(edit rng)
-  } else {
-    Plan.invent(rng.between(1, 5), rng.between(2, 20), edit rng)
-  }
-
-  faults = Faults { loss: rng.below(30), repeats: rng.below(30), late: rng.below(40) }
-  busy = rng.below(30)
-  crawl = run(Scenario { seed, site_count: 4, page_count: 8, plan, faults, busy, timeout })
-  expect crawl.audit.breaches == []
-  if crawl.is_finished or 2 * largest_group(crawl, crawl.ended_at) > plan.keeper_count {
-    expect_complete(crawl)
   }
 }
 
@@ -785,19 +636,6 @@ test "the lists come from a newcomer that's under way, and never from a replaced
   world.outcome = outcome
   crawl = world.run_to_end()
   expect crawl.done_times() is [some(_), none] and crawl.inventory.unsettled == [other_link]
-}
-
-test "no mix of replacements and faults breaks a rule, or stops a crawl that has most keepers" {
-  set_time_limit(120s)
-  seed = each(0..150)
-  var rng = random.new(seed)
-  plan = draw_turnover(edit rng)
-  faults = Faults { loss: rng.below(40), repeats: rng.below(30), late: rng.below(40) }
-  crawl = run(Scenario { seed, site_count: 4, page_count: 15, plan, faults, busy: rng.below(30) })
-
-  group = largest_group(crawl, crawl.ended_at)
-  expect crawl.audit.breaches == [] and crawl.keepers_in_touch == group
-  if crawl.is_finished or 2 * group > plan.keeper_count { expect_complete(crawl) }
 }
 
 // Each site is always busy, so the crawl outlasts its incidents.
