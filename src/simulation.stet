@@ -1,5 +1,6 @@
 // Runs the crawlers against the invented web, one event at a time. The seed decides everything.
 import random { Rng }
+import ./agenda { Agenda }
 import ./audit { Audit }
 import ./book { Book }
 import ./crawler { Crawler, Disk, Setup }
@@ -80,10 +81,6 @@ type Event =
   | incident(Action)
   | check
 
-data Scheduled { time: Millis, order: Int, event: Event }
-
-fn is_sooner(a: Scheduled, b: Scheduled) -> Bool { (a.time, a.order) < (b.time, b.order) }
-
 // Every machine's clock runs at the true rate, but is set differently.
 // While it's down, only its crawler's disk counts.
 data Machine { crawler: Crawler, clock_offset: Millis, up_since: Millis? }
@@ -107,8 +104,7 @@ type World {
   replacements: List<Replacement> = [],
   split_off: List<Int> = [],
   incidents: List<Incident> = [],
-  agenda: Heap<Scheduled> = Heap(),
-  scheduled_count: Int = 0,
+  agenda: Agenda<Event> = Agenda.new(),
   now: Millis = 0,
   answered: Set<Url> = Set(),
   pages_answered: Int = 0,  // How many of those addresses are pages.
@@ -184,7 +180,7 @@ fn World.run_to_end(edit self, watch: fn(Status) = ignore) -> Run {
 
 // Handles the next event. Without `inline`, a large run takes about a quarter longer.
 inline fn World.advance(edit self) {
-  next = @agenda.pop(is_sooner) else panic("a check is always scheduled")
+  next = @agenda.pop() else panic("a check is always scheduled")
   @now = next.time
   match next.event {
     :tick(id) => {
@@ -210,10 +206,7 @@ inline fn World.advance(edit self) {
   }
 }
 
-fn World.schedule(edit self, delay: Millis, take event: Event) {
-  @scheduled_count += 1
-  @agenda.push(Scheduled { time: @now + delay, order: @scheduled_count, event }, is_sooner)
-}
+fn World.schedule(edit self, delay: Millis, take event: Event) { @agenda.add(@now + delay, event) }
 
 fn World.add_machine(edit self) {
   id = @machines.size

@@ -1,3 +1,4 @@
+import ./agenda { Scheduled }
 import ./draws { Rate, draw_ruin, draw_turmoil, draw_turnover, run_with }
 import ./helpers { book_with, reachable }
 import ./keeper { Ask, Promise, Save }
@@ -96,9 +97,9 @@ fn small_world(faults: Faults = Faults {}, busy: Percent = 0) -> World {
 }
 
 // Returns the events that came up.
-fn World.run_for(edit self, length: Millis) -> ignorable List<Scheduled> {
+fn World.run_for(edit self, length: Millis) -> ignorable List<Scheduled<Event>> {
   end = @now + length
-  var events = List<Scheduled>()
+  var events = List<Scheduled<Event>>()
   while @agenda.peek() is some(next) and next.time <= end {
     events.push(next)
     @advance()
