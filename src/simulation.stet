@@ -1,4 +1,6 @@
 // Runs the crawlers against the invented web, one event at a time. The seed decides everything.
+part simulation_requests
+
 import random { Rng }
 import ./agenda { Agenda }
 import ./audit { Audit }
@@ -65,14 +67,6 @@ pub data Run {
 // How far a run that's under way has come.
 pub data Status { time: Millis, pages_answered: Int }
 
-// A request that's on its way, or whose answer is.
-data Fetch {
-  url: Url,
-  term: Term,
-  sent_at: Millis,
-  position: Int? = none,  // Where it is among its site's requests, once it has arrived.
-}
-
 type Event =
   | tick(crawler: Int)
   | delivery(from: Int, to: Int, Message)
@@ -92,8 +86,8 @@ fn Machine.book(self, site: Int) -> read Book { @crawler.disk.replicas[site].boo
 type Outcome = finished | stuck
 
 type World {
-  scenario: Scenario,
   web: Web,
+  busy: Percent,
   setup: Setup,
   network: Network,
   rng: Rng,
@@ -126,8 +120,8 @@ fn World.start(scenario: Scenario) -> World {
   web = sites.invent(scenario.site_count, scenario.page_count, edit rng)
   keeper_count = scenario.plan.keeper_count
   var world = World {
-    scenario,
     web,
+    busy: scenario.busy,
     setup: Setup {
       pauses: web.sites.map(site => site.pause),
       keeper_count,
@@ -268,7 +262,7 @@ fn World.step(edit self, id: Int, act: fn(edit Crawler, Millis, edit List<Effect
   for effect in take out {
     match take effect {
       :send(to, message) => @send(id, to, message)
-      :fetch(url, term) => @begin_fetch(Fetch { url, term, sent_at: @now })
+      :fetch(url, term) => @begin_fetch(url, term)
       :took_over(takeover) => @note_takeover(takeover)
     }
   }
@@ -307,73 +301,6 @@ fn World.count_keepers_in_touch(self) -> Int {
 fn World.count_keepers_up(self, is_cut_off: Bool) -> Int {
   @roster.keepers.count(keeper => {
     @in_place_of(keeper).all(id => @machines[id].is_up() and @split_off.has(id) == is_cut_off)
-  })
-}
-
-fn World.deadline(self, fetch: Fetch) -> Millis { fetch.sent_at + @setup.timeout }
-
-fn World.begin_fetch(edit self, fetch: Fetch) {
-  if @network.web_delay() is some(delay) {
-    // Giving up doesn't call a request back.
-    @schedule(delay, :arrival(fetch))
-    if @now + delay >= @deadline(fetch) { @time_out(fetch) }
-  } else {
-    @time_out(fetch)
-  }
-}
-
-fn World.time_out(edit self, fetch: Fetch) {
-  @schedule(@deadline(fetch) - @now, :answer(fetch, :timed_out))
-}
-
-// A request reaches its site.
-fn World.serve(edit self, fetch: Fetch) {
-  site = fetch.url.site
-  answer: Answer = if @rng.below(100) < @scenario.busy {
-    :busy(@web.sites[site].pause + 1000 * @rng.between(1, 6))
-  } else {
-    :content(@web.content(fetch.url))
-  }
-
-  if @network.web_delay() is some(delay) and @now + delay < @deadline(fetch) {
-    @schedule(delay, :answer(Fetch { ..fetch, position: @timelines[site].requests.size }, answer))
-  } else if @now < @deadline(fetch) {  // Otherwise `begin_fetch` has seen to that.
-    @time_out(fetch)
-  }
-
-  sender = fetch.term.crawler
-  @audit.on_request(site, sender, @now)
-  @timelines[site].requests.push(Request {
-    time: @now,
-    sent_at: fetch.sent_at,
-    crawler: sender,
-    url: fetch.url,
-    answer,
-    is_heard: false,
-  })
-}
-
-fn World.deliver_answer(edit self, fetch: Fetch, answer: Answer) {
-  // A crash breaks the connection.
-  up_since = @machines[fetch.term.crawler].up_since else return
-  if up_since > fetch.sent_at { return }
-
-  if answer is not :timed_out {
-    position = fetch.position else panic("only a request that arrived is answered")
-    @timelines[fetch.url.site].requests[position].is_heard = true
-  }
-
-  match answer {
-    :content(content) => if @answered.add(fetch.url) {
-      @progress_at = max(@progress_at, @now)
-      if content is :page(_) { @pages_answered += 1 }
-    }
-    :busy(retry_after) => @audit.on_delay(fetch.url.site, fetch.term, @now + retry_after)
-    :timed_out => {}
-  }
-
-  @step(fetch.term.crawler, (edit crawler, clock, edit _out) => {
-    crawler.on_answer(fetch.url.site, fetch.term, answer, clock)
   })
 }
 
