@@ -1,5 +1,5 @@
 // Runs the crawlers against the invented web, one event at a time. The seed decides everything.
-part simulation_requests
+part simulation_requests, simulation_replacements
 
 import random { Rng }
 import ./agenda { Agenda }
@@ -94,8 +94,7 @@ type World {
   audit: Audit,
   timelines: List<Timeline>,
   machines: List<Machine> = [],
-  roster: Roster,  // The present keepers. Its epoch is the number of replacements that are done.
-  replacements: List<Replacement> = [],
+  succession: Succession,
   split_off: List<Int> = [],
   incidents: List<Incident> = [],
   agenda: Agenda<Event> = Agenda.new(),
@@ -131,7 +130,7 @@ fn World.start(scenario: Scenario) -> World {
     rng,
     audit: Audit.new(web, keeper_count),
     timelines: List.filled(scenario.site_count, Timeline {}),
-    roster: Roster.first(keeper_count),
+    succession: Succession { roster: Roster.first(keeper_count) },
     progress_at: scenario.plan.incidents.last()?.time else 0,
   }
 
@@ -163,7 +162,7 @@ fn World.run_to_end(edit self, watch: fn(Status) = ignore) -> Run {
     keeper_count: @setup.keeper_count,
     keepers_in_touch: @count_keepers_in_touch(),
     incidents: @incidents,
-    replacements: @replacements,
+    replacements: @succession.replacements,
     timelines: @timelines,
     inventory: found,
     audit: @audit,
@@ -211,36 +210,11 @@ fn World.add_machine(edit self) {
   @tell_roster(id)
 }
 
-fn World.under_way(self) -> Replacement? { @replacements.get(@roster.epoch) }
-
-// Tells a crawler who the keepers are, if it's up. Only its newcomer is told of a replacement.
-fn World.tell_roster(edit self, id: Int) {
-  told = if @under_way() is some(next) and next.newcomer == id {
-    @roster.replacing(next.keeper, id)
-  } else {
-    @roster
-  }
-
-  @step(id, (edit crawler, clock, edit _out) => crawler.on_roster(told, clock))
-}
-
-fn World.finish_replacement_if_done(edit self) {
-  Replacement { keeper, newcomer, .. } = @under_way() else return
-  if not @machines[newcomer].crawler.disk.has_copies() { return }
-  @replacements[@roster.epoch].done_at = @now
-  @roster = @roster.replacing(keeper, newcomer)
-  @audit.on_replaced(url => count_copies(url, @roster, @machines))
-  if @under_way() is some(next) { @tell_roster(next.newcomer) }
-}
-
 fn World.apply(edit self, action: Action) {
   @incidents.push(Incident { time: @now, action })
   match action {
     :join => @add_machine()
-    :replace(keeper) => {
-      @replacements.push(Replacement { keeper, newcomer: @machines.size })
-      @add_machine()
-    }
+    :replace(keeper) => @add_newcomer(keeper)
     :crash(id) => @machines[id].up_since = none
     :restart(id) => {
       edit machine = @machines[id]
@@ -272,7 +246,7 @@ fn World.send(edit self, from: Int, to: Int, take message: Message) {
   @audit.on_message(from, message)
   if message is :acknowledged(term, batch) {
     for url in batch.urls {
-      @audit.on_acknowledged(url, term, count_copies(url, @roster, @machines))
+      @audit.on_acknowledged(url, term, count_copies(url, @succession.roster, @machines))
     }
   }
 
@@ -285,22 +259,14 @@ fn count_copies(url: Url, roster: Roster, machines: [Machine]) -> Int {
   roster.keepers.count(id => machines[id].book(url.site).has(url))
 }
 
-// A keeper, and the newcomer that's under way to replace it, if there is one.
-fn World.in_place_of(self, keeper: Int) -> List<Int> {
-  if @under_way() is some(next) and next.keeper == keeper {
-    [keeper, next.newcomer]
-  } else {
-    [keeper]
-  }
-}
-
 fn World.count_keepers_in_touch(self) -> Int {
   max(@count_keepers_up(is_cut_off: true), @count_keepers_up(is_cut_off: false))
 }
 
 fn World.count_keepers_up(self, is_cut_off: Bool) -> Int {
-  @roster.keepers.count(keeper => {
-    @in_place_of(keeper).all(id => @machines[id].is_up() and @split_off.has(id) == is_cut_off)
+  @succession.roster.keepers.count(keeper => {
+    @succession.in_place_of(keeper)
+      .all(id => @machines[id].is_up() and @split_off.has(id) == is_cut_off)
   })
 }
 
@@ -319,7 +285,7 @@ fn World.note_takeover(edit self, takeover: Takeover) {
 // that's down still has its disk.
 fn World.merge_books(self, includes_down: Bool) -> List<Book> {
   var books = List.filled(@web.sites.size, Book.new())
-  for id in @roster.keepers.flat_map(keeper => @in_place_of(keeper)) {
+  for id in @succession.roster.keepers.flat_map(keeper => @succession.in_place_of(keeper)) {
     keeper = @machines[id]
     if not keeper.is_up() and not includes_down { continue }
     for site, replica in keeper.crawler.disk.replicas { books[site].merge(replica.book) }
@@ -331,7 +297,7 @@ fn World.merge_books(self, includes_down: Bool) -> List<Book> {
 // This goes by the keepers' books, and not by the web, so that the audit can find missed pages.
 fn World.is_finished(edit self) -> Bool {
   // A minority's books may have gaps.
-  up = @roster.keepers.filter(id => @machines[id].is_up())
+  up = @succession.roster.keepers.filter(id => @machines[id].is_up())
   if 2 * up.size <= @setup.keeper_count { return false }
 
   // Merging the books is slow, so it waits until the work that it last found has been done.
