@@ -31,7 +31,10 @@ pub type Mandate {
   turn_length: Millis = usual_turn_length,
 }
 
-pub fn is_majority(votes: [Bool]) -> Bool { 2 * votes.count(vote => vote) > votes.size }
+// How many it takes to be "most keepers".
+pub fn majority_of(keeper_count: Size) -> Size { keeper_count / 2 + 1 }
+
+pub fn is_majority(votes: [Bool]) -> Bool { votes.count(vote => vote) >= majority_of(votes.size) }
 
 pub fn Mandate.new(pause: Millis, timeout: Millis, keeper_count: Size, now: Millis) -> Mandate {
   Mandate {

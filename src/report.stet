@@ -1,6 +1,7 @@
 // Writes a run up for a person to read.
 import unicode
 import ./audit { Breach }
+import ./mandate
 import ./plan { Action }
 import ./simulation { Handover, Replacement, Request, Run, Timeline }
 import ./sites { Millis, Url, site_name }
@@ -302,7 +303,7 @@ fn find_misses(requests: [Request]) -> List<Miss?> {
 }
 
 fn explain_stuck(run: Run) -> Text {
-  needed = run.keeper_count / 2 + 1
+  needed = mandate.majority_of(run.keeper_count)
   if run.keepers_in_touch >= needed {
     return "Enough keepers are up, but no new address was answered for ten minutes."
   }

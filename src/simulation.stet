@@ -1,5 +1,5 @@
 // Runs the crawlers against the invented web, one event at a time. The seed decides everything.
-part simulation_requests, simulation_replacements
+part simulation_requests, simulation_replacements, simulation_ending
 
 import random { Rng }
 import ./agenda { Agenda }
@@ -8,11 +8,12 @@ import ./book { Book }
 import ./crawler { Crawler, Disk, Setup }
 import ./gate { Term }
 import ./inventory { Inventory }
+import ./mandate
 import ./messages { Effect, Message, Takeover }
 import ./network { Faults, Network, Percent }
 import ./plan { Action, Incident, Plan }
 import ./roster { Roster }
-import ./sites { Answer, Count, Millis, Url, Web }
+import ./sites { Answer, Content, Count, Millis, Url, Web }
 
 const tick_interval: Millis = 25
 const check_interval: Millis = 500
@@ -20,9 +21,6 @@ const check_interval: Millis = 500
 // A watcher is called after this many events. Most take less time than reading the real clock, but
 // in a large run one can take a good part of a second, and many fall in the same millisecond.
 const events_per_status = 64
-
-// A run gives up after this long without progress, once its last incident is past.
-pub const patience: Millis = 600_000
 
 pub const default_timeout: Millis = 500
 
@@ -83,27 +81,29 @@ fn Machine.is_up(self) -> Bool { @up_since is not none }
 
 fn Machine.book(self, site: Int) -> read Book { @crawler.disk.replicas[site].book }
 
-type Outcome = finished | stuck
-
 type World {
+  // What the scenario decides.
   web: Web,
   busy: Percent,
   setup: Setup,
   network: Network,
   rng: Rng,
-  audit: Audit,
-  timelines: List<Timeline>,
-  machines: List<Machine> = [],
-  succession: Succession,
-  split_off: List<Int> = [],
-  incidents: List<Incident> = [],
-  agenda: Agenda<Event> = Agenda.new(),
+
+  // How things stand.
   now: Millis = 0,
-  answered: Set<Url> = Set(),
-  pages_answered: Int = 0,  // How many of those addresses are pages.
-  progress_at: Millis,
+  agenda: Agenda<Event> = Agenda.new(),
+  machines: List<Machine> = [],
+  split_off: List<Int> = [],
+  succession: Succession,
+
+  // What has happened, for the report.
+  incidents: List<Incident> = [],
+  timelines: List<Timeline>,
+  audit: Audit,
+
+  // What decides when the run is over.
+  headway: Headway,
   loose_ends: List<(Int, Url)> = [],  // Addresses that were waiting in a site's book.
-  outcome: Outcome? = none,
 }
 
 // `watch` is called very often. It can't affect the run, which has no other way to the outside.
@@ -131,7 +131,7 @@ fn World.start(scenario: Scenario) -> World {
     audit: Audit.new(web, keeper_count),
     timelines: List.filled(scenario.site_count, Timeline {}),
     succession: Succession { roster: Roster.first(keeper_count) },
-    progress_at: scenario.plan.incidents.last()?.time else 0,
+    headway: Headway.new(scenario.plan),
   }
 
   for _ in 0..keeper_count { world.add_machine() }
@@ -145,34 +145,20 @@ fn World.start(scenario: Scenario) -> World {
 
 fn World.run_to_end(edit self, watch: fn(Status) = ignore) -> Run {
   var event_count = 0
-  while @outcome is none {
-    @advance()
+  loop {
+    outcome = @advance()
     event_count += 1
     if event_count % events_per_status == 0 {
-      watch(Status { time: @now, pages_answered: @pages_answered })
+      watch(Status { time: @now, pages_answered: @headway.page_count })
     }
-  }
 
-  is_finished = @outcome is some(:finished)
-  books = @merge_books(includes_down: not is_finished)
-  found = inventory.compile(books)
-  @audit.close(@web, books, found, is_finished)
-  Run {
-    web: @web,
-    keeper_count: @setup.keeper_count,
-    keepers_in_touch: @count_keepers_in_touch(),
-    incidents: @incidents,
-    replacements: @succession.replacements,
-    timelines: @timelines,
-    inventory: found,
-    audit: @audit,
-    ended_at: @now,
-    is_finished,
+    if outcome is some(end) { return @close(end) }
   }
 }
 
-// Handles the next event. Without `inline`, a large run takes about a quarter longer.
-inline fn World.advance(edit self) {
+// Handles the next event, and says if that ends the run. Without `inline`, a large run takes about
+// a quarter longer.
+inline fn World.advance(edit self) -> ignorable Outcome? {
   next = @agenda.pop() else panic("a check is always scheduled")
   @now = next.time
   match next.event {
@@ -188,15 +174,12 @@ inline fn World.advance(edit self) {
     :answer(fetch, answer) => @deliver_answer(fetch, answer)
     :incident(action) => @apply(action)
     :check => {
-      if @is_finished() {
-        @outcome = :finished
-      } else if @now - @progress_at >= patience {
-        @outcome = :stuck
-      }
-
       @schedule(check_interval, :check)
+      return @check_for_end()
     }
   }
+
+  none
 }
 
 fn World.schedule(edit self, delay: Millis, take event: Event) { @agenda.add(@now + delay, event) }
@@ -259,17 +242,6 @@ fn count_copies(url: Url, roster: Roster, machines: [Machine]) -> Int {
   roster.keepers.count(id => machines[id].book(url.site).has(url))
 }
 
-fn World.count_keepers_in_touch(self) -> Int {
-  max(@count_keepers_up(is_cut_off: true), @count_keepers_up(is_cut_off: false))
-}
-
-fn World.count_keepers_up(self, is_cut_off: Bool) -> Int {
-  @succession.roster.keepers.count(keeper => {
-    @succession.in_place_of(keeper)
-      .all(id => @machines[id].is_up() and @split_off.has(id) == is_cut_off)
-  })
-}
-
 fn World.note_takeover(edit self, takeover: Takeover) {
   @audit.on_takeover(takeover)
   @timelines[takeover.site].handovers.push(Handover {
@@ -279,38 +251,4 @@ fn World.note_takeover(edit self, takeover: Takeover) {
     queued: takeover.book.waiting().count(url => url.site == takeover.site),
     wait: takeover.wait,
   })
-}
-
-// Each site's book, as the keepers and any newcomer that's under way have it between them. One
-// that's down still has its disk.
-fn World.merge_books(self, includes_down: Bool) -> List<Book> {
-  var books = List.filled(@web.sites.size, Book.new())
-  for id in @succession.roster.keepers.flat_map(keeper => @succession.in_place_of(keeper)) {
-    keeper = @machines[id]
-    if not keeper.is_up() and not includes_down { continue }
-    for site, replica in keeper.crawler.disk.replicas { books[site].merge(replica.book) }
-  }
-
-  books
-}
-
-// This goes by the keepers' books, and not by the web, so that the audit can find missed pages.
-fn World.is_finished(edit self) -> Bool {
-  // A minority's books may have gaps.
-  up = @succession.roster.keepers.filter(id => @machines[id].is_up())
-  if 2 * up.size <= @setup.keeper_count { return false }
-
-  // Merging the books is slow, so it waits until the work that it last found has been done.
-  while @loose_ends.last() is some((site, url)) {
-    if not up.any(id => @machines[id].book(site).is_done(url)) { return false }
-
-    _ = @loose_ends.pop()
-  }
-
-  for site, book in @merge_books(includes_down: false) {
-    if not book.has(sites.home(site)) { @loose_ends.push((site, sites.home(site))) }
-    for url in book.waiting() { @loose_ends.push((site, url)) }
-  }
-
-  @loose_ends.is_empty()
 }

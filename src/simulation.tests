@@ -3,89 +3,9 @@ import ./draws { Rate, draw_ruin, draw_turmoil, draw_turnover, run_with }
 import ./helpers { book_with, reachable }
 import ./keeper { Ask, Promise, Save }
 import ./messages { Batch }
-import ./models { all_requests, expect_complete, has_missed_delay, largest_group }
 import ./peers
 import ./reader { read_timelines }
 import ./report
-
-test "a run gives up if nothing gets through" {
-  crawl = run(Scenario {
-    seed: 1,
-    site_count: 2,
-    page_count: 2,
-    plan: Plan.calm(3),
-    faults: Faults { loss: 100 },
-  })
-
-  expect not crawl.is_finished and crawl.ended_at == patience
-  expect crawl.audit.breaches == [] and crawl.inventory.pages == []
-}
-
-test "a crawl that loses most keepers stops, and keeps what it found" {
-  crawl = run_with("join@3s crash:1@8s crash:2@8s", 1)
-  expect not crawl.is_finished and crawl.audit.breaches == []
-  expect all_requests(crawl).all(request => request.time < 8700)
-  expect not crawl.inventory.pages.is_empty() and not crawl.inventory.unsettled.is_empty()
-}
-
-// The audit sees to it that these addresses include every acknowledged link.
-test "a stuck crawl's report shows each address and each page on any keeper's disk, once" {
-  set_time_limit(120s)
-  seed = each(0..40)
-  var rng = random.new(seed)
-  var world = World.start(Scenario {
-    seed,
-    site_count: 4,
-    page_count: 30,
-    plan: draw_ruin(edit rng),
-    faults: Faults { loss: rng.below(30), late: rng.below(30) },
-  })
-
-  crawl = world.run_to_end()
-  expect not crawl.is_finished and crawl.audit.breaches == []
-
-  var addresses = Set<Text>(), pages = Set<Url>()
-  for keeper in world.machines[..world.setup.keeper_count] {
-    for replica in keeper.crawler.disk.replicas {
-      for url, progress in replica.book.entries {
-        addresses.add(url.name())
-        if progress is :visited(:page(_)) { pages.add(url) }
-      }
-    }
-  }
-
-  lists = report.write(crawl, false).cut_text("Timeline of ").0.replace(",", "")
-  shown = lists.words().filter(word => word.contains(".example/")).map(word => "{word}")
-  expect shown.sorted() == addresses.keys().sorted()
-  expect Set.of(crawl.inventory.pages.map(page => page.url)) == pages
-}
-
-// No request gets through, so each of these crawls is stuck. Its plan is cut off before the
-// repairs.
-test "a stuck crawl blames the keepers just when no majority of them is up and in touch" {
-  set_time_limit(120s)
-  var rng = random.new(each(0..60))
-  (keeper_count, incident_count) = (rng.between(1, 6), rng.below(12))
-  invented = Plan.invent(keeper_count, incident_count, edit rng)
-  plan = Plan.of(keeper_count, invented.incidents[..incident_count])
-  crawl =
-    run(Scenario { seed: 1, site_count: 1, page_count: 1, plan, faults: Faults { loss: 100 } })
-
-  group = largest_group(crawl, crawl.ended_at)
-  needed = (keeper_count + 1).ceil_div(2)
-  reason: Text = if group < needed {
-    "Too few keepers are up and in touch: {group} of {keeper_count}, with {needed} needed."
-  } else {
-    "Enough keepers are up, but no new address was answered for ten minutes."
-  }
-
-  for is_brief in [false, true] {
-    lines = report.write(crawl, is_brief).lines()
-    stuck_at =
-      lines.find_where(line => line.starts_with("The crawl got stuck")) else panic("it's stuck")
-    expect lines[stuck_at + 1] == reason
-  }
-}
 
 // Real crawlers break no rule, so they can't show that the audit is watching. The next tests have a
 // crawler misbehave, and expect the run's audit to name the breach.
@@ -150,8 +70,7 @@ test "the audit sees a request during a retry delay, and knows whom the delay bi
   time = world.force_request(sender)
   expect world.audit.breaches.has(:ignored_delay(0, time)) == is_bound
 
-  world.outcome = :stuck
-  printed = report.write(world.run_to_end(), true)
+  printed = report.write(world.close(:stuck), true)
   expect printed.count("came during") == Int(not is_bound)
   expect is_bound or printed.contains("\n1 request came during a retry delay that the last owner")
 }
@@ -332,15 +251,6 @@ test "a crashed crawler does nothing, and restarts with only its disk" {
   expect restarted.disk == crashed.disk and restarted.tenures.is_empty()
 }
 
-test "only a stuck crawl's inventory is read from the disk of a keeper that's down" {
-  (outcome, is_down) = (each(Outcome.all), each(false, true))
-  var world = small_world()
-  world.force_save([1])
-  if is_down { world.apply(:crash(1)) }
-  world.outcome = outcome
-  expect world.run_to_end().inventory.unsettled.has(link) == (outcome is :stuck or not is_down)
-}
-
 test "every crawler has the timeout, though it joins, replaces a keeper or restarts" {
   plan = Plan.calm(3)
   var world = World.start(Scenario { seed: 1, site_count: 5, page_count: 20, plan, timeout: 750 })
@@ -384,20 +294,6 @@ test "a takeover's queue doesn't count links that are on their way to other site
     == [Handover { time: 0, crawler: 0, visited: 1, queued: 1, wait: 0 }]
 }
 
-test "a crawl that keeps making progress isn't given up" {
-  crawl = run(Scenario { seed: 1, site_count: 1, page_count: 600, plan: Plan.calm(1), busy: 30 })
-  expect crawl.is_finished and crawl.ended_at > patience
-}
-
-test "a crawl isn't called finished on the word of half of the keepers" {
-  var world = World.start(Scenario { seed: 1, site_count: 1, page_count: 3, plan: Plan.calm(4) })
-  expect world.run_to_end().is_finished
-  world.apply(:crash(0))
-  expect world.is_finished()
-  world.apply(:crash(1))
-  expect not world.is_finished()
-}
-
 test "the audit sees a replacement that leaves an acknowledged link with too few keepers" {
   var world = small_world()
   world.force_save([0, 1])
@@ -421,26 +317,6 @@ test "the audit doesn't count a replaced keeper's copy" {
   expect world.machines.map(machine => machine.book(0).has(link)) == [true, true, false, false]
   world.force_acknowledgment()
   expect world.audit.breaches == [:lost_link(link)]
-}
-
-test "the lists come from a newcomer that's under way, and never from a replaced keeper" {
-  outcome = each(Outcome.all)
-  var world = small_world()
-  world.apply(:split([0]))
-  world.apply(:replace(0))
-  world.run_for(1000)
-  world.force_save([0])
-
-  // Crawler 4 gets one keeper's copies, with a link that nobody else has.
-  other_link = Url { site: 0, path: 2 }
-  world.apply(:replace(1))
-  world.force(1, :send(4, :copies(2, [Promise { book: book_with(other_link), wait: 0 }])))
-  world.run_for(60)
-
-  world.outcome = outcome
-  crawl = world.run_to_end()
-  expect crawl.replacements.map(replacement => replacement.done_at) is [some(_), none]
-  expect crawl.inventory.unsettled == [other_link]
 }
 
 // The lines that a reader of the timelines expects the verdict to end with.
@@ -496,15 +372,13 @@ test "the verdict's counts are what a reader gets from the timelines" {
 // Runs a crawl, and also returns when each site's requests were sent, in the order that they came.
 fn run_noting_departures(scenario: Scenario) -> (Run, List<List<Millis>>) {
   var world = World.start(scenario), sent_at = List.filled(scenario.site_count, List<Millis>())
-  while world.outcome is none {
+  loop {
     if world.agenda.peek()?.event is some(:arrival(fetch)) {
       sent_at[fetch.url.site].push(fetch.sent_at)
     }
 
-    world.advance()
+    if world.advance() is some(outcome) { return (world.close(outcome), sent_at) }
   }
-
-  (world.run_to_end(), sent_at)
 }
 
 test "each request's line ends with just the notes that apply, in order" {

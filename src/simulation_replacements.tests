@@ -47,8 +47,7 @@ test "on a faultless network, a newcomer that's with most keepers is done within
   plan = draw_turnover(edit rng)
   var world = World.start(Scenario { seed, site_count: 2, page_count: 1, plan, busy: 100 })
   world.run_for((plan.incidents.last()?.time else 0) + 60_000)
-  world.outcome = :stuck
-  crawl = world.run_to_end()
+  crawl = world.close(:stuck)
   expect crawl.audit.breaches == []
 
   times = plan.incidents.map(incident => incident.time)

@@ -69,10 +69,7 @@ fn World.deliver_answer(edit self, fetch: Fetch, answer: Answer) {
   }
 
   match answer {
-    :content(content) => if @answered.add(fetch.url) {
-      @progress_at = max(@progress_at, @now)
-      if content is :page(_) { @pages_answered += 1 }
-    }
+    :content(content) => @headway.note(fetch.url, content, @now)
     :busy(retry_after) => @audit.on_delay(fetch.url.site, fetch.term, @now + retry_after)
     :timed_out => {}
   }
