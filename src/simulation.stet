@@ -1,5 +1,5 @@
 // Runs the crawlers against the invented web, one event at a time. The seed decides everything.
-part simulation_requests, simulation_replacements, simulation_ending
+part simulation_requests, simulation_replacements, simulation_ending, simulation_audit
 
 import random { Rng }
 import ./agenda { Agenda }
@@ -226,20 +226,11 @@ fn World.step(edit self, id: Int, act: fn(edit Crawler, Millis, edit List<Effect
 }
 
 fn World.send(edit self, from: Int, to: Int, take message: Message) {
-  @audit.on_message(from, message)
-  if message is :acknowledged(term, batch) {
-    for url in batch.urls {
-      @audit.on_acknowledged(url, term, count_copies(url, @succession.roster, @machines))
-    }
-  }
+  @audit_message(from, message)
 
   // What a crawler says to itself doesn't cross the network.
   delays: List<Millis> = if from == to { [0] } else { @network.message_delays() }
   for delay in delays { @schedule(delay, :delivery(from, to, message)) }
-}
-
-fn count_copies(url: Url, roster: Roster, machines: [Machine]) -> Int {
-  roster.keepers.count(id => machines[id].book(url.site).has(url))
 }
 
 fn World.note_takeover(edit self, takeover: Takeover) {

@@ -42,6 +42,6 @@ fn World.finish_replacement_if_done(edit self) {
   if not @machines[newcomer].crawler.disk.has_copies() { return }
   @succession.replacements[@succession.roster.epoch].done_at = @now
   @succession.roster = @succession.roster.replacing(keeper, newcomer)
-  @audit.on_replaced(url => count_copies(url, @succession.roster, @machines))
+  @audit_replacement()
   if @succession.under_way() is some(next) { @tell_roster(next.newcomer) }
 }
