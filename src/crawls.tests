@@ -20,7 +20,7 @@ test "without faults, each site has one owner and each address is requested once
     simulation.run(Scenario { seed, site_count, page_count: 4, plan: Plan.calm(keeper_count) })
   expect_complete(crawl)
   for site, timeline in crawl.timelines {
-    expect timeline.handovers.size == 1
+    expect timeline.takeovers.size == 1
     expect timeline.requests.size == crawl.web.sites[site].contents.size
   }
 }
@@ -92,10 +92,10 @@ test "joins move sites without a repeated request or a missed retry delay" {
 
   var owners = Set<Int>()
   for timeline in crawl.timelines {
-    for handover in timeline.handovers {
-      owners.add(handover.crawler)
-      earlier = timeline.requests.filter(request => request.time < handover.time)
-      expect handover.visited == earlier.count(request => request.answer is :content(_))
+    for takeover in timeline.takeovers {
+      owners.add(takeover.crawler)
+      earlier = timeline.requests.filter(request => request.time < takeover.time)
+      expect takeover.visited == earlier.count(request => request.answer is :content(_))
     }
   }
 

@@ -22,8 +22,8 @@ pub fn expect_complete(run: Run) {
 
     // Whatever a new owner is said to have visited or queued is on the timeline somewhere.
     requested = Set.of(timeline.requests.map(request => request.url))
-    for handover in timeline.handovers {
-      expect handover.visited + handover.queued <= requested.size
+    for takeover in timeline.takeovers {
+      expect takeover.visited + takeover.queued <= requested.size
     }
   }
 

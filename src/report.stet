@@ -3,7 +3,7 @@ import unicode
 import ./audit { Breach }
 import ./mandate
 import ./plan { Action }
-import ./simulation { Handover, Replacement, Request, Run, Timeline }
+import ./simulation { TakeoverRecord, Replacement, Request, Run, Timeline }
 import ./sites { Millis, Url, site_name }
 
 const chart_width = 72
@@ -61,11 +61,11 @@ fn names(urls: [Url]) -> Text { urls.map(url => url.name()).join(", ") }
 fn list_timeline(run: Run, site: Int) -> Text {
   timeline = run.timelines[site]
   var rows = List<(Millis, List<Text>)>()
-  for handover in timeline.handovers {
+  for takeover in timeline.takeovers {
     rows.push(
       (
-        handover.time,
-        [seconds(handover.time), "", crawler_name(handover.crawler), describe_handover(handover)],
+        takeover.time,
+        [seconds(takeover.time), "", crawler_name(takeover.crawler), describe_takeover(takeover)],
       )
     )
   }
@@ -79,7 +79,7 @@ fn list_timeline(run: Run, site: Int) -> Text {
     }
 
     var text = describe_request(request)
-    if is_from_before_takeover(request, timeline.handovers) {
+    if is_from_before_takeover(request, timeline.takeovers) {
       text.add(" (sent before the takeover)")
     }
 
@@ -95,14 +95,14 @@ fn list_timeline(run: Run, site: Int) -> Text {
 }
 
 // This goes by the nearest takeover above it. One in the millisecond that it arrived is above it.
-fn is_from_before_takeover(request: Request, handovers: [Handover]) -> Bool {
-  above = handovers[..handovers.partition_point(handover => handover.time <= request.time)]
+fn is_from_before_takeover(request: Request, takeovers: [TakeoverRecord]) -> Bool {
+  above = takeovers[..takeovers.partition_point(takeover => takeover.time <= request.time)]
   above.last() is some(nearest) and request.sent_at < nearest.time
 }
 
-fn describe_handover(handover: Handover) -> Text {
-  text = "takes over with {handover.visited} visited and {handover.queued} queued"
-  if handover.wait > 0 { "{text}, and must wait {seconds(handover.wait)}" } else { text }
+fn describe_takeover(takeover: TakeoverRecord) -> Text {
+  text = "takes over with {takeover.visited} visited and {takeover.queued} queued"
+  if takeover.wait > 0 { "{text}, and must wait {seconds(takeover.wait)}" } else { text }
 }
 
 fn describe_request(request: Request) -> Text {
@@ -147,13 +147,13 @@ fn describe_replacement(replacement: Replacement) -> Text {
   "{crawler_name(replacement.newcomer)} for {crawler_name(replacement.keeper)}: {outcome}"
 }
 
-// Draws a row for each crawler that owned a site, so that a handover shows as a step.
+// Draws a row for each crawler that owned a site, so that a takeover shows as a step.
 fn chart(run: Run) -> Text {
   column_length = (run.ended_at + 1).ceil_div(chart_width)
   var rows = List<List<Text>>()
   for site, timeline in run.timelines {
     var label = site_name(site)
-    for owner in Set.of(timeline.handovers.map(handover => handover.crawler)) {
+    for owner in Set.of(timeline.takeovers.map(takeover => takeover.crawler)) {
       rows.push([
         replace(edit label, ""),
         crawler_name(owner),
@@ -172,8 +172,8 @@ fn chart(run: Run) -> Text {
 // Where marks share a column, a retry delay hides a request, and a request hides a takeover.
 fn draw_row(timeline: Timeline, owner: Int, column_length: Millis) -> Text {
   var marks: List<Text> = List.filled(chart_width, ".")
-  for handover in timeline.handovers {
-    if handover.crawler == owner { marks[handover.time / column_length] = ">" }
+  for takeover in timeline.takeovers {
+    if takeover.crawler == owner { marks[takeover.time / column_length] = ">" }
   }
 
   for request in timeline.requests {
@@ -202,7 +202,7 @@ fn summarize_sites(run: Run) -> Text {
       "{requests.size}",
       seconds(run.web.sites[site].pause),
       gaps.min().map(gap => seconds(gap)) else "-",
-      timeline.handovers.map(handover => crawler_name(handover.crawler)).join(" "),
+      timeline.takeovers.map(takeover => crawler_name(takeover.crawler)).join(" "),
     ])
   }
 

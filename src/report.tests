@@ -44,9 +44,9 @@ fn sample() -> Run {
       is_heard: false,
     },
   ]
-  handovers: List<Handover> = [
-    Handover { time: 1500, crawler: 0, visited: 0, queued: 1, wait: 0 },
-    Handover { time: 4000, crawler: 1, visited: 1, queued: 2, wait: 6180 },
+  takeovers: List<TakeoverRecord> = [
+    TakeoverRecord { time: 1500, crawler: 0, visited: 0, queued: 1, wait: 0 },
+    TakeoverRecord { time: 4000, crawler: 1, visited: 1, queued: 2, wait: 6180 },
   ]
   pages: List<Page> = [Page { url: url(0), link_count: 2, redirects: [url(1)] }]
   Run {
@@ -55,7 +55,7 @@ fn sample() -> Run {
     keepers_in_touch: 1,
     incidents: [Incident { time: 2400, action: :join }],
     replacements: [],
-    timelines: [Timeline { requests, handovers }],
+    timelines: [Timeline { requests, takeovers }],
     inventory: Inventory { pages, dead: [url(2)], looping: [], unsettled: [] },
     audit: Audit.new(web, 1),
     ended_at: 12_000,

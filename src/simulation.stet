@@ -44,8 +44,9 @@ pub data Request {
   is_heard: Bool,
 }
 
-pub data Handover { time: Millis, crawler: Int, visited: Int, queued: Int, wait: Millis }
-pub data Timeline { requests: List<Request> = [], handovers: List<Handover> = [] }
+// What a timeline keeps of a Takeover.
+pub data TakeoverRecord { time: Millis, crawler: Int, visited: Int, queued: Int, wait: Millis }
+pub data Timeline { requests: List<Request> = [], takeovers: List<TakeoverRecord> = [] }
 
 pub data Replacement { keeper: Int, newcomer: Int, done_at: Millis? = none }
 
@@ -235,7 +236,7 @@ fn World.send(edit self, from: Int, to: Int, take message: Message) {
 
 fn World.note_takeover(edit self, takeover: Takeover) {
   @audit.on_takeover(takeover)
-  @timelines[takeover.site].handovers.push(Handover {
+  @timelines[takeover.site].takeovers.push(TakeoverRecord {
     time: @now,
     crawler: takeover.term.crawler,
     visited: takeover.book.entries.count((_, progress) => progress is :visited(_)),

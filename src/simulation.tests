@@ -148,13 +148,13 @@ test "crawlers are told each site's own pause" {
 
 test "a timeline says what each new owner took over, and how long it had to wait" {
   crawl = run_with("join@5s join@9s join@13s", 1, busy: 30)
-  expect crawl.timelines.any(timeline => timeline.handovers.any(handover => handover.queued > 1))
-  expect crawl.timelines.any(timeline => timeline.handovers.any(handover => handover.wait > 2000))
+  expect crawl.timelines.any(timeline => timeline.takeovers.any(takeover => takeover.queued > 1))
+  expect crawl.timelines.any(timeline => timeline.takeovers.any(takeover => takeover.wait > 2000))
   for timeline in crawl.timelines {
-    expect timeline.handovers[0].queued == 1 and timeline.handovers[0].wait == 0
-    for handover in timeline.handovers {
-      next = timeline.requests.first_where(request => request.time > handover.time) else continue
-      expect next.time >= handover.time + handover.wait
+    expect timeline.takeovers[0].queued == 1 and timeline.takeovers[0].wait == 0
+    for takeover in timeline.takeovers {
+      next = timeline.requests.first_where(request => request.time > takeover.time) else continue
+      expect next.time >= takeover.time + takeover.wait
     }
   }
 }
@@ -165,8 +165,8 @@ test "a takeover's queue doesn't count links that are on their way to other site
   book.note(link, :waiting)
   book.note(sites.home(1), :waiting)
   world.force(0, :took_over(Takeover { site: 0, term: rogue, book, wait: 0 }))
-  expect world.timelines[0].handovers
-    == [Handover { time: 0, crawler: 0, visited: 1, queued: 1, wait: 0 }]
+  expect world.timelines[0].takeovers
+    == [TakeoverRecord { time: 0, crawler: 0, visited: 1, queued: 1, wait: 0 }]
 }
 
 // The lines that a reader of the timelines expects the verdict to end with.
