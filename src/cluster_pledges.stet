@@ -30,8 +30,8 @@ spec fn Entry.withholds(self, pledge: Pledge) -> Bool {
       and pledge.term.is_before(term)
       and not pledge.fact.is_in(promise.book, @time + promise.wait)
     :send(_, :copies(epoch, copies)) => pledge.term.epoch < epoch
-      and not (copies.get(pledge.site) is some(promise)
-        and pledge.fact.is_in(promise.book, @time + promise.wait))
+      and not (copies.get(pledge.site) is some(site_copy)
+        and pledge.fact.is_in(site_copy.book, @time + site_copy.wait))
     else => false
   }
 }
@@ -93,7 +93,7 @@ spec fn Entry.owner(self) -> (Int, Term)? {
 
 spec fn State.honors(self, pledge: Pledge) -> Bool {
   @is_backed(pledge)
-    and @is_handed_down(pledge)
+    and @is_inherited_by_all(pledge)
     and (every at in 0..@log.size { @is_accounted_for(at, pledge) })
     and every term: Term { @is_informed(term, pledge) }
 }
@@ -170,7 +170,7 @@ proof fn not_both(state: State, pledge: Pledge) {
 }
 
 proof fn elected_in_ignorance(state: State, term: Term, pledge: Pledge) {
-  require state.is_orderly(), state.is_handed_down(pledge), state.is_informed(term, pledge)
+  require state.is_orderly(), state.is_inherited_by_all(pledge), state.is_informed(term, pledge)
   claim if state.owner(pledge.site, term) is some(owner)
       and owner.mandate.is_elected()
       and pledge.term.is_before(term)
@@ -201,7 +201,7 @@ proof fn step_honors(before: State, after: State, id: Int, input: Input, pledge:
 
   stays_orderly(before, after, id, input)
   stays_backed(before, after, id, input, pledge)
-  stays_handed_down(before, after, id, input, pledge)
+  stays_inherited_by_all(before, after, id, input, pledge)
   prove every term: Term { after.is_informed(term, pledge) } by {
     stays_informed(before, after, id, input, pledge, term)
   }
@@ -296,7 +296,7 @@ proof fn stays_accounted_for(
   at: Int,
 ) {
   require before.is_orderly(), after.follows(before, id, input), before.honors(pledge)
-  require after.is_orderly(), after.is_handed_down(pledge)
+  require after.is_orderly(), after.is_inherited_by_all(pledge)
   require after.is_backed(pledge), every term: Term { after.is_informed(term, pledge) }
   require 0 <= at < after.log.size
   claim after.is_accounted_for(at, pledge)

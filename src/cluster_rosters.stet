@@ -63,7 +63,7 @@ spec fn State.fits_rosters(self, at: Int) -> Bool {
   }
 }
 
-spec fn State.is_handed_down(self, pledge: Pledge) -> Bool {
+spec fn State.is_inherited_by_all(self, pledge: Pledge) -> Bool {
   every epoch in pledge.term.epoch + 1..@rosters.size {
     every place in 0..@setup.keeper_count { @has_inherited(epoch, place, pledge) }
   }
@@ -83,7 +83,7 @@ spec fn State.has_inherited(self, epoch: Int, place: Int, pledge: Pledge) -> Boo
 
 // If a newcomer that's done doesn't vouch, most keepers before it withheld the fact.
 proof fn newcomer_in_ignorance(state: State, pledge: Pledge, epoch: Int, place: Int) {
-  require state.is_orderly(), state.is_handed_down(pledge), pledge.term.epoch < epoch
+  require state.is_orderly(), state.is_inherited_by_all(pledge), pledge.term.epoch < epoch
 
   spec id = state.keeper(epoch, place)
   claim if id != state.keeper(epoch - 1, place) and state.has_copies(id) {
@@ -98,7 +98,7 @@ proof fn newcomer_in_ignorance(state: State, pledge: Pledge, epoch: Int, place: 
 }
 
 proof fn withheld_all_along(state: State, pledge: Pledge, epoch: Int) {
-  require state.is_orderly(), state.is_handed_down(pledge), pledge.term.epoch <= epoch
+  require state.is_orderly(), state.is_inherited_by_all(pledge), pledge.term.epoch <= epoch
   claim if is_most(state.withholders(epoch, pledge)) {
     is_most(state.withholders(pledge.term.epoch, pledge))
   }
@@ -119,7 +119,7 @@ proof fn withheld_all_along(state: State, pledge: Pledge, epoch: Int) {
 
 // Once most keepers vouch, a place that vouches goes on vouching, whoever takes it.
 proof fn heirs_vouch(state: State, pledge: Pledge, epoch: Int, place: Int) {
-  require state.is_orderly(), state.is_handed_down(pledge), is_most(state.vouchers(pledge))
+  require state.is_orderly(), state.is_inherited_by_all(pledge), is_most(state.vouchers(pledge))
   claim if pledge.term.epoch <= epoch
       and state.vouches(state.keeper(pledge.term.epoch, place), pledge)
       and state.has_copies(state.keeper(epoch, place)) {
@@ -138,9 +138,15 @@ proof fn succession_stays(before: State, after: State, id: Int, input: Input) {
   claim after.has_succession()
 }
 
-proof fn stays_handed_down(before: State, after: State, id: Int, input: Input, pledge: Pledge) {
-  require before.is_orderly(), after.follows(before, id, input), before.is_handed_down(pledge)
-  claim after.is_handed_down(pledge)
+proof fn stays_inherited_by_all(
+  before: State,
+  after: State,
+  id: Int,
+  input: Input,
+  pledge: Pledge,
+) {
+  require before.is_orderly(), after.follows(before, id, input), before.is_inherited_by_all(pledge)
+  claim after.is_inherited_by_all(pledge)
 
   prove every epoch in pledge.term.epoch + 1..after.rosters.size {
     every place in 0..after.setup.keeper_count { after.has_inherited(epoch, place, pledge) }

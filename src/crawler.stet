@@ -6,7 +6,7 @@ part crawler_terms
 
 import ./fact { Fact }
 import ./gate { Term }
-import ./keeper { Promise, Replica, Reply }
+import ./keeper { Replica, Reply, SiteCopy }
 import ./mandate
 import ./messages { Effect, Message, adds_only_chatter }
 import ./peers { Heartbeat, Peers }
@@ -49,17 +49,17 @@ pub fn Disk.has_copies(self) -> Bool { mandate.is_majority(@copied_from) }
 // every owner, with nobody left to tell them who the keepers are.
 fn Disk.answers_in(self, epoch: Int) -> Bool { epoch == @roster.epoch and @has_copies() }
 
-fn Disk.hand_over(self, now: Millis) -> List<Promise> {
+fn Disk.copies_for_newcomer(self, now: Millis) -> List<SiteCopy> {
   claim @is_all_in(result, now)
 
-  @replicas.map(replica => replica.hand_over(now))
+  @replicas.map(replica => replica.copy_for_newcomer(now))
 }
 
-fn Disk.inherit(edit self, copies: [Promise], now: Millis) {
+fn Disk.inherit(edit self, copies: [SiteCopy], now: Millis) {
   claim identical(self, Disk { ..old self, replicas: @replicas })
   claim @follows(old self) and @has_all_of(copies, now)
 
-  for site, promise in copies { @replicas[site].inherit(promise, now) }
+  for site, site_copy in copies { @replicas[site].inherit(site_copy, now) }
 }
 
 fn Disk.delays_left(self, now: Millis) -> Map<Int, Millis> {
@@ -235,7 +235,7 @@ fn Crawler.ask_for_copies(self, edit out: List<Effect>) {
 
 // A keeper gives its copies only once it has left the earlier epochs, so they have all that it will
 // ever save in those. And whatever most keepers save, one of any other majority has.
-fn Crawler.on_copies(edit self, keeper: Int, epoch: Int, copies: [Promise], now: Millis) {
+fn Crawler.on_copies(edit self, keeper: Int, epoch: Int, copies: [SiteCopy], now: Millis) {
   claim @follows(old self, :message(keeper, :copies(epoch, copies)), now)
 
   if not @is_newcomer() or epoch != @disk.roster.epoch { return }
@@ -293,7 +293,7 @@ pub fn Crawler.receive(
     :roster(roster) => @on_roster(roster, now)
     :ask_for_copies(epoch) => {
       if @disk.answers_in(epoch) {
-        out.push(:send(sender, :copies(epoch, @disk.hand_over(now))))
+        out.push(:send(sender, :copies(epoch, @disk.copies_for_newcomer(now))))
       }
     }
     :copies(epoch, copies) => @on_copies(sender, epoch, copies, now)

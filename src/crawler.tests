@@ -271,7 +271,7 @@ test "a keeper gives its copies only once it has left the earlier epoch" {
   expect crawler.respond(7, :ask_for_copies(1), 1600) == []
   crawler.on_roster(second_roster, 1600)
   expect crawler.respond(7, :ask_for_copies(1), 1600)
-    == [:send(7, :copies(1, [Promise { book: crawler.disk.replicas[0].book, wait: 2010 }]))]
+    == [:send(7, :copies(1, [SiteCopy { book: crawler.disk.replicas[0].book, wait: 2010 }]))]
 }
 
 // Whom a crawler that has just started asks for copies.
@@ -290,7 +290,7 @@ test "a newcomer votes only once it has most keepers' copies, and carries on aft
 
   // Neither a repeat nor a stranger makes up the number, and half isn't enough.
   for sender in [0, 2, 2, 5] {
-    copies: List<Promise> = [Promise { book: book_with(url(sender)), wait: 900 * sender }]
+    copies: List<SiteCopy> = [SiteCopy { book: book_with(url(sender)), wait: 900 * sender }]
     crawler.respond(sender, :copies(1, copies), 100)
   }
 
@@ -298,7 +298,7 @@ test "a newcomer votes only once it has most keepers' copies, and carries on aft
 
   crawler = Crawler.start(7, four, crawler.disk, 200)
   expect crawler.asked_for_copies(200) == [1, 3]
-  crawler.respond(3, :copies(1, [Promise { book: book_with(url(3)), wait: 0 }]), 300)
+  crawler.respond(3, :copies(1, [SiteCopy { book: book_with(url(3)), wait: 0 }]), 300)
   expect crawler.asked_for_copies(500) == []
   [:send(1, :reply(_, _, :promised(promise)))] =
     crawler.respond(1, take_over, 500) else panic("it's a keeper now")

@@ -128,18 +128,18 @@ pub spec fn Disk.counts_copies(self, before: Disk, id: Int, input: Input, now: I
       and @has_all_of(copies, now))
 }
 
-pub spec fn Disk.has_all_of(self, copies: [Promise], now: Int) -> Bool {
-  every site, promise in copies {
+pub spec fn Disk.has_all_of(self, copies: [SiteCopy], now: Int) -> Bool {
+  every site, site_copy in copies {
     site < @replicas.size and every fact: Fact {
-      if fact.is_in(promise.book, now + promise.wait) { @replicas[site].keeps(fact) }
+      if fact.is_in(site_copy.book, now + site_copy.wait) { @replicas[site].keeps(fact) }
     }
   }
 }
 
-pub spec fn Disk.is_all_in(self, copies: [Promise], now: Int) -> Bool {
-  copies.size == @replicas.size and every site, promise in copies {
+pub spec fn Disk.is_all_in(self, copies: [SiteCopy], now: Int) -> Bool {
+  copies.size == @replicas.size and every site, site_copy in copies {
     every fact: Fact {
-      if @replicas[site].keeps(fact) { fact.is_in(promise.book, now + promise.wait) }
+      if @replicas[site].keeps(fact) { fact.is_in(site_copy.book, now + site_copy.wait) }
     }
   }
 }

@@ -5,7 +5,12 @@ import ./gate { Gate, Term }
 import ./sites { Millis, Url }
 
 pub data Save { round: Int, changes: Book, wait: Millis }
+
+// What a new owner is given by a keeper that has shut out every earlier one.
 pub data Promise { book: Book, wait: Millis }
+
+// All that a newcomer needs. It needn't know the latest term, since its epoch is later than that.
+pub data SiteCopy { book: Book, wait: Millis }
 
 // What an owner, or a crawler that wants to be one, asks of a keeper.
 pub type Ask = take_over | save(Save)
@@ -57,23 +62,22 @@ pub fn Replica.answer(edit self, term: Term, ask: Ask, now: Millis) -> Reply {
   }
 }
 
-// All that a newcomer needs. It needn't know the latest term, since its epoch is later than that.
-pub fn Replica.hand_over(self, now: Millis) -> Promise {
+pub fn Replica.copy_for_newcomer(self, now: Millis) -> SiteCopy {
   claim every fact: Fact {
     if @keeps(fact) { fact.is_in(result.book, now + result.wait) }
   }
 
-  Promise { book: @book, wait: @gate.quiet_until - now }
+  SiteCopy { book: @book, wait: @gate.quiet_until - now }
 }
 
-pub fn Replica.inherit(edit self, promise: Promise, now: Millis) {
+pub fn Replica.inherit(edit self, site_copy: SiteCopy, now: Millis) {
   claim @follows(old self)
   claim every fact: Fact {
-    if fact.is_in(promise.book, now + promise.wait) { @keeps(fact) }
+    if fact.is_in(site_copy.book, now + site_copy.wait) { @keeps(fact) }
   }
 
-  @gate.wait_until(now + promise.wait)
-  @book.merge(promise.book)
+  @gate.wait_until(now + site_copy.wait)
+  @book.merge(site_copy.book)
 }
 
 // The rest is what src/cluster.stet's proof knows of a keeper. Times are on the keeper's own clock.

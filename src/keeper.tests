@@ -8,8 +8,8 @@ test "a new owner gets what was saved, and the old one can save no more" {
   expect replica.answer(first, :save(Save { round: 4, changes: book_with(url(1)), wait: 900 }), 100)
     == :saved(4)
 
-  handed_over = Reply.promised(Promise { book: book_with(url(1)), wait: 700 })
-  expect replica.answer(second, :take_over, 300) == handed_over
+  promised = Reply.promised(Promise { book: book_with(url(1)), wait: 700 })
+  expect replica.answer(second, :take_over, 300) == promised
   expect replica.answer(
     first,
     :save(Save { round: 5, changes: book_with(url(2)), wait: 9000 }),
@@ -17,5 +17,5 @@ test "a new owner gets what was saved, and the old one can save no more" {
   ) == :refused(second)
 
   // The first promise may have been lost.
-  expect replica.answer(second, :take_over, 300) == handed_over
+  expect replica.answer(second, :take_over, 300) == promised
 }

@@ -1,7 +1,7 @@
 // What crawlers say to each other, and what they ask of the world around them.
 import ./book { Book }
 import ./gate { Term }
-import ./keeper { Ask, Promise, Reply }
+import ./keeper { Ask, Reply, SiteCopy }
 import ./peers { Heartbeat }
 import ./roster { Roster }
 import ./sites { Millis, Url }
@@ -18,7 +18,7 @@ pub type Message =
   | acknowledged(Term, Batch)  // Most keepers have these links, so the sender can stop.
   | roster(Roster)  // This answers a heartbeat from an earlier epoch.
   | ask_for_copies(epoch: Int)  // The newcomer of this epoch asks the keepers of the one before.
-  | copies(epoch: Int, List<Promise>)  // There's one for each site.
+  | copies(epoch: Int, List<SiteCopy>)  // There's one for each site.
 
 // What a new owner starts from.
 pub data Takeover { site: Int, term: Term, book: Book, wait: Millis }

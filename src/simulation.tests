@@ -1,7 +1,7 @@
 import ./agenda { Scheduled }
 import ./draws { Rate, draw_ruin, draw_turmoil, draw_turnover, run_with }
 import ./helpers { book_with, reachable }
-import ./keeper { Ask, Promise, Save }
+import ./keeper { Ask, Save }
 import ./messages { Batch }
 import ./peers
 import ./reader { read_timelines }

@@ -1,7 +1,7 @@
 // Real crawlers break no rule, so they can't show that the audit is watching. These tests have a
 // crawler misbehave, and expect the run's audit to name the breach.
 import ./draws { run_with }
-import ./keeper { Promise }
+import ./keeper { SiteCopy }
 import ./messages { Batch }
 import ./report
 
@@ -128,7 +128,7 @@ test "the audit sees a replacement that leaves an acknowledged link with too few
   world.force_save([0, 1])
   world.force_acknowledgment()
   world.apply(:replace(0))
-  empty = Message.copies(1, [Promise { book: Book.new(), wait: 0 }])
+  empty = Message.copies(1, [SiteCopy { book: Book.new(), wait: 0 }])
   for keeper in [1, 2] { world.force(keeper, :send(3, empty)) }
   world.run_for(100)
   expect world.succession.roster.keepers == [3, 1, 2] and world.audit.breaches == [:lost_link(link)]

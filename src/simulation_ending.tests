@@ -1,6 +1,6 @@
 import ./draws { draw_ruin, run_with }
 import ./helpers { book_with }
-import ./keeper { Promise }
+import ./keeper { SiteCopy }
 import ./models { all_requests, largest_group }
 import ./report
 
@@ -61,7 +61,7 @@ test "the lists come from a newcomer that's under way, and never from a replaced
   // Crawler 4 gets one keeper's copies, with a link that nobody else has.
   other_link = Url { site: 0, path: 2 }
   world.apply(:replace(1))
-  world.force(1, :send(4, :copies(2, [Promise { book: book_with(other_link), wait: 0 }])))
+  world.force(1, :send(4, :copies(2, [SiteCopy { book: book_with(other_link), wait: 0 }])))
   world.run_for(60)
 
   crawl = world.close(outcome)
