@@ -1,8 +1,9 @@
 // What a run should have come to, worked out with none of the program's own reckoning.
 import ./helpers { reachable }
 import ./report
-import ./simulation { Request, Run }
+import ./simulation { Run }
 import ./sites { Millis, Url, Web }
+import ./timeline { Request }
 
 pub fn all_requests(run: Run) -> List<Request> {
   run.timelines.flat_map(timeline => timeline.requests)

@@ -3,8 +3,9 @@ import unicode
 import ./audit { Breach }
 import ./mandate
 import ./plan { Action }
-import ./simulation { TakeoverRecord, Replacement, Request, Run, Timeline }
+import ./simulation { Replacement, Run }
 import ./sites { Millis, Url, site_name }
+import ./timeline { Note, Request, TakeoverRecord, Timeline }
 
 const chart_width = 72
 
@@ -59,45 +60,27 @@ fn list_inventory(run: Run) -> Text {
 fn names(urls: [Url]) -> Text { urls.map(url => url.name()).join(", ") }
 
 fn list_timeline(run: Run, site: Int) -> Text {
-  timeline = run.timelines[site]
-  var rows = List<(Millis, List<Text>)>()
-  for takeover in timeline.takeovers {
-    rows.push(
-      (
-        takeover.time,
-        [seconds(takeover.time), "", crawler_name(takeover.crawler), describe_takeover(takeover)],
-      )
-    )
+  var rows = List<List<Text>>()
+  for entry in run.timelines[site].entries() {
+    rows.push(match entry {
+      :takeover(takeover) => [
+        seconds(takeover.time),
+        "",
+        crawler_name(takeover.crawler),
+        describe_takeover(takeover),
+      ]
+      :request(request, gap, notes) => [
+        seconds(request.time),
+        gap.map(length => "+{seconds(length)}") else "",
+        crawler_name(request.crawler),
+        describe_request(request, notes),
+      ]
+    })
   }
 
-  var visited = Set<Url>()
-  for index, request in timeline.requests {
-    gap = if index == 0 {
-      ""
-    } else {
-      "+{seconds(request.time - timeline.requests[index - 1].time)}"
-    }
-
-    var text = describe_request(request)
-    if is_from_before_takeover(request, timeline.takeovers) {
-      text.add(" (sent before the takeover)")
-    }
-
-    if visited.has(request.url) { text.add(" (earlier visit not saved in time)") }
-    if request.is_heard and request.answer is :content(_) { visited.add(request.url) }
-    rows.push((request.time, [seconds(request.time), gap, crawler_name(request.crawler), text]))
-  }
-
-  rows.sort_by(row => row.0)
   title =
     "Timeline of {site_name(site)}, which requires a pause of {seconds(run.web.sites[site].pause)}"
-  section(title, rows.map(row => row.1), [:right, :right])
-}
-
-// This goes by the nearest takeover above it. One in the millisecond that it arrived is above it.
-fn is_from_before_takeover(request: Request, takeovers: [TakeoverRecord]) -> Bool {
-  above = takeovers[..takeovers.partition_point(takeover => takeover.time <= request.time)]
-  above.last() is some(nearest) and request.sent_at < nearest.time
+  section(title, rows, [:right, :right])
 }
 
 fn describe_takeover(takeover: TakeoverRecord) -> Text {
@@ -105,7 +88,7 @@ fn describe_takeover(takeover: TakeoverRecord) -> Text {
   if takeover.wait > 0 { "{text}, and must wait {seconds(takeover.wait)}" } else { text }
 }
 
-fn describe_request(request: Request) -> Text {
+fn describe_request(request: Request, notes: [Note]) -> Text {
   answer: Text = match request.answer {
     :content(:page(_)) => "200"
     :content(:redirect(to)) => "301 to {to.name()}"
@@ -114,7 +97,15 @@ fn describe_request(request: Request) -> Text {
     :timed_out => panic("a site answers every request that reaches it")
   }
 
-  "GET {request.url.path_name()} {answer}{if request.is_heard { "" } else { " (answer lost)" }}"
+  var text = "GET {request.url.path_name()} {answer}"
+  for note in notes { text.add(" ({describe_note(note)})") }
+  text
+}
+
+table describe_note(note: Note) -> Str {
+  :answer_lost           => "answer lost"
+  :sent_before_takeover  => "sent before the takeover"
+  :earlier_visit_unsaved => "earlier visit not saved in time"
 }
 
 fn list_incidents(run: Run) -> Text {
@@ -191,17 +182,12 @@ fn summarize_sites(run: Run) -> Text {
   for page in run.inventory.pages { page_counts[page.url.site] += 1 }
 
   for site, timeline in run.timelines {
-    requests = timeline.requests
-    gaps = List.filled_by(
-      max(requests.size - 1, 0),
-      index => requests[index + 1].time - requests[index].time,
-    )
     rows.push([
       site_name(site),
       "{page_counts[site]}",
-      "{requests.size}",
+      "{timeline.requests.size}",
       seconds(run.web.sites[site].pause),
-      gaps.min().map(gap => seconds(gap)) else "-",
+      timeline.gaps().min().map(gap => seconds(gap)) else "-",
       timeline.takeovers.map(takeover => crawler_name(takeover.crawler)).join(" "),
     ])
   }

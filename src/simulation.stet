@@ -14,6 +14,7 @@ import ./network { Faults, Network, Percent }
 import ./plan { Action, Incident, Plan }
 import ./roster { Roster }
 import ./sites { Answer, Content, Count, Millis, Url, Web }
+import ./timeline { Request, TakeoverRecord, Timeline }
 
 const tick_interval: Millis = 25
 const check_interval: Millis = 500
@@ -33,20 +34,6 @@ pub data Scenario {
   busy: Percent = 0,                  // How many requests a site answers with a retry delay.
   timeout: Millis = default_timeout,  // How long a crawler waits for an answer.
 }
-
-// A request as its site saw it. `is_heard` says whether its crawler got the answer.
-pub data Request {
-  time: Millis,
-  sent_at: Millis,
-  crawler: Int,
-  url: Url,
-  answer: Answer,
-  is_heard: Bool,
-}
-
-// What a timeline keeps of a Takeover.
-pub data TakeoverRecord { time: Millis, crawler: Int, visited: Int, queued: Int, wait: Millis }
-pub data Timeline { requests: List<Request> = [], takeovers: List<TakeoverRecord> = [] }
 
 pub data Replacement { keeper: Int, newcomer: Int, done_at: Millis? = none }
 
