@@ -1,7 +1,8 @@
 // What several modules' tests share.
 import ./book { Book }
 import ./plan { Incident, Plan }
-import ./sites { Count, Url, Web }
+import ./sites { Count, Millis, Url, Web }
+import ./timeline { Request }
 
 // An address on the first site.
 pub fn url(path: Int) -> Url { Url { site: 0, path } }
@@ -35,4 +36,9 @@ pub fn reachable(web: Web) -> Set<Url> {
   }
 
   found
+}
+
+// A request from the first crawler, which got a retry delay.
+pub fn busy(time: Millis, delay: Millis, is_heard: Bool = false) -> Request {
+  Request { time, sent_at: time - 20, crawler: 0, url: url(0), answer: :busy(delay), is_heard }
 }

@@ -2,6 +2,7 @@
 import unicode
 import ./audit { Breach }
 import ./mandate
+import ./missed_delays { MissedDelay }
 import ./plan { Action }
 import ./simulation { Replacement, Run }
 import ./sites { Millis, Url, site_name }
@@ -215,77 +216,18 @@ fn verdict(run: Run) -> Text {
     if run.is_finished { lines.push("Of {links}, none was lost.") }
   }
 
-  for miss in Miss.all {
-    count = count_misses(run, miss)
+  for missed, count in missed_delays.count(run.timelines, run.audit.breaches) {
     if count == 0 { continue }
-    lines.push("{count.with_noun("request", "requests")} came during a retry delay {miss.ending}.")
+    requests = count.with_noun("request", "requests")
+    lines.push("{requests} came during a retry delay {describe_missed_delay(missed)}.")
   }
 
   lines.join("\n") + "\n"
 }
 
-// Why a request came during a retry delay.
-table Miss | ending: Str {
-  unsaved  | "that the last owner hadn't managed to save"
-  lost     | "whose answer was lost"
-}
-
-// A request that's a breach has a line of its own, and isn't counted as well.
-fn count_misses(run: Run, miss: Miss) -> Int {
-  var count = 0
-  for site, timeline in run.timelines {
-    for at, found in find_misses(timeline.requests) {
-      if found != miss { continue }
-      if not run.audit.breaches.has(:ignored_delay(site, timeline.requests[at].time)) { count += 1 }
-    }
-  }
-
-  count
-}
-
-spec fn is_during_delay(request: Request, earlier: Request) -> Bool {
-  earlier.answer is :busy(delay) and request.time - earlier.time < delay
-}
-
-spec fn is_miss_at(requests: [Request], at: Int, miss: Miss?) -> Bool {
-  (miss is not none) == requests[..at].any(earlier => is_during_delay(requests[at], earlier))
-    and (miss is some(:unsaved))
-      == requests[..at].any(earlier => is_during_delay(requests[at], earlier) and earlier.is_heard)
-}
-
-// Has an item for each of a site's requests. A delay runs from when the site gave it.
-fn find_misses(requests: [Request]) -> List<Miss?> {
-  claim result.size == requests.size
-  claim every at, miss in result { is_miss_at(requests, at, miss) }
-
-  var misses = List<Miss?>(), heard_until = Int.min_value(), lost_until = Int.min_value()
-  for next, request in requests {
-    invariant every other in requests {
-      (other.time < heard_until)
-        == requests[..next].any(earlier => is_during_delay(other, earlier) and earlier.is_heard)
-    }
-
-    invariant every other in requests {
-      (other.time < lost_until)
-        == requests[..next].any(earlier => is_during_delay(other, earlier) and not earlier.is_heard)
-    }
-
-    misses.push(
-      if request.time < heard_until {
-        :unsaved
-      } else if request.time < lost_until {
-        :lost
-      } else {
-        none
-      }
-    )
-
-    :busy(delay) = request.answer else continue
-    edit until = if request.is_heard { heard_until } else { lost_until }
-    until = max(until, request.time + delay)
-  }
-
-  misses
+table describe_missed_delay(missed: MissedDelay) -> Str {
+  :unsaved     => "that the last owner hadn't managed to save"
+  :answer_lost => "whose answer was lost"
 }
 
 fn explain_stuck(run: Run) -> Text {

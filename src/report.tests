@@ -1,6 +1,6 @@
 import ./audit { Audit }
 import ./gate { Term }
-import ./helpers { url }
+import ./helpers { busy, url }
 import ./inventory { Inventory, Page }
 import ./plan { Incident }
 import ./sites { Site, Web }
@@ -150,24 +150,6 @@ test "a breach takes the place of the all-clear" {
     BROKEN: docs.example got a request during its pause, at 0.200s.
 
     """
-}
-
-fn busy(time: Millis, delay: Millis, is_heard: Bool = false) -> Request {
-  Request { time, sent_at: time - 20, crawler: 0, url: url(0), answer: :busy(delay), is_heard }
-}
-
-test "a short delay doesn't end a longer one, and a request just at the end isn't during it" {
-  requests = [
-    busy(0, 5000),
-    busy(1000, 2000, is_heard: true),
-    busy(2000, 500, is_heard: true),
-    busy(2999, 1),
-    busy(3000, 1),
-    busy(4999, 1),
-    busy(5000, 1),
-  ]
-
-  expect find_misses(requests) == [none, :lost, :unsaved, :unsaved, :lost, :lost, none]
 }
 
 test "every breach is named, and so are requests during a delay that wasn't saved" {

@@ -1,11 +1,8 @@
 import ./agenda { Scheduled }
-import ./draws { Rate, draw_ruin, draw_turmoil, draw_turnover, run_with }
 import ./helpers { book_with, reachable }
 import ./keeper { Ask, Save }
 import ./messages { Batch }
 import ./peers
-import ./reader { read_timelines }
-import ./report
 
 // One site and three keepers. None of them asks for the site by itself in the first 1.5 s.
 fn small_world(faults: Faults = Faults {}, busy: Percent = 0) -> World {
@@ -154,56 +151,6 @@ test "a takeover's queue doesn't count links that are on their way to other site
   world.force(0, :took_over(Takeover { site: 0, term: rogue, book, wait: 0 }))
   expect world.timelines[0].takeovers
     == [TakeoverRecord { time: 0, crawler: 0, visited: 1, queued: 1, wait: 0 }]
-}
-
-// The lines that a reader of the timelines expects the verdict to end with.
-fn expected_counts(printed: Str) -> List<Text> {
-  var unsaved = 0, lost = 0
-  for lines in read_timelines(printed) {
-    for at, line in lines {
-      if line.deed is not :request(_) { continue }
-      causes = lines[..at].filter_map(above => match above.deed {
-        :request(request) if request.status == "429" and line.time - above.time < request.delay =>
-          request
-        else => none
-      })
-
-      if causes.is_empty() { continue }
-      if causes.all(cause => cause.is_lost()) { lost += 1 } else { unsaved += 1 }
-    }
-  }
-
-  var expected = List<Text>()
-  for (count, ending) in [
-    (unsaved, "that the last owner hadn't managed to save"),
-    (lost, "whose answer was lost"),
-  ] {
-    noun = if count == 1 { "request" } else { "requests" }
-    if count > 0 {
-      expected.push("{count} {noun} came during a retry delay {ending}.")
-    }
-  }
-
-  expected
-}
-
-test "the verdict's counts are what a reader gets from the timelines" {
-  set_time_limit(120s)
-  var kinds = Set<(Bool, Int)>()
-  for seed in 0..200 {
-    crawl = run(draw_turmoil(seed))
-    expected = expected_counts(report.write(crawl, false))
-    expect crawl.audit.breaches == []
-    kinds.add((crawl.is_finished, expected.size))
-    for is_brief in [false, true] {
-      printed = report.write(crawl, is_brief)
-      expect printed.count("came during") == expected.size
-      expect printed.lines().last_items(expected.size).map(line => copy line) == expected
-    }
-  }
-
-  // Finished and stuck crawls have each had neither line, one of them, and both.
-  expect kinds.size == 6
 }
 
 // Runs a crawl, and also returns when each site's requests were sent, in the order that they came.
