@@ -1,4 +1,6 @@
 // Runs the crawlers against the invented web, one event at a time. The seed decides everything.
+//
+// This file has the machines, their messages and the incidents. Each part has one more subject.
 part simulation_requests, simulation_replacements, simulation_ending, simulation_audit
 
 import random { Rng }

@@ -1,8 +1,13 @@
+// How to drive a World by hand, which the tests of its parts do too. And since a kinder world would
+// pass all of src/crawls.tests, these tests check that it's as harsh as it's said to be.
 import ./agenda { Scheduled }
-import ./helpers { book_with, reachable }
+import ./helpers { book_with }
 import ./keeper { Ask, Save }
-import ./messages { Batch }
 import ./peers
+
+const rogue = Term { number: 1, crawler: 0 }
+const link = Url { site: 0, path: 1 }
+const save_of_link = Ask.save(Save { round: 1, changes: book_with(link), wait: 0 })
 
 // One site and three keepers. None of them asks for the site by itself in the first 1.5 s.
 fn small_world(faults: Faults = Faults {}, busy: Percent = 0) -> World {
@@ -22,46 +27,30 @@ fn World.run_for(edit self, length: Millis) -> ignorable List<Scheduled<Event>> 
   events
 }
 
+// Has a crawler do this, whatever its rules say.
 fn World.force(edit self, id: Int, effect: Effect) {
   @step(id, (edit _crawler, _clock, edit out) => out.push(effect))
 }
 
-const rogue = Term { number: 1, crawler: 0 }
-const link = Url { site: 0, path: 1 }
-const save_of_link = Ask.save(Save { round: 1, changes: book_with(link), wait: 0 })
-
 // Has `keepers` save the link for the rogue, with no wait.
 fn World.force_save(edit self, keepers: [Int]) {
   for keeper in keepers { @force(0, :send(keeper, :ask(0, rogue, save_of_link))) }
-
   @run_for(100)
 }
 
-// A kinder world would pass every test above. So these check that it's as harsh as it's said to be.
+// Runs a crawl, and also returns when each site's requests were sent, in the order that they came.
+pub fn run_noting_departures(scenario: Scenario) -> (Run, List<List<Millis>>) {
+  var world = World.start(scenario), sent_at = List.filled(scenario.site_count, List<Millis>())
+  loop {
+    if world.agenda.peek()?.event is some(:arrival(fetch)) {
+      sent_at[fetch.url.site].push(fetch.sent_at)
+    }
 
-// What a crawler's clock reads when it next acts, or none if it can't act.
-fn World.read_clock(edit self, id: Int) -> Millis? {
-  var reading: Millis? = none
-  @step(id, (edit _crawler, clock, edit _out) => reading = clock)
-  reading
-}
-
-test "clocks are set far apart, run at the true rate, and survive a restart" {
-  var world = small_world()
-  world.apply(:join)
-  var readings = List<Millis>()
-  for id in 0..4 {
-    readings.push(world.read_clock(id) else panic("every crawler is up"))
+    if world.advance() is some(outcome) { return (world.close(outcome), sent_at) }
   }
-
-  in_order = readings.sorted()
-  for index in 1..4 { expect in_order[index] - in_order[index - 1] > 10_000 }
-
-  world.apply(:crash(1))
-  world.run_for(700)
-  world.apply(:restart(1))
-  for id, reading in readings { expect world.read_clock(id) == reading + 700 }
 }
+
+// Messages
 
 // Has crawler 0 send `count` numbered saves to keeper `to`. Returns the numbers in the order that
 // they came, and how many replies then came back.
@@ -109,6 +98,32 @@ test "a split stops messages across it, and no others, until it heals" {
   expect world.exchange(1, 1).1 == 1
 }
 
+// Machines
+
+// What a crawler's clock reads when it next acts, or none if it can't act.
+fn World.read_clock(edit self, id: Int) -> Millis? {
+  var reading: Millis? = none
+  @step(id, (edit _crawler, clock, edit _out) => reading = clock)
+  reading
+}
+
+test "clocks are set far apart, run at the true rate, and survive a restart" {
+  var world = small_world()
+  world.apply(:join)
+  var readings = List<Millis>()
+  for id in 0..4 {
+    readings.push(world.read_clock(id) else panic("every crawler is up"))
+  }
+
+  in_order = readings.sorted()
+  for index in 1..4 { expect in_order[index] - in_order[index - 1] > 10_000 }
+
+  world.apply(:crash(1))
+  world.run_for(700)
+  world.apply(:restart(1))
+  for id, reading in readings { expect world.read_clock(id) == reading + 700 }
+}
+
 test "a crashed crawler does nothing, and restarts with only its disk" {
   var world = World.start(Scenario { seed: 1, site_count: 3, page_count: 20, plan: Plan.calm(3) })
   world.run_for(2000)
@@ -122,6 +137,8 @@ test "a crashed crawler does nothing, and restarts with only its disk" {
   restarted = world.machines[1].crawler
   expect restarted.disk == crashed.disk and restarted.tenures.is_empty()
 }
+
+// What crawlers are told, and what is recorded
 
 test "every crawler has the timeout, though it joins, replaces a keeper or restarts" {
   plan = Plan.calm(3)
@@ -151,16 +168,4 @@ test "a takeover's queue doesn't count links that are on their way to other site
   world.force(0, :took_over(Takeover { site: 0, term: rogue, book, wait: 0 }))
   expect world.timelines[0].takeovers
     == [TakeoverRecord { time: 0, crawler: 0, visited: 1, queued: 1, wait: 0 }]
-}
-
-// Runs a crawl, and also returns when each site's requests were sent, in the order that they came.
-pub fn run_noting_departures(scenario: Scenario) -> (Run, List<List<Millis>>) {
-  var world = World.start(scenario), sent_at = List.filled(scenario.site_count, List<Millis>())
-  loop {
-    if world.agenda.peek()?.event is some(:arrival(fetch)) {
-      sent_at[fetch.url.site].push(fetch.sent_at)
-    }
-
-    if world.advance() is some(outcome) { return (world.close(outcome), sent_at) }
-  }
 }
