@@ -49,6 +49,14 @@ pub fn Disk.has_copies(self) -> Bool { mandate.is_majority(@copied_from) }
 // every owner, with nobody left to tell them who the keepers are.
 fn Disk.answers_in(self, epoch: Int) -> Bool { epoch == @roster.epoch and @has_copies() }
 
+// No term may ever be used twice, even after a restart. So each is made here, and noted on disk.
+fn Disk.new_term(edit self, id: Int) -> Term {
+  claim old @term_number < result.number <= @term_number
+
+  @term_number += 1
+  Term { epoch: @roster.epoch, number: @term_number, crawler: id }
+}
+
 fn Disk.copies_for_newcomer(self, now: Millis) -> List<SiteCopy> {
   claim @is_all_in(result, now)
 
@@ -187,8 +195,7 @@ fn Crawler.ask_for_free_sites(edit self, now: Millis, edit out: List<Effect>) {
 
   for site, owner in @peers.owners {
     if owner != @id or @tenures.has(site) or @peers.is_held_by_another(site) { continue }
-    @disk.term_number += 1
-    term = Term { epoch: @disk.roster.epoch, number: @disk.term_number, crawler: @id }
+    term = @disk.new_term(@id)
     pause = @setup.pauses[site]
     @tenures[site] =
       Tenure.begin(site, term, pause, @setup.timeout, @disk.roster.keepers, now, edit out)
@@ -269,9 +276,7 @@ fn Crawler.renew_if_outdated(edit self, site: Int, now: Millis) {
 
   edit tenure = @tenures.get(site) else return
   if tenure.term.epoch == @disk.roster.epoch or tenure.mandate.is_requesting { return }
-  @disk.term_number += 1
-  term = Term { epoch: @disk.roster.epoch, number: @disk.term_number, crawler: @id }
-  tenure.renew(term, @disk.roster.keepers, now)
+  tenure.renew(@disk.new_term(@id), @disk.roster.keepers, now)
 }
 
 // A message for a site that this crawler doesn't own is dropped, and its sender tries again.
