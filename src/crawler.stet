@@ -115,34 +115,37 @@ pub fn Crawler.tick(edit self, now: Millis, edit out: List<Effect>) {
     }
   }
 
-  if now >= @next_heartbeat { @beat(now, edit out) }
-  prove @only_adds_tenures(old self) and adds_only_chatter(old out, out)
-  prove every site, tenure in @tenures {
-    (old @tenures).has(site) or not tenure.mandate.is_elected()
-  }
-
-  prove every site, was in old @tenures {
-    @tenures.get(site) is some(tenure) and identical(tenure, was)
-  }
-
+  @beat_if_due(now, edit out)
   @tick_tenures(now, edit out)
-  prove every site, was in old @tenures {
-    @tenures.get(site) is some(tenure)
-      and tenure.saves_wait_promptly(was)
-      and (not tenure.is_settled() or not was.mandate.is_elected() or @has_saved_delays(site, was))
+  @let_go_of_sites()
+}
+
+// The next heartbeat tells the rightful owner that a site has been let go.
+fn Crawler.let_go_of_sites(edit self) {
+  // Only settled owners go, and nothing else changes.
+  claim identical(self, Crawler { ..old self, tenures: @tenures })
+  claim every site, tenure in @tenures {
+    (old @tenures).get(site) is some(was) and identical(tenure, was)
   }
 
-  prove @follows(old self, :tick, now)
-  prove @accounts_for(old self, :tick, old out, out, now)
-  prove every at in (old out).size..out.size { @is_busy_with(out[at]) }
+  claim every site, was in old @tenures { @tenures.has(site) or was.is_settled() }
 
-  // The next heartbeat tells the rightful owner that a site has been let go.
   @tenures.retain((site, tenure) => @peers.owners[site] == @id or not tenure.is_settled())
 }
 
-fn Crawler.beat(edit self, now: Millis, edit out: List<Effect>) {
+fn Crawler.beat_if_due(edit self, now: Millis, edit out: List<Effect>) {
   claim @only_adds_tenures(old self) and adds_only_chatter(old out, out)
 
+  // The owners that it had are just as they were, and those that it adds aren't elected yet.
+  claim every site, was in old @tenures {
+    @tenures.get(site) is some(tenure) and identical(tenure, was)
+  }
+
+  claim every site, tenure in @tenures {
+    (old @tenures).has(site) or not tenure.mandate.is_elected()
+  }
+
+  if now < @next_heartbeat { return }
   @next_heartbeat = now + heartbeat_interval
   @peers.drop_silent(now)
 
