@@ -115,7 +115,7 @@ pub fn Crawler.tick(edit self, now: Millis, edit out: List<Effect>) {
     }
   }
 
-  @beat_if_due(now, edit out)
+  if now >= @next_heartbeat { @beat(now, edit out) }
   @tick_tenures(now, edit out)
   @let_go_of_sites()
 }
@@ -133,7 +133,7 @@ fn Crawler.let_go_of_sites(edit self) {
   @tenures.retain((site, tenure) => @peers.owners[site] == @id or not tenure.is_settled())
 }
 
-fn Crawler.beat_if_due(edit self, now: Millis, edit out: List<Effect>) {
+fn Crawler.beat(edit self, now: Millis, edit out: List<Effect>) {
   claim @only_adds_tenures(old self) and adds_only_chatter(old out, out)
 
   // The owners that it had are just as they were, and those that it adds aren't elected yet.
@@ -145,7 +145,6 @@ fn Crawler.beat_if_due(edit self, now: Millis, edit out: List<Effect>) {
     (old @tenures).has(site) or not tenure.mandate.is_elected()
   }
 
-  if now < @next_heartbeat { return }
   @next_heartbeat = now + heartbeat_interval
   @peers.drop_silent(now)
 

@@ -220,7 +220,11 @@ fn World.send(edit self, from: Int, to: Int, take message: Message) {
 
   // What a crawler says to itself doesn't cross the network.
   delays: List<Millis> = if from == to { [0] } else { @network.message_delays() }
-  for delay in delays { @schedule(delay, :delivery(from, to, message)) }
+
+  // The last delivery takes the message itself, so most messages are never copied.
+  [.., last] = delays else return
+  for delay in delays[..delays.size - 1] { @schedule(delay, :delivery(from, to, message)) }
+  @schedule(last, :delivery(from, to, message))
 }
 
 fn World.note_takeover(edit self, takeover: Takeover) {
