@@ -20,8 +20,8 @@ README.md explains the words that are used here.
    the replacement gets done, within five seconds on a faultless network.
 6. An answer that's back less than `--timeout` after its request was sent is used, unless its
    crawler has crashed since asking, and a later one never is. A crawler that has been shut out of
-   the site since asking uses only the retry delay. The timeout changes nothing in the sites or the
-   network.
+   the site since asking obeys any retry delay in it, but doesn't keep the visit, even if it owns
+   the site again. The timeout changes nothing in the sites or the network.
 7. In a run that breaks no rule, the verdict's two counts of requests during a retry delay are
    exactly what a reader gets from the timelines.
 8. Standard output never depends on the computer's speed. Only the lines of progress do.
@@ -33,7 +33,8 @@ README.md explains the words that are used here.
   silence. Sites are shared evenly, so a join or a crash can also move some between other crawlers.
 - A redirect takes a request of its own, and its target is queued like any link.
 - A pause or a retry delay is counted from the answer, and a pause from the timeout if there's no
-  answer. So gaps are a little longer than required, and a slow message lengthens a new owner's wait.
+  answer. So gaps are a little longer than required, and a slow message lengthens a new owner's
+  wait.
 - A site is reserved for a request's whole timeout, or 500 ms if that's longer, and then its pause.
   A new owner waits that out even if the request was answered.
 - A page may be requested again if its owner failed or was shut out before saving the visit, and a
@@ -49,7 +50,8 @@ README.md explains the words that are used here.
   of incidents can be given by hand.
 - Replacements take their turns in the incidents' order, and can't be called off. So one that's
   never done holds up the rest, and can stop a crawl that would otherwise have finished.
-- The keeper that's being replaced may be one of those that the newcomer copies from.
+- The keeper that's being replaced may be one of those that the newcomer copies from. The other
+  keepers can elect an owner without the newcomer, if they're enough.
 - A crawler that joins or restarts is told who the keepers are then. A newcomer that restarts is
   also told if its turn has come, and carries on where it left off.
 

@@ -3,11 +3,21 @@ import server/scenarios { CommandResult, run_command }
 import ./main { with_tool }
 
 const transcripts = embed "transcripts/"
+const readme: [u8] = embed "../README.md"
 
 fn expect_transcript(name: Str, exit_code: u8, arguments: Str) {
   (_, bytes) = transcripts.first_where(file => file.0 == "{name}.txt") else panic("the file exists")
   with_tool(() => {
     expect run_command(arguments) == CommandResult { exit_code, stdout: bytes.utf8_lossy() }
+  })
+}
+
+test "the README's first example runs as shown" with scenarios {
+  page = readme.utf8_lossy().replace("\n    ", "\n")
+  command = page.lines().first_where(line => line.starts_with("tmp/main ")) else panic("it has one")
+  with_tool(() => {
+    result = run_command(command.trim_prefix("tmp/main "))
+    expect result.exit_code == 0 and page.contains("It prints this:\n\n{result.stdout}\n")
   })
 }
 
